@@ -1,0 +1,128 @@
+// The towers, the phones and the timings, which don't change while the worker runs.
+//
+// Time is counted in moments, from 0. Each tower has one broadcast slot in each moment.
+import json { Json }
+
+pub type TowerId = index of Network.towers
+pub type PhoneId = index of Network.phones
+
+// A number of moments. The limit only keeps sums of them far from overflowing.
+pub type Span = Int where 1 <= it <= 1_000_000_000
+
+// A name is one word in a line of input or output.
+type Name = Text where is_word(it), "must be one word"
+
+fn is_word(text: Str) -> Bool {
+  not text.is_empty() and text.chars.all(c => not c.is_space() and not c.is_unsafe_to_print())
+}
+
+// How long a search of each priority waits for room at a full tower.
+pub data Patience { background: Span = 200, data: Span = 500, voice: Span = 1500 }
+  where background < data < voice, "must rise from background to data to voice"
+
+pub data Timing {
+  moment_ms: Span = 10,
+  answer_timeout: Span = 20,  // how long an attempt waits after its last page
+  patience: Patience = Patience {},
+}
+
+pub data Listening { cycle: Span, offset: Size } where offset < cycle
+
+pub fn Listening.includes(self, moment: Int) -> Bool { moment.floor_mod(@cycle) == @offset }
+
+// Returns the first listening moment that isn't before `from`.
+pub fn Listening.next(self, from: Int) -> Int {
+  claim from <= result < from + @cycle
+  claim result.floor_mod(@cycle) == @offset
+
+  from + (@offset - from).floor_mod(@cycle)
+}
+
+pub data Tower { name: Text, area: Text, capacity: Size, neighbors: List<TowerId> }
+pub data Phone { name: Text, first_tower: TowerId, listening: Listening }
+
+pub type Network {
+  pub readonly timing: Timing,
+  pub readonly towers: List<Tower> = [],
+  pub readonly phones: List<Phone> = [],
+  areas: Map<Text, List<TowerId>> = Map(),
+  tower_ids: Map<Text, TowerId> = Map(),
+  phone_ids: Map<Text, PhoneId> = Map(),
+}
+
+pub fn Network.tower_named(self, name: Str) -> TowerId? { try @tower_ids.get(name) }
+pub fn Network.phone_named(self, name: Str) -> PhoneId? { try @phone_ids.get(name) }
+
+// Returns every tower in the same area as this one, including itself.
+pub fn Network.area_of(self, tower: TowerId) -> [TowerId] { @areas[@towers[tower].area] }
+
+// The network as its file describes it.
+pub data Plan is Json {
+  timing: Timing = Timing {},
+  towers: List<TowerPlan>,
+  phones: List<PhonePlan>,
+}
+
+pub data TowerPlan { name: Name, area: Name, capacity: Size, neighbors: List<Name> = [] }
+
+pub data PhonePlan { name: Name, tower: Name, cycle: Span, offset: Size }
+  where offset < cycle, "offset must be less than cycle"
+
+pub type PlanError =
+  | repeated_tower(Text)
+  | repeated_phone(Text)
+  | unknown_tower(Text)
+  | bad_neighbors(Text)
+
+pub PlanError is Shown {
+  fn text(self) -> LogLine {
+    match self {
+      :repeated_tower(name) => "two towers are named {name}"
+      :repeated_phone(name) => "two phones are named {name}"
+      :unknown_tower(name) => "no tower is named {name}"
+      :bad_neighbors(name) => "tower {name} lists itself as a neighbor, or lists one twice"
+    }
+  }
+}
+
+pub fn Network.new(plan: Plan) -> Network {
+  var network = Network { timing: plan.timing }
+  for tower in plan.towers { network.add_tower(tower) }
+
+  // A neighbor may come later in the file, so they're linked once every tower is there.
+  for tower in plan.towers { network.link_neighbors(tower) }
+  for phone in plan.phones { network.add_phone(phone) }
+
+  network
+}
+
+fn Network.known_tower(self, name: Str) -> TowerId {
+  @tower_named(name) else fail PlanError.unknown_tower(name)
+}
+
+fn Network.add_tower(edit self, plan: TowerPlan) {
+  if @tower_ids.has(plan.name) { fail PlanError.repeated_tower(plan.name) }
+  @towers.push(Tower { name: plan.name, area: plan.area, capacity: plan.capacity, neighbors: [] })
+  id = TowerId.at(@towers, @towers.size - 1)
+  @tower_ids[plan.name] = id
+  @areas.get_or_insert(plan.area, []).push(id)
+}
+
+fn Network.link_neighbors(edit self, plan: TowerPlan) {
+  id = @known_tower(plan.name)
+  neighbors = plan.neighbors.map(name => @known_tower(name))
+  if neighbors.has(id) or Set.of(neighbors).size < neighbors.size {
+    fail PlanError.bad_neighbors(plan.name)
+  }
+
+  @towers[id].neighbors = neighbors
+}
+
+fn Network.add_phone(edit self, plan: PhonePlan) {
+  if @phone_ids.has(plan.name) { fail PlanError.repeated_phone(plan.name) }
+  listening = Listening { cycle: plan.cycle, offset: plan.offset }
+  @phones.push(Phone { name: plan.name, first_tower: @known_tower(plan.tower), listening })
+  @phone_ids[plan.name] = PhoneId.at(@phones, @phones.size - 1)
+}
+
+pub fn parse(source: [u8]) -> Network { Network.new(json.decode_strict<Plan>(source)) }
