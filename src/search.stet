@@ -1,0 +1,138 @@
+// The search for one phone: which towers it asks, and when it widens or gives up.
+import ./network { Network, Patience, PhoneId, TowerId }
+import ./slots { Page, Slots }
+
+pub table Priority | rank: Int {
+  background       | 1
+  data             | 2
+  voice            | 3
+}
+
+pub fn patience_for(patience: Patience, priority: Priority) -> Int {
+  match priority {
+    :background => patience.background
+    :data => patience.data
+    :voice => patience.voice
+  }
+}
+
+// How far an attempt reaches.
+pub type Stage = last_tower | neighbors | area
+
+pub type GiveUp = no_answer | overload
+pub type Step = carry_on | widened(Stage) | gave_up(GiveUp)
+
+// Each stage includes the narrower one's towers, since the phone may have missed a page or moved.
+fn towers_to_ask(net: Network, last_tower: TowerId, stage: Stage) -> List<TowerId> {
+  var towers: List<TowerId> = [last_tower]
+  if stage is not :last_tower { towers.extend(net.towers[last_tower].neighbors) }
+  if stage is :area {
+    nearby = Set.of(towers)
+    towers.append(net.area_of(last_tower).filter(tower => not nearby.has(tower)))
+  }
+
+  towers
+}
+
+pub type Search {
+  pub readonly phone: PhoneId,
+  pub readonly last_tower: TowerId,
+  pub readonly started: Int,
+  pub readonly priority: Priority,
+  pub readonly arrivals: Int = 1,
+  pub readonly stage: Stage = :last_tower,
+  pub readonly unsent: List<TowerId>,    // the towers that have yet to carry this attempt's page
+  pub readonly answer_by: Int = 0,       // when the latest page that was sent times out
+  pub readonly held_since: Int? = none,  // when this attempt began to wait for a full tower
+}
+
+pub fn Search.new(phone: PhoneId, last_tower: TowerId, priority: Priority, now: Int) -> Search {
+  Search { phone, last_tower, started: now, priority, unsent: [last_tower] }
+}
+
+// Adds another arrival to the search, which carries on from where it is.
+pub fn Search.join(edit self, priority: Priority, now: Int) {
+  claim @priority.rank == max((old @priority).rank, priority.rank)
+  claim @arrivals == old @arrivals + 1
+
+  // A call always gets its full patience. More data of the same kind gets none, or a steady trickle
+  // of it would never give up.
+  renews_patience = priority is :voice or priority.rank > @priority.rank
+  if renews_patience and @held_since is not none { @held_since = now }
+  if priority.rank > @priority.rank { @priority = priority }
+  @arrivals += 1
+}
+
+// Returns when the search stops asking for room, if it's waiting for any.
+fn Search.patience_ends(self, net: Network) -> Int? {
+  (try @held_since) + patience_for(net.timing.patience, @priority)
+}
+
+pub fn Search.is_out_of_patience(self, net: Network, now: Int) -> Bool {
+  @patience_ends(net) is some(end) and now >= end
+}
+
+// Every page of this attempt has been sent, and has had its time to be answered.
+pub spec fn Search.has_timed_out(self, now: Int) -> Bool {
+  @unsent.is_empty() and now >= @answer_by
+}
+
+// Widens the search if its attempt has timed out, or says that it's time to give up.
+pub fn Search.check_timers(edit self, net: Network, now: Int) -> Step {
+  claim match result {
+    :widened(stage) =>
+      (old self).has_timed_out(now) and @stage == stage and Int(stage) == Int(old @stage) + 1
+    :gave_up(:no_answer) => @has_timed_out(now) and @stage is :area
+    :gave_up(:overload) => @held_since is some(since)
+      and now >= @answer_by
+      and now - since >= patience_for(net.timing.patience, @priority)
+    :carry_on => not @has_timed_out(now)
+  }
+
+  claim result is :widened(_) or self == old self
+
+  // Even a search that's out of patience waits for an answer to the pages that it got out.
+  if now < @answer_by { return :carry_on }
+  if not @unsent.is_empty() {
+    return if @is_out_of_patience(net, now) { :gave_up(:overload) } else { :carry_on }
+  }
+
+  @stage = match @stage {
+    :last_tower => :neighbors
+    :neighbors => :area
+    :area => return :gave_up(:no_answer)
+  }
+
+  @unsent = towers_to_ask(net, @last_tower, @stage)
+  @held_since = none
+  :widened(@stage)
+}
+
+// Books the pages that fit, if the phone is listening. The rest wait for its next listening moment.
+pub fn Search.send_pages(edit self, edit slots: Slots) {
+  now = slots.moment
+  if not slots.net.phones[@phone].listening.includes(now) { return }
+  if @is_out_of_patience(slots.net, now) { return }
+
+  var crowded_out = List<TowerId>()
+  for tower in @unsent {
+    if slots.book(Page { phone: @phone, tower }) {
+      @answer_by = now + slots.net.timing.answer_timeout
+    } else {
+      crowded_out.push(tower)
+    }
+  }
+
+  @unsent = crowded_out
+  if not @unsent.is_empty() and @held_since is none { @held_since = now }
+}
+
+// Returns the first moment, from `from` on, at which the search has a page to send or a timer due.
+pub fn Search.next_due(self, net: Network, from: Int) -> Int {
+  claim result >= from
+
+  if @unsent.is_empty() { return max(from, @answer_by) }
+  listens = net.phones[@phone].listening.next(from)
+  if @patience_ends(net) is some(end) and end <= listens { return max(from, max(end, @answer_by)) }
+  listens
+}

@@ -1,0 +1,53 @@
+import ./samples { phone, tower, town }
+
+fn search_for(who: Str, at: Str, priority: Priority) -> Search {
+  Search.new(phone(who), tower(at), priority, 0)
+}
+
+// Gives the search every slot of a moment, and returns the names of the towers that page.
+fn Search.pages_at(edit self, moment: Int) -> Text {
+  net = town()
+  var slots = Slots.new(net, moment)
+  @send_pages(edit slots)
+  slots.pages.map(page => net.towers[page.tower].name).join(" ")
+}
+
+test "a search widens after each timeout, and then gives up" {
+  net = town()
+  var search = search_for("ann", "a", :voice)
+  expect search.next_due(net, 0) == 1
+  expect search.pages_at(0) == "" and search.pages_at(1) == "a"
+  expect search.next_due(net, 2) == 4 and search.check_timers(net, 3) == :carry_on
+  expect search.check_timers(net, 4) == :widened(:neighbors) and search.pages_at(5) == "a b"
+  expect search.check_timers(net, 8) == :widened(:area) and search.pages_at(9) == "a b c"
+  expect search.check_timers(net, 11) == :carry_on
+  expect search.check_timers(net, 12) == :gave_up(:no_answer)
+}
+
+test "the area's attempt keeps a neighbor from another area" {
+  expect towers_to_ask(town(), tower("c"), :area)
+    == [tower("c"), tower("b"), tower("d"), tower("a")]
+}
+
+test "at a full tower, a lower priority gives up sooner, whatever the phone's cycle" {
+  net = town()
+  (priority, gives_up) = each((Priority.background, 4), (Priority.data, 8), (Priority.voice, 12))
+  var search = search_for(each("di", "ed"), "d", priority)
+  expect search.pages_at(0) == ""
+  expect search.next_due(net, gives_up - 1) == gives_up
+  expect search.check_timers(net, gives_up - 1) == :carry_on
+  expect search.check_timers(net, gives_up) == :gave_up(:overload)
+}
+
+test "a call or a higher priority renews the patience, and other arrivals don't" {
+  (first, second, ends) = each(
+    (Priority.background, Priority.background, 4),
+    (Priority.data, Priority.background, 8),
+    (Priority.background, Priority.data, 11),
+    (Priority.voice, Priority.voice, 15),
+  )
+  var search = search_for("di", "d", first)
+  _ = search.pages_at(0)
+  search.join(second, 3)
+  expect search.patience_ends(town()) == ends
+}
