@@ -35,6 +35,7 @@ fn towers_to_ask(net: Network, last_tower: TowerId, stage: Stage) -> List<TowerI
 }
 
 pub type Search {
+  pub readonly serial: Int,  // lower for a search that started earlier
   pub readonly phone: PhoneId,
   pub readonly last_tower: TowerId,
   pub readonly started: Int,
@@ -46,8 +47,14 @@ pub type Search {
   pub readonly held_since: Int? = none,  // when this attempt began to wait for a full tower
 }
 
-pub fn Search.new(phone: PhoneId, last_tower: TowerId, priority: Priority, now: Int) -> Search {
-  Search { phone, last_tower, started: now, priority, unsent: [last_tower] }
+pub fn Search.new(
+  serial: Int,
+  phone: PhoneId,
+  last_tower: TowerId,
+  priority: Priority,
+  now: Int,
+) -> Search {
+  Search { serial, phone, last_tower, started: now, priority, unsent: [last_tower] }
 }
 
 // Adds another arrival to the search, which carries on from where it is.

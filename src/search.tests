@@ -1,7 +1,7 @@
 import ./samples { phone, tower, town }
 
 fn search_for(who: Str, at: Str, priority: Priority) -> Search {
-  Search.new(phone(who), tower(at), priority, 0)
+  Search.new(0, phone(who), tower(at), priority, 0)
 }
 
 // Gives the search every slot of a moment, and returns the names of the towers that page.

@@ -1,0 +1,45 @@
+// What the worker tells the rest of the network, and the line that it prints for each.
+import ./network { Network, PhoneId, TowerId }
+import ./search { GiveUp, Priority, Search, Stage }
+
+pub data Report { moment: Int, phone: PhoneId, news: News }
+
+pub type News =
+  | started(Priority)
+  | joined(Priority)  // the search's priority, now that another arrival shares it
+  | paged(TowerId)
+  | widened(Stage)
+  | ended(Ending)
+  | seen(TowerId)  // an answer from a phone that had no search
+
+pub data Ending { cause: Cause, priority: Priority, arrivals: Int, duration: Int }
+pub type Cause = found(TowerId) | gave_up(GiveUp)
+
+pub fn ended(search: Search, cause: Cause, now: Int) -> Report {
+  duration = now - search.started
+  ending = Ending { cause, priority: search.priority, arrivals: search.arrivals, duration }
+  Report { moment: now, phone: search.phone, news: :ended(ending) }
+}
+
+pub fn Report.line(self, net: Network) -> Text {
+  phone = net.phones[@phone].name
+  match @news {
+    :started(priority) => "{@moment} start {phone} {priority.name}\n"
+    :joined(priority) => "{@moment} join {phone} {priority.name}\n"
+    :paged(tower) => "{@moment} page {phone} {net.towers[tower].name}\n"
+    :widened(stage) => "{@moment} widen {phone} {stage.name}\n"
+    :seen(tower) => "{@moment} seen {phone} {net.towers[tower].name}\n"
+    :ended(Ending { cause, priority, arrivals, duration }) => {
+      outcome = match cause {
+        :found(tower) => "found {phone} {net.towers[tower].name}"
+        :gave_up(reason) => "give_up {phone} {reason.name}"
+      }
+
+      "{@moment} {outcome} priority={priority.name} arrivals={arrivals} moments={duration}\n"
+    }
+  }
+}
+
+pub fn lines(net: Network, reports: [Report]) -> Text {
+  reports.map(report => report.line(net)).join("")
+}
