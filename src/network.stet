@@ -10,7 +10,7 @@ pub type PhoneId = index of Network.phones
 pub type Span = Int where 1 <= it <= 1_000_000_000
 
 // A name is one word in a line of input or output.
-type Name = Text where is_word(it), "must be one word"
+pub type Name = Text where is_word(it), "must be one word"
 
 fn is_word(text: Str) -> Bool {
   not text.is_empty() and text.chars.all(c => not c.is_space() and not c.is_unsafe_to_print())

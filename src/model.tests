@@ -1,0 +1,173 @@
+// Compares the pager with a slow and plain model, on busy random networks. The model looks at every
+// search in every moment, and fills the slots tower by tower. It calls nothing of the pager's.
+import random
+import ./network { Name, Network, Patience, PhonePlan, Plan, Timing, TowerPlan }
+import ./pager { Pager }
+import ./search { Priority }
+
+const priorities: List<Text> = ["background", "data", "voice"]
+const stages: List<Text> = ["last_tower", "neighbors", "area"]
+
+data Sought {
+  phone: PhonePlan,
+  center: Text,
+  started: Int,
+  level: Int,
+  arrivals: Int = 1,
+  stage: Int = 0,
+  paged: Map<Text, Int> = Map(),  // when each tower carried this attempt's page
+  held_since: Int? = none,
+}
+
+// The searches are in the order in which they started.
+data Model { plan: Plan, sought: List<Sought> = [], lines: List<Text> = [] }
+
+fn Model.unsent(self, one: Sought) -> List<Text> {
+  center = @plan.towers.first_where(tower => tower.name == one.center) else panic("it's a tower")
+  @plan.towers.filter_map(tower => {
+    is_asked = tower.name == center.name
+      or (one.stage >= 1 and center.neighbors.has(tower.name))
+      or (one.stage == 2 and tower.area == center.area)
+    if is_asked and not one.paged.has(tower.name) { copy tower.name } else { none }
+  })
+}
+
+fn Model.is_fed_up(self, one: Sought, now: Int) -> Bool {
+  Patience { background, data, voice } = @plan.timing.patience
+  one.held_since is some(since) and now - since >= [background, data, voice][one.level]
+}
+
+fn Model.end(edit self, at: Int, now: Int, outcome: Str) {
+  one = @sought.remove(at)
+  totals = "priority={priorities[one.level]} arrivals={one.arrivals} moments={now - one.started}"
+  @lines.push("{now} {outcome} {totals}")
+}
+
+fn Model.arrive(edit self, now: Int, index: Int, level: Int) {
+  phone = copy @plan.phones[index]
+  if edit @sought.first_where(one => one.phone == phone) is some(one) {
+    if (level == 2 or level > one.level) and one.held_since is not none { one.held_since = now }
+    one.level = max(one.level, level)
+    one.arrivals += 1
+    @lines.push("{now} join {phone.name} {priorities[one.level]}")
+  } else {
+    @sought.push(Sought { phone, center: phone.tower, started: now, level })
+    @lines.push("{now} start {phone.name} {priorities[level]}")
+  }
+}
+
+fn Model.answer(edit self, now: Int, index: Int, tower: Str) {
+  name = copy @plan.phones[index].name
+  @plan.phones[index].tower = tower
+  match @sought.find_where(one => one.phone.name == name) {
+    some(at) => @end(at, now, "found {name} {tower}")
+    none => @lines.push("{now} seen {name} {tower}")
+  }
+}
+
+fn Model.run_timers(edit self, now: Int) {
+  for at in reverse 0..@sought.size {
+    one = copy @sought[at]
+    if one.paged.any((_, sent) => now < sent + @plan.timing.answer_timeout) { continue }
+    if not @unsent(one).is_empty() {
+      if @is_fed_up(one, now) { @end(at, now, "give_up {one.phone.name} overload") }
+    } else if one.stage == 2 {
+      @end(at, now, "give_up {one.phone.name} no_answer")
+    } else {
+      @sought[at] = Sought { ..one, stage: one.stage + 1, paged: Map(), held_since: none }
+      @lines.push("{now} widen {one.phone.name} {stages[one.stage + 1]}")
+    }
+  }
+}
+
+fn Model.fill_slots(edit self, now: Int) {
+  for tower in copy @plan.towers {
+    var room: Int = tower.capacity
+    for level in [2, 1, 0] {
+      for at in 0..@sought.size {
+        one = copy @sought[at]
+        if one.level != level or now % one.phone.cycle != one.phone.offset { continue }
+        if @is_fed_up(one, now) or not @unsent(one).has(tower.name) { continue }
+        if room > 0 {
+          room -= 1
+          @sought[at].paged[tower.name] = now
+          @lines.push("{now} page {one.phone.name} {tower.name}")
+        } else {
+          @sought[at].held_since = one.held_since else now
+        }
+      }
+    }
+  }
+}
+
+fn random_plan(edit rng: random.Rng) -> Plan {
+  names: List<Name> = List.filled_by(rng.between(1, 5), index => "t{index}")
+  towers = names.map(name => TowerPlan {
+    name,
+    area: "area{rng.below(2)}",
+    capacity: [0, 1, 1, 1, 1, 2, 2, 3][rng.below(8)],
+    neighbors: names.filter(other => other != name and rng.chance(0.3)),
+  })
+
+  phones = List.filled_by(rng.between(1, 8), index => {
+    cycle = rng.between(1, 6)
+    tower = names[rng.below(names.size)]
+    PhonePlan { name: "p{index}", tower, cycle, offset: rng.below(cycle) }
+  })
+
+  background = rng.between(1, 5)
+  data = background + rng.between(1, 5)
+  patience = Patience { background, data, voice: data + rng.between(1, 5) }
+  Plan { timing: Timing { answer_timeout: rng.between(1, 6), patience }, towers, phones }
+}
+
+// Gives the same random event to both, and returns the pager's line.
+fn random_event(edit rng: random.Rng, edit pager: Pager, edit model: Model, now: Int) -> Text {
+  index = rng.below(model.plan.phones.size)
+  phone = pager.net.phone_named("p{index}") else panic("it's a phone")
+  pager.skip_to(now)
+  if rng.chance(0.8) {
+    level = rng.below(3)
+    model.arrive(now, index, level)
+    return pager.handle(:arrival(phone, Priority.all[level])).line(pager.net)
+  }
+
+  name = copy model.plan.towers[rng.below(model.plan.towers.size)].name
+  model.answer(now, index, name)
+  tower = pager.net.tower_named(name) else panic("it's a tower")
+  pager.handle(:answer(phone, tower)).line(pager.net)
+}
+
+fn compare(seed: i128) {
+  var rng = random.new(seed)
+  plan = random_plan(edit rng)
+  net = Network.new(plan)
+  var pager = Pager.new(net), model = Model { plan }
+  for now in 0..200 {
+    var lines = List<Text>()
+    while now < 50 and rng.chance(0.5) {
+      lines.push(random_event(edit rng, edit pager, edit model, now))
+    }
+
+    // Now and then a moment is missed, as when the worker is held up.
+    if now >= 50 or rng.chance(0.95) {
+      model.run_timers(now)
+      model.fill_slots(now)
+
+      // The pager runs only the moments that it asks for.
+      pager.skip_to(now)
+      if pager.next_due() == now { lines.append(pager.run_moment().map(each => each.line(net))) }
+    }
+
+    expect lines.sorted() == model.lines.map(line => "{line}\n").sorted()
+    model.lines.clear()
+  }
+
+  expect pager.searches.is_empty() and pager.next_due() is none
+}
+
+test "the pager agrees with the model, and every search ends" (seed: u32) { compare(seed) }
+
+test "the same, for 500 fixed networks" {
+  for seed in 0..500 { compare(seed) }
+}
