@@ -3,10 +3,16 @@
 import ./agenda { Agenda }
 import ./network { Network, PhoneId, TowerId }
 import ./reports { Report }
-import ./search { Priority, Search }
-import ./slots { Page, Slots }
+import ./search { Priority, Search, Stage }
+import ./slots { Slots, capacity, is_listening }
 
 pub type Event = arrival(PhoneId, Priority) | answer(PhoneId, TowerId)
+
+spec fn Event.phone(self) -> PhoneId {
+  match self {
+    :arrival(phone, _) | :answer(phone, _) => phone
+  }
+}
 
 pub type Pager {
   pub readonly net: read Network,
@@ -16,11 +22,37 @@ pub type Pager {
   searches_started: Int = 0,
   agenda: Agenda,
 }
+  claim every phone, search in @searches { search.phone == phone }
+  // Time never goes back, so a moment's slots can't be filled twice.
+  claim every method { @now >= old @now }
 
 pub fn Pager.new(net: Network) -> Pager { Pager { net, agenda: Agenda.new() } }
 
 // An event counts before the timers and the pages of the present moment.
 pub fn Pager.handle(edit self, event: Event) -> Report {
+  // An arrival shares the phone's search if there is one, and leaves its attempt as it is.
+  claim if event is :arrival(phone, priority) {
+    @searches.get(phone) is some(search) and match (old @searches).get(phone) {
+      some(was) => search.priority.rank == max(was.priority.rank, priority.rank)
+        and search.arrivals == was.arrivals + 1
+        and search.stage == was.stage
+        and search.unsent == was.unsent
+        and search.answer_by == was.answer_by
+      none => search.priority == priority and search.arrivals == 1 and search.stage is :last_tower
+    }
+  }
+
+  // An answer ends the search, and says so.
+  claim if event is :answer(phone, _) {
+    not @searches.has(phone) and (result.news is :ended(_)) == (old @searches).has(phone)
+  }
+
+  claim every other: PhoneId {
+    other == event.phone() or @searches.get(other) == (old @searches).get(other)
+  }
+
+  claim result.news is not :paged(_)
+
   match event {
     :arrival(phone, priority) => @arrive(phone, priority)
     :answer(phone, tower) => @answer(phone, tower)
@@ -58,8 +90,42 @@ pub fn Pager.next_due(self) -> Int? { max(try @agenda.first_moment(), @now) }
 // due in one waits for its phone's next listening moment.
 pub fn Pager.skip_to(edit self, moment: Int) { @now = max(@now, moment) }
 
+spec fn may_become(was: Search, search: Search, now: Int) -> Bool {
+  search.priority == was.priority
+    and search.arrivals == was.arrivals
+    and (search.stage == was.stage
+      or was.has_timed_out(now) and Int(search.stage) == Int(was.stage) + 1)
+}
+
+spec fn reports_end(told: [Report], phone: PhoneId) -> Bool {
+  any report in told { report.phone == phone and report.news is :ended(_) }
+}
+
 // Runs the present moment's timers, fills its slots, and moves on to the next moment.
 pub fn Pager.run_moment(edit self) -> List<Report> {
+  claim @now == old @now + 1
+  claim every report in result { report.moment == old @now }
+
+  // A phone is paged only while it's sought, and only when it's listening.
+  claim every report in result {
+    if report.news is :paged(_) {
+      @searches.has(report.phone) and is_listening(@net, report.phone, report.moment)
+    }
+  }
+
+  // No tower's slot is overfilled.
+  claim every tower: TowerId {
+    result.count(report => report.news == :paged(tower)) <= capacity(@net, tower)
+  }
+
+  // No search starts here, and one widens only if its attempt had timed out.
+  claim every phone, search in @searches {
+    (old @searches).get(phone) is some(was) and may_become(was, search, old @now)
+  }
+
+  // No search disappears without a report.
+  claim every phone, _ in old @searches { @searches.has(phone) or reports_end(result, phone) }
+
   var due = @agenda.take_due(@now)
 
   // This is the order in which they get slots: the highest priority, and then the oldest search.
@@ -68,16 +134,28 @@ pub fn Pager.run_moment(edit self) -> List<Report> {
   due.retain(phone => @searches.has(phone))
   pages = @send_pages(due)
 
-  moment = @now
   @now += 1
   for phone in due { @agenda.set(phone, @searches[phone].next_due(@net, @now)) }
 
-  changes + pages.map(page => Report { moment, phone: page.phone, news: :paged(page.tower) })
+  changes + pages
 }
 
 fn Pager.check_timers(edit self, phones: [PhoneId]) -> List<Report> {
+  claim every report in result { report.moment == @now and report.news is not :paged(_) }
+  claim every phone, search in @searches {
+    (old @searches).get(phone) is some(was) and may_become(was, search, @now)
+  }
+
+  claim every phone, _ in old @searches { @searches.has(phone) or reports_end(result, phone) }
+
   var changes = List<Report>()
   for phone in phones {
+    invariant every other, search in @searches {
+      (old @searches).get(other) is some(was)
+        and may_become(was, search, @now)
+        and (search == was or not search.unsent.is_empty() and search.stage != was.stage)
+    }
+
     match @searches[phone].check_timers(@net, @now) {
       :carry_on => {}
       :widened(stage) => changes.push(Report { moment: @now, phone, news: :widened(stage) })
@@ -91,8 +169,33 @@ fn Pager.check_timers(edit self, phones: [PhoneId]) -> List<Report> {
   changes
 }
 
-fn Pager.send_pages(edit self, phones: [PhoneId]) -> List<Page> {
+fn Pager.send_pages(edit self, phones: [PhoneId]) -> List<Report> {
+  claim every report in result {
+    report.moment == @now and @searches.has(report.phone) and is_listening(@net, report.phone, @now)
+  }
+
+  claim every tower: TowerId {
+    result.count(report => report.news == :paged(tower)) <= capacity(@net, tower)
+  }
+
+  claim every phone: PhoneId {
+    progress(@searches.get(phone)) == progress((old @searches).get(phone))
+  }
+
   var slots = Slots.new(@net, @now)
-  for phone in phones { @searches[phone].send_pages(edit slots) }
-  slots.pages
+  for phone in phones {
+    invariant every page in slots.pages { @searches.has(page.phone) }
+    invariant every other: PhoneId {
+      progress(@searches.get(other)) == progress((old @searches).get(other))
+    }
+
+    @searches[phone].send_pages(edit slots)
+  }
+
+  slots.pages.map(page => Report { moment: @now, phone: page.phone, news: :paged(page.tower) })
+}
+
+// The parts of a search that sending its pages leaves alone.
+spec fn progress(search: Search?) -> (Priority, Int, Stage)? {
+  if search is some(it) { (it.priority, it.arrivals, it.stage) } else { none }
 }

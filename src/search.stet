@@ -117,6 +117,22 @@ pub fn Search.check_timers(edit self, net: Network, now: Int) -> Step {
 
 // Books the pages that fit, if the phone is listening. The rest wait for its next listening moment.
 pub fn Search.send_pages(edit self, edit slots: Slots) {
+  claim every page in slots.pages {
+    (old slots.pages).has(page) or page.phone == @phone and (old @unsent).has(page.tower)
+  }
+
+  // A tower is struck off only once it has carried the page, and each page restarts the timeout.
+  claim every tower in old @unsent {
+    @unsent.has(tower) or slots.pages.has(Page { phone: @phone, tower })
+  }
+
+  claim @answer_by
+    == if slots.pages.size > (old slots.pages).size {
+      slots.moment + slots.net.timing.answer_timeout
+    } else {
+      old @answer_by
+    }
+
   now = slots.moment
   if not slots.net.phones[@phone].listening.includes(now) { return }
   if @is_out_of_patience(slots.net, now) { return }
