@@ -5,6 +5,7 @@ import cli
 import io
 import system
 import ./network { Network }
+import ./replay
 
 // Finds idle phones by paging them in widening areas.
 data Options { command: Command }
@@ -12,14 +13,14 @@ data Options { command: Command }
 Options is cli.Cli { command as "COMMAND" }
 
 type Command =
-  | check(network: cli.File)  // check a network's file
+  | replay(network: cli.File, events: cli.FileOrDash)  // run timed events, without waiting
+  | check(network: cli.File)                           // check a network's file
 
-// Why a command couldn't do its work.
-type Failure { message: Text }
+type BadNetwork { message: Text }
 
 fn load(file: cli.File) -> Network {
-  source = io.read(file.path()) catch e { fail Failure { message: "{e}" } }
-  network.parse(source) catch e { fail Failure { message: "{file}: {e}" } }
+  source = io.read(file.path())
+  network.parse(source) catch e { fail BadNetwork { message: "{file}: {e}" } }
 }
 
 fn check(net: Network) -> u8 {
@@ -28,13 +29,23 @@ fn check(net: Network) -> u8 {
   0
 }
 
+fn exit_code(skipped_lines: Int) -> u8 {
+  if skipped_lines == 0 { 0 } else { 1 }
+}
+
 fn run(command: Command) -> u8 {
   match command {
+    :replay(file, events) => exit_code(replay.run(load(file), io.reader_or_stdin(events.path())))
     :check(file) => check(load(file))
   }
 }
 
 fn main() -> u8 {
   options = cli.read<Options>("pager") catch e { return cli.report(e) }
-  run(options.command) catch e { io.report(2, "pager: {system.unquoted_line(e.message)}") }
+  run(options.command) catch failure {
+    match failure {
+      BadNetwork(e) => io.report(2, "pager: {system.unquoted_line(e.message)}")
+      io.Error(e) => io.report(2, "pager: {e}")
+    }
+  }
 }

@@ -17,3 +17,52 @@ test "check counts a good network, and says what's wrong with a bad one" with sc
       == CommandResult { exit_code: 2, stderr: "pager: \"x\": no such file or folder\n" }
   })
 }
+
+const unanswered_call = """
+  0 start ann voice
+  1 page ann a
+  4 widen ann neighbors
+  5 page ann a
+  5 page ann b
+  8 widen ann area
+  9 page ann a
+  9 page ann b
+  9 page ann c
+  12 give_up ann no_answer priority=voice arrivals=1 moments=12
+
+  """
+
+test "replay finishes the searches that are open when its input ends" with scenarios {
+  with_tool(() => {
+    expect run_command("replay town -", input: "# A comment\n\n0 voice ann")
+      == CommandResult { stdout: unanswered_call }
+    expect run_command("replay town -") == CommandResult {}
+  })
+}
+
+test "replay jumps over idle time, and an answer at the timeout is in time" with scenarios {
+  input = "1000000000000 data ann\n1000000000004 answer ann a\n"
+  stdout = """
+    1000000000000 start ann data
+    1000000000001 page ann a
+    1000000000004 found ann a priority=data arrivals=1 moments=4
+
+    """
+  with_tool(() => {
+    expect run_command("replay town -", input: input) == CommandResult { stdout }
+  })
+}
+
+test "replay skips a bad line, says why, and exits with 1" with scenarios {
+  input = concat(["5 answer ann b\n9 voice zed\n4 voice ann\n", [u8(255)], "\n5 answer bob c\n"])
+  stderr = """
+    pager: line 2 is skipped: no phone is named zed
+    pager: line 3 is skipped: its moment is before that of an earlier line
+    pager: line 4 is skipped: it isn't UTF-8
+
+    """
+  with_tool(() => {
+    expect run_command("replay town -", input: input)
+      == CommandResult { exit_code: 1, stdout: "5 seen ann b\n5 seen bob c\n", stderr }
+  })
+}

@@ -1,0 +1,68 @@
+// Reads events, which come one to a line, as in "voice ann" or "answer ann mill".
+import io
+import ./network { Network }
+import ./pager { Event }
+import ./search { Priority }
+
+// The limit only keeps later moments far from overflowing.
+const max_moment = 1_000_000_000_000_000
+
+pub type Problem =
+  | not_utf8
+  | not_an_event
+  | unknown_phone(Text)
+  | unknown_tower(Text)
+  | bad_moment
+  | out_of_order
+
+pub Problem is Shown {
+  fn text(self) -> LogLine {
+    match self {
+      :not_utf8 => "it isn't UTF-8"
+      :not_an_event => "expected voice PHONE, data PHONE, background PHONE or answer PHONE TOWER"
+      :unknown_phone(name) => "no phone is named {name}"
+      :unknown_tower(name) => "no tower is named {name}"
+      :bad_moment => "expected a moment from 0 to {max_moment} first"
+      :out_of_order => "its moment is before that of an earlier line"
+    }
+  }
+}
+
+pub fn parse(net: Network, words: [Str]) -> Event {
+  match words {
+    ["answer", phone, tower] => :answer(
+      net.phone_named(phone) else fail Problem.unknown_phone(phone),
+      net.tower_named(tower) else fail Problem.unknown_tower(tower),
+    )
+    [kind, phone] => {
+      priority = Priority.from_name(kind) else fail Problem.not_an_event
+      :arrival(net.phone_named(phone) else fail Problem.unknown_phone(phone), priority)
+    }
+    else => fail Problem.not_an_event
+  }
+}
+
+// Reads an event that has its moment in front, as in "12 voice ann".
+pub fn parse_timed(net: Network, words: [Str]) -> (Int, Event) {
+  moment = words.first()?.parse_digits(10) else fail Problem.bad_moment
+  if moment > max_moment { fail Problem.bad_moment }
+  (moment, parse(net, words[1..]))
+}
+
+fn words_in(line: [u8]) -> List<Str> { (line.utf8() else fail Problem.not_utf8).words().list() }
+
+// Passes on the words of each line that isn't blank or a comment. A line with a problem is reported
+// and skipped, so that one mistake doesn't end every search. Returns how many were.
+pub fn each_line(edit input: io.Reader, handle: fn([Str]) fails Problem | io.Error) -> Int {
+  var line_number = 0, skipped = 0
+  while input.read_line() is some(line) {
+    line_number += 1
+    if line.trim().is_empty() or line.trim().starts_with("#") { continue }
+    handle(words_in(line)) catch Problem(problem) {
+      Log.line("pager: line {line_number} is skipped: {problem}")
+      skipped += 1
+    }
+  }
+
+  skipped
+}
