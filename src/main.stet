@@ -4,6 +4,7 @@
 import cli
 import io
 import system
+import ./live
 import ./network { Network }
 import ./replay
 
@@ -13,8 +14,9 @@ data Options { command: Command }
 Options is cli.Cli { command as "COMMAND" }
 
 type Command =
+  | run(network: cli.File)  // work in real time, on events from standard input
   | replay(network: cli.File, events: cli.FileOrDash)  // run timed events, without waiting
-  | check(network: cli.File)                           // check a network's file
+  | check(network: cli.File)  // check a network's file
 
 type BadNetwork { message: Text }
 
@@ -35,6 +37,7 @@ fn exit_code(skipped_lines: Int) -> u8 {
 
 fn run(command: Command) -> u8 {
   match command {
+    :run(file) => exit_code(live.run(load(file)))
     :replay(file, events) => exit_code(replay.run(load(file), io.reader_or_stdin(events.path())))
     :check(file) => check(load(file))
   }

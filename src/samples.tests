@@ -4,7 +4,11 @@ import ./network { Network, PhoneId, TowerId }
 // The towers a, b and c are in a row in one area, and d is next to c in another.
 pub const town_json = """
   \{
-    "timing": \{"answer_timeout": 3, "patience": \{"background": 4, "data": 8, "voice": 12}},
+    "timing": \{
+      "moment_ms": 1000,
+      "answer_timeout": 3,
+      "patience": \{"background": 4, "data": 8, "voice": 12}
+    },
     "towers": [
       \{"name": "a", "area": "west", "capacity": 1, "neighbors": ["b"]},
       \{"name": "b", "area": "west", "capacity": 2, "neighbors": ["a", "c"]},

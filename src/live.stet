@@ -1,0 +1,93 @@
+// Runs the pager against the real clock. One task reads events as they come, while another owns the
+// pager, keeps its time and prints what it does.
+import io
+import queue { Queue, Request, Response }
+import tasks
+import ./events
+import ./network { Network }
+import ./pager { Event, Pager }
+import ./reports { Report }
+
+// The reader waits once this many events are queued, so a flood of them can't hold up the clock.
+const inbox_size = 4096
+
+shared port Inbox = Queue<Event> { handle }
+
+fn inbox(take request: Request<Event>) -> Response<Event> { Inbox.handle(request) }
+
+// Says when each moment is, on the monotonic clock.
+data Timetable { start: MonotonicTime, moment_length: Duration }
+
+fn Timetable.present_moment(self) -> Int { (Clock.monotonic() - @start) / @moment_length }
+
+fn Timetable.time_until(self, moment: Int) -> Duration {
+  @moment_length * moment - (Clock.monotonic() - @start)
+}
+
+// Runs until the input and every search have ended, or until it's canceled. Returns how many lines
+// were skipped.
+pub fn run(net: Network) -> Int {
+  with Inbox = Queue<Event>.new(inbox_size) {
+    (_, skipped) = tasks.all(() => work(net), () => read_events(net))
+    skipped
+  }
+}
+
+fn read_events(net: Network) -> Int {
+  var input = io.stdin()
+  skipped = events.each_line(edit input, words => {
+    // This is refused only after a cancel, and then the next read fails and ends the task.
+    _ = queue.put(inbox, events.parse(net, words))
+  })
+
+  queue.close(inbox)
+  skipped
+}
+
+fn work(net: Network) {
+  moment_length = Duration.from_ms(net.timing.moment_ms)
+  timetable = Timetable { start: Clock.monotonic(), moment_length }
+  var pager = Pager.new(net), has_input = true
+  while has_input or pager.next_due() is not none {
+    wait = pager.next_due().map(due => timetable.time_until(due)) else forever
+    if has_input {
+      _ = tasks.limit_waits(wait, () => queue.wait_for_item(inbox))
+    } else {
+      _ = tasks.sleep(wait)
+    }
+
+    // When the worker is behind there's no wait above, and the reader still needs its turn.
+    if not tasks.yield_now() { break }
+
+    now = timetable.present_moment()
+    catch_up(edit pager, now)
+    var told = List<Report>()
+    has_input = take_events(edit pager, edit told)
+    if pager.next_due() == now { told.append(pager.run_moment()) }
+    print(net, told)
+  }
+}
+
+// A moment that has passed is never run late, since its phones have stopped listening.
+fn catch_up(edit pager: Pager, now: Int) {
+  if pager.next_due() is some(due) and due < now {
+    Log.line("pager: fell behind, and went on from moment {due} to {now}")
+  }
+
+  pager.skip_to(now)
+}
+
+// Handles the events that are waiting. Returns false once there will be no more.
+fn take_events(edit pager: Pager, edit told: List<Report>) -> Bool {
+  loop {
+    match queue.try_pop(inbox) {
+      :ok(event) => told.push(pager.handle(event))
+      :not_yet => return true
+      :done => return false
+    }
+  }
+}
+
+fn print(net: Network, told: [Report]) {
+  if not told.is_empty() { io.write_stdout(reports.lines(net, told)) }
+}
