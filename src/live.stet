@@ -2,6 +2,7 @@
 // pager, keeps its time and prints what it does.
 import io
 import queue { Queue, Request, Response }
+import sockets
 import tasks
 import ./events
 import ./network { Network }
@@ -10,6 +11,9 @@ import ./reports { Report }
 
 // The reader waits once this many events are queued, so a flood of them can't hold up the clock.
 const inbox_size = 4096
+
+// How long the last lines may take to be read, after a signal.
+const grace = 5s
 
 shared port Inbox = Queue<Event> { handle }
 
@@ -24,9 +28,18 @@ fn Timetable.time_until(self, moment: Int) -> Duration {
   @moment_length * moment - (Clock.monotonic() - @start)
 }
 
-// Runs until the input and every search have ended, or until it's canceled. Returns how many lines
-// were skipped.
+// Runs until the input and every search have ended, and returns how many lines were skipped. A
+// signal ends the open searches, and then the program.
 pub fn run(net: Network) -> Int {
+  (skipped, received) = sockets.until_signal([:int, :term, :hup], grace, () => {
+    read_and_work(net) catch io.Error { reason: :canceled, .. } { 0 }
+  })
+
+  if received is some(signal) { Signals.exit_with_signal(signal) }
+  skipped
+}
+
+fn read_and_work(net: Network) -> Int {
   with Inbox = Queue<Event>.new(inbox_size) {
     (_, skipped) = tasks.all(() => work(net), () => read_events(net))
     skipped
@@ -66,6 +79,12 @@ fn work(net: Network) {
     if pager.next_due() == now { told.append(pager.run_moment()) }
     print(net, told)
   }
+
+  // After a cancel, whoever is waiting for a search is told that it's over.
+  catch_up(edit pager, timetable.present_moment())
+  var last = List<Report>()
+  _ = take_events(edit pager, edit last)
+  print(net, last + pager.stop())
 }
 
 // A moment that has passed is never run late, since its phones have stopped listening.
@@ -89,5 +108,8 @@ fn take_events(edit pager: Pager, edit told: List<Report>) -> Bool {
 }
 
 fn print(net: Network, told: [Report]) {
-  if not told.is_empty() { io.write_stdout(reports.lines(net, told)) }
+  if told.is_empty() { return }
+
+  // A signal mustn't cut a line in two, or lose the report of a search's end.
+  tasks.uncanceled(forever, () => io.write_stdout(reports.lines(net, told)))
 }

@@ -57,3 +57,30 @@ test "more events than the queue holds all get through" with scenarios {
     expect result.stdout.contains("arrivals={inbox_size + 10} ") and result.exit_code == 0
   })
 }
+
+test "a signal ends each open search with a report, whether or not the input has ended"
+    with scenarios {
+  with_worker(() => {
+    worker = start_command("run town")
+    worker.type_text("voice ed\ndata di\n")
+    if each(true, false) { worker.close_input() }
+    pause(2.5s)
+    worker.signal(:term)
+    expect worker.wait_for_exit(1s) == 143 and worker.stderr() == ""
+
+    // Moment 2 has been run for di, so the first one that's still open is 3.
+    expect worker.stdout().lines()[2..] == [
+      "3 give_up ed stopped priority=voice arrivals=1 moments=3",
+      "3 give_up di stopped priority=data arrivals=1 moments=3",
+    ]
+  })
+}
+
+test "the worker stops once nobody reads its output" with scenarios {
+  with_worker(() => {
+    worker = start_command("run town")
+    worker.close_output()
+    worker.type_text("voice ann\n")
+    expect worker.wait_for_exit(1s) == 2
+  })
+}

@@ -90,6 +90,16 @@ pub fn Pager.next_due(self) -> Int? { max(try @agenda.first_moment(), @now) }
 // due in one waits for its phone's next listening moment.
 pub fn Pager.skip_to(edit self, moment: Int) { @now = max(@now, moment) }
 
+// Ends every search, oldest first.
+pub fn Pager.stop(edit self) -> List<Report> {
+  claim @searches.is_empty() and result.size == (old @searches).size
+
+  open = @searches.values().sorted_by(search => search.serial)
+  @searches.clear()
+  @agenda = Agenda.new()
+  open.map(search => reports.ended(search, :stopped, @now))
+}
+
 spec fn may_become(was: Search, search: Search, now: Int) -> Bool {
   search.priority == was.priority
     and search.arrivals == was.arrivals

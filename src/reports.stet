@@ -13,7 +13,7 @@ pub type News =
   | seen(TowerId)  // an answer from a phone that had no search
 
 pub data Ending { cause: Cause, priority: Priority, arrivals: Int, duration: Int }
-pub type Cause = found(TowerId) | gave_up(GiveUp)
+pub type Cause = found(TowerId) | gave_up(GiveUp) | stopped
 
 pub fn ended(search: Search, cause: Cause, now: Int) -> Report {
   duration = now - search.started
@@ -33,6 +33,7 @@ pub fn Report.line(self, net: Network) -> Text {
       outcome = match cause {
         :found(tower) => "found {phone} {net.towers[tower].name}"
         :gave_up(reason) => "give_up {phone} {reason.name}"
+        :stopped => "give_up {phone} stopped"
       }
 
       "{@moment} {outcome} priority={priority.name} arrivals={arrivals} moments={duration}\n"
