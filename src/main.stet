@@ -5,8 +5,9 @@ import cli
 import io
 import system
 import ./live
-import ./network { Network }
+import ./network { Network, Span }
 import ./replay
+import ./simulation { Rate, Traffic }
 
 // Finds idle phones by paging them in widening areas.
 data Options { command: Command }
@@ -16,7 +17,16 @@ Options is cli.Cli { command as "COMMAND" }
 type Command =
   | run(network: cli.File)  // work in real time, on events from standard input
   | replay(network: cli.File, events: cli.FileOrDash)  // run timed events, without waiting
+  | simulate(network: cli.File, Simulate)  // make up traffic, and phones that answer
   | check(network: cli.File)  // check a network's file
+
+data Simulate {
+  moments: Span = 1000,  // how long traffic keeps arriving
+  rate: Rate = 1.0,      // arrivals for each moment
+  seed: Int = 1,         // the same seed gives the same run
+}
+
+Simulate is cli.Cli
 
 type BadNetwork { message: Text }
 
@@ -31,6 +41,12 @@ fn check(net: Network) -> u8 {
   0
 }
 
+fn simulate(net: Network, options: Simulate) -> u8 {
+  traffic = Traffic { moments: options.moments, rate: options.rate, seed: options.seed }
+  io.with_stdout(print => simulation.run(net, traffic, report => print(report.line(net))))
+  0
+}
+
 fn exit_code(skipped_lines: Int) -> u8 {
   if skipped_lines == 0 { 0 } else { 1 }
 }
@@ -39,6 +55,7 @@ fn run(command: Command) -> u8 {
   match command {
     :run(file) => exit_code(live.run(load(file)))
     :replay(file, events) => exit_code(replay.run(load(file), io.reader_or_stdin(events.path())))
+    :simulate(file, options) => simulate(load(file), options)
     :check(file) => check(load(file))
   }
 }

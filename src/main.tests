@@ -66,3 +66,15 @@ test "replay skips a bad line, says why, and exits with 1" with scenarios {
       == CommandResult { exit_code: 1, stdout: "5 seen ann b\n5 seen bob c\n", stderr }
   })
 }
+
+test "simulate repeats for one seed, and refuses a rate that isn't one" with scenarios {
+  with_tool(() => {
+    first = run_command("simulate town --moments 50 --seed 7")
+    expect first.exit_code == 0 and first.stdout.contains(" found ")
+    expect run_command("simulate town --moments 50 --seed 7") == first
+    expect run_command("simulate town --moments 50 --seed 8") != first
+    for rate in ["-1", "nan", "1e9"] {
+      expect run_command("simulate town --rate {rate}").exit_code == 2
+    }
+  })
+}
