@@ -8,6 +8,7 @@ import ./live
 import ./network { Network, Span }
 import ./replay
 import ./simulation { Rate, Traffic }
+import ./summary { Summary }
 
 // Finds idle phones by paging them in widening areas.
 data Options { command: Command }
@@ -24,6 +25,7 @@ data Simulate {
   moments: Span = 1000,  // how long traffic keeps arriving
   rate: Rate = 1.0,      // arrivals for each moment
   seed: Int = 1,         // the same seed gives the same run
+  summary: Bool,         // print a table of how the searches ended, and not each line
 }
 
 Simulate is cli.Cli
@@ -43,7 +45,19 @@ fn check(net: Network) -> u8 {
 
 fn simulate(net: Network, options: Simulate) -> u8 {
   traffic = Traffic { moments: options.moments, rate: options.rate, seed: options.seed }
-  io.with_stdout(print => simulation.run(net, traffic, report => print(report.line(net))))
+  io.with_stdout(print => {
+    if options.summary {
+      var totals = Summary.new()
+      simulation.run(net, traffic, report => if report.news is :ended(ending) {
+        totals.add(ending)
+      })
+
+      print(totals.to_table())
+    } else {
+      simulation.run(net, traffic, report => print(report.line(net)))
+    }
+  })
+
   0
 }
 

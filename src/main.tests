@@ -78,3 +78,13 @@ test "simulate repeats for one seed, and refuses a rate that isn't one" with sce
     }
   })
 }
+
+test "a summary counts the searches that the same run prints" with scenarios {
+  with_tool(() => {
+    lines = run_command("simulate town").stdout.lines().map(line => copy line)
+    voice = lines.filter(line => line.contains(" priority=voice "))
+    found = voice.count(line => line.contains(" found "))
+    printed = run_command("simulate town --summary").stdout
+    expect printed.lines()[1].words().list()[..3] == ["voice", "{voice.size}", "{found}"]
+  })
+}
