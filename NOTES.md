@@ -19,3 +19,27 @@
 5. Once a phone has answered, none of that search's remaining pages is sent.
 6. Under overload, a voice call gets a slot before data does, and background data gives up first.
 7. No arrival is forgotten: every search ends, and its end is reported once.
+
+## Other rules
+- Within a moment, events count first, then timeouts, then pages. So an answer at the very moment of
+  a timeout is in time.
+- Among searches of one priority, the one that started first gets the slot.
+- A page that finds its tower full is tried again at the phone's next listening moment. The attempt
+  doesn't time out meanwhile, so a search that's stuck gives up without widening.
+- A search that's out of patience sends nothing more, but waits out the pages that it has sent.
+- A voice call, or an arrival that raises the priority, restarts its search's patience. Other
+  arrivals don't.
+- An answer is believed from any tower, paged or not, and the phone's next search starts there. That
+  is forgotten when the program ends.
+- Neighbors are one-way, as listed, and may be in another area. The area's attempt includes them.
+- A bad line of input is reported on standard error and skipped. In a replay, so is one whose moment
+  is before an earlier event's.
+- In `run`, moment 0 begins once the network is loaded. An event counts in the present moment, or in
+  the next if the present one has already been run.
+- If `run` is held up, as by a slow reader of its output, it says so on standard error and skips the
+  moments that it missed. Their pages wait for the next listening moment, and timers keep running.
+- At SIGINT, SIGTERM or SIGHUP, `run` reports each open search as `stopped`, allows 5 seconds for
+  that to be read, and ends by the signal. Input that it hadn't yet taken in gets no report.
+- In `simulate`, 20% of arrivals are voice, 30% data and 50% background. When a search starts, the
+  phone is at its last tower 75% of the time, at a neighbor 17%, anywhere in the area 6%, and off 2%.
+- To rule out overflow, a timing or a cycle is at most 10^9, and an event's moment at most 10^15.
