@@ -16,6 +16,13 @@ pub fn patience_for(patience: Patience, priority: Priority) -> Int {
   }
 }
 
+// On any network, voice outranks data and waits longer for room, and so does data over background.
+pub proof fn voice_comes_first(patience: Patience) {
+  claim Priority.background.rank < Priority.data.rank < Priority.voice.rank
+  claim patience_for(patience, :background) < patience_for(patience, :data)
+  claim patience_for(patience, :data) < patience_for(patience, :voice)
+}
+
 // How far an attempt reaches.
 pub type Stage = last_tower | neighbors | area
 
