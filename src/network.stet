@@ -49,12 +49,45 @@ pub type Network {
   tower_ids: Map<Text, TowerId> = Map(),
   phone_ids: Map<Text, PhoneId> = Map(),
 }
+  // A tower lists each neighbor once, and isn't its own.
+  claim every id: TowerId {
+    if @towers.get(Int(id)) is some(tower) {
+      tower.neighbors.all_distinct(each => each) and not tower.neighbors.has(id)
+    }
+  }
+
+  // Each area lists just the towers that are in it, once each.
+  claim every _, members in @areas { members.all_distinct(each => each) }
+  claim every area, members in @areas {
+    every id in members { @towers.get(Int(id)) is some(tower) and tower.area == area }
+  }
+
+  claim every id: TowerId {
+    if @towers.get(Int(id)) is some(tower) {
+      @areas.get(tower.area) is some(members) and members.has(id)
+    }
+  }
+
+pub spec fn Network.is_neighbor(self, tower: TowerId, of: TowerId) -> Bool {
+  @towers.get(Int(of)) is some(center) and center.neighbors.has(tower)
+}
+
+pub spec fn Network.share_an_area(self, a: TowerId, b: TowerId) -> Bool {
+  @towers.get(Int(a)) is some(first)
+    and @towers.get(Int(b)) is some(second)
+    and first.area == second.area
+}
 
 pub fn Network.tower_named(self, name: Str) -> TowerId? { try @tower_ids.get(name) }
 pub fn Network.phone_named(self, name: Str) -> PhoneId? { try @phone_ids.get(name) }
 
 // Returns every tower in the same area as this one, including itself.
-pub fn Network.area_of(self, tower: TowerId) -> [TowerId] { @areas[@towers[tower].area] }
+pub fn Network.area_of(self, tower: TowerId) -> [TowerId] {
+  claim every other: TowerId { result.has(other) == @share_an_area(tower, other) }
+  claim result.all_distinct(each => each)
+
+  @areas[@towers[tower].area]
+}
 
 // The network as its file describes it.
 pub data Plan is Json {

@@ -30,7 +30,20 @@ pub type GiveUp = no_answer | overload
 pub type Step = carry_on | widened(Stage) | gave_up(GiveUp)
 
 // Each stage includes the narrower one's towers, since the phone may have missed a page or moved.
+pub spec fn reaches(net: Network, last_tower: TowerId, stage: Stage, tower: TowerId) -> Bool {
+  match stage {
+    :last_tower => tower == last_tower
+    :neighbors => tower == last_tower or net.is_neighbor(tower, last_tower)
+    :area => tower == last_tower
+      or net.is_neighbor(tower, last_tower)
+      or net.share_an_area(last_tower, tower)
+  }
+}
+
 fn towers_to_ask(net: Network, last_tower: TowerId, stage: Stage) -> List<TowerId> {
+  claim every tower: TowerId { result.has(tower) == reaches(net, last_tower, stage, tower) }
+  claim result.all_distinct(tower => tower)
+
   var towers: List<TowerId> = [last_tower]
   if stage is not :last_tower { towers.extend(net.towers[last_tower].neighbors) }
   if stage is :area {
@@ -53,6 +66,8 @@ pub type Search {
   pub readonly answer_by: Int = 0,       // when the latest page that was sent times out
   pub readonly held_since: Int? = none,  // when this attempt began to wait for a full tower
 }
+  // No tower is asked twice in one attempt.
+  claim @unsent.all_distinct(tower => tower)
 
 pub fn Search.new(
   serial: Int,
@@ -104,6 +119,13 @@ pub fn Search.check_timers(edit self, net: Network, now: Int) -> Step {
   }
 
   claim result is :widened(_) or self == old self
+
+  // A wider attempt has yet to ask each tower that it reaches, and no other.
+  claim if result is :widened(stage) {
+    every tower: TowerId {
+      @unsent.has(tower) == reaches(net, @last_tower, stage, tower)
+    }
+  }
 
   // Even a search that's out of patience waits for an answer to the pages that it got out.
   if now < @answer_by { return :carry_on }
