@@ -18,40 +18,63 @@ pub type Pager {
   pub readonly net: read Network,
   pub readonly now: Int = 0,  // the first moment whose slots are still open
   pub readonly searches: Map<PhoneId, Search> = Map(),
-  last_answers: Map<PhoneId, TowerId> = Map(),
+  pub readonly last_answers: Map<PhoneId, TowerId> = Map(),
   searches_started: Int = 0,
   agenda: Agenda,
 }
-  claim every phone, search in @searches { search.phone == phone }
+  claim every phone, search in @searches {
+    search.phone == phone and search.serial < @searches_started
+  }
   // Time never goes back, so a moment's slots can't be filled twice.
   claim every method { @now >= old @now }
+  // Only these three change a search, and each has claims about what it reports.
+  claim every pub method except [handle, run_moment, stop] { @searches == old @searches }
+  // Only an answer changes where a phone was last heard from.
+  claim every pub method except [handle] { @last_answers == old @last_answers }
 
 pub fn Pager.new(net: Network) -> Pager { Pager { net, agenda: Agenda.new() } }
 
 // An event counts before the timers and the pages of the present moment.
 pub fn Pager.handle(edit self, event: Event) -> Report {
-  // An arrival shares the phone's search if there is one, and leaves its attempt as it is.
-  claim if event is :arrival(phone, priority) {
-    @searches.get(phone) is some(search) and match (old @searches).get(phone) {
-      some(was) => search.priority.rank == max(was.priority.rank, priority.rank)
-        and search.arrivals == was.arrivals + 1
-        and search.stage == was.stage
-        and search.unsent == was.unsent
-        and search.answer_by == was.answer_by
-      none => search.priority == priority and search.arrivals == 1 and search.stage is :last_tower
-    }
+  claim result.phone == event.phone() and result.moment == @now and @now == old @now
+
+  // An arrival shares the phone's search if there is one, and reports that search's priority.
+  claim if event is :arrival(phone, priority) and (old @searches).get(phone) is some(was) {
+    @searches.get(phone) is some(search)
+      and search.is_joined(was, priority, @now)
+      and result.news == :joined(search.priority)
   }
 
-  // An answer ends the search, and says so.
-  claim if event is :answer(phone, _) {
-    not @searches.has(phone) and (result.news is :ended(_)) == (old @searches).has(phone)
+  // Otherwise it starts the newest search, which asks just the tower that last heard the phone.
+  claim if event is :arrival(phone, priority) and not (old @searches).has(phone) {
+    @searches.get(phone) is some(search)
+      and result.news == :started(priority)
+      and (search.priority, search.arrivals, search.started) == (priority, 1, @now)
+      and (every _, other in old @searches { other.serial < search.serial })
+      and search.last_tower == (@last_answers.get(phone) else @net.phones[phone].first_tower)
+      and search.stage is :last_tower
+      and search.unsent == [search.last_tower]
+      and search.held_since is none
+  }
+
+  // An answer ends the search, and says so. If there was none, it reports no end.
+  claim if event is :answer(phone, tower) {
+    not @searches.has(phone) and match (old @searches).get(phone) {
+      some(was) => result.news.is_end_of(was, :found(tower), @now)
+      none => result.news == :seen(tower)
+    }
   }
 
   claim every other: PhoneId {
     other == event.phone() or @searches.get(other) == (old @searches).get(other)
   }
 
-  claim result.news is not :paged(_)
+  claim every phone: PhoneId {
+    @last_answers.get(phone) == match event {
+      :answer(from, tower) if from == phone => tower
+      else => (old @last_answers).get(phone)
+    }
+  }
 
   match event {
     :arrival(phone, priority) => @arrive(phone, priority)
@@ -92,7 +115,15 @@ pub fn Pager.skip_to(edit self, moment: Int) { @now = max(@now, moment) }
 
 // Ends every search, oldest first.
 pub fn Pager.stop(edit self) -> List<Report> {
-  claim @searches.is_empty() and result.size == (old @searches).size
+  claim @searches.is_empty()
+
+  // Each search's end is reported once, and nothing else is.
+  claim every phone, _ in old @searches { result.count(report => report.phone == phone) == 1 }
+  claim every report in result {
+    report.moment == @now
+      and (old @searches).get(report.phone) is some(was)
+      and report.news.is_end_of(was, :stopped, @now)
+  }
 
   open = @searches.values().sorted_by(search => search.serial)
   @searches.clear()

@@ -15,6 +15,15 @@ pub type News =
 pub data Ending { cause: Cause, priority: Priority, arrivals: Int, duration: Int }
 pub type Cause = found(TowerId) | gave_up(GiveUp) | stopped
 
+// The news is of this search's end, and has its priority, its arrivals and how long it took.
+pub spec fn News.is_end_of(self, search: Search, cause: Cause, now: Int) -> Bool {
+  self is :ended(ending)
+    and ending.cause == cause
+    and ending.priority == search.priority
+    and ending.arrivals == search.arrivals
+    and ending.duration == now - search.started
+}
+
 pub fn ended(search: Search, cause: Cause, now: Int) -> Report {
   duration = now - search.started
   ending = Ending { cause, priority: search.priority, arrivals: search.arrivals, duration }

@@ -79,10 +79,26 @@ pub fn Search.new(
   Search { serial, phone, last_tower, started: now, priority, unsent: [last_tower] }
 }
 
+// What never changes in a search.
+pub spec fn Search.origin(self) -> (Int, PhoneId, TowerId, Int) {
+  (@serial, @phone, @last_tower, @started)
+}
+
+// This is `was` with one more arrival, at the higher priority, and with its attempt as it was. Its
+// patience starts again for a call or a higher priority.
+pub spec fn Search.is_joined(self, was: Search, priority: Priority, now: Int) -> Bool {
+  is_renewed =
+    was.held_since is not none and (priority is :voice or priority.rank > was.priority.rank)
+  @priority.rank == max(was.priority.rank, priority.rank)
+    and @arrivals == was.arrivals + 1
+    and @origin() == was.origin()
+    and (@stage, @unsent, @answer_by) == (was.stage, was.unsent, was.answer_by)
+    and @held_since == if is_renewed { now } else { was.held_since }
+}
+
 // Adds another arrival to the search, which carries on from where it is.
 pub fn Search.join(edit self, priority: Priority, now: Int) {
-  claim @priority.rank == max((old @priority).rank, priority.rank)
-  claim @arrivals == old @arrivals + 1
+  claim @is_joined(old self, priority, now)
 
   // A call always gets its full patience. More data of the same kind gets none, or a steady trickle
   // of it would never give up.
