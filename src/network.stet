@@ -34,6 +34,7 @@ pub fn Listening.includes(self, moment: Int) -> Bool { moment.floor_mod(@cycle) 
 pub fn Listening.next(self, from: Int) -> Int {
   claim from <= result < from + @cycle
   claim result.floor_mod(@cycle) == @offset
+  claim every moment in from..result { moment.floor_mod(@cycle) != @offset }
 
   from + (@offset - from).floor_mod(@cycle)
 }

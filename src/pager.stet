@@ -2,9 +2,10 @@
 // each event, and says when a moment has come.
 import ./agenda { Agenda }
 import ./network { Network, PhoneId, TowerId }
+import ./passes { Searches, may_become, reports_end }
 import ./reports { Report }
-import ./search { Priority, Search, Stage }
-import ./slots { Slots, capacity, is_listening }
+import ./search { Priority, Search }
+import ./slots { capacity, is_listening }
 
 pub type Event = arrival(PhoneId, Priority) | answer(PhoneId, TowerId)
 
@@ -17,7 +18,7 @@ spec fn Event.phone(self) -> PhoneId {
 pub type Pager {
   pub readonly net: read Network,
   pub readonly now: Int = 0,  // the first moment whose slots are still open
-  pub readonly searches: Map<PhoneId, Search> = Map(),
+  pub readonly searches: Searches = Map(),
   pub readonly last_answers: Map<PhoneId, TowerId> = Map(),
   searches_started: Int = 0,
   agenda: Agenda,
@@ -25,6 +26,12 @@ pub type Pager {
   claim every phone, search in @searches {
     search.phone == phone and search.serial < @searches_started
   }
+  // The agenda has every search and nothing else, and none has work before it's due.
+  claim every phone, _ in @agenda.due { @searches.has(phone) }
+  claim every phone, search in @searches {
+    @agenda.due.get(phone) is some(due) and search.is_idle(@net, @now, due)
+  }
+
   // Time never goes back, so a moment's slots can't be filled twice.
   claim every method { @now >= old @now }
   // Only these three change a search, and each has claims about what it reports.
@@ -107,11 +114,22 @@ fn Pager.answer(edit self, phone: PhoneId, tower: TowerId) -> Report {
 }
 
 // Returns the next moment that has work in it, or none if there are no searches.
-pub fn Pager.next_due(self) -> Int? { max(try @agenda.first_moment(), @now) }
+pub fn Pager.next_due(self) -> Int? {
+  claim (result is none) == @searches.is_empty()
+  claim if result is some(due) {
+    due >= @now and every _, search in @searches { search.is_idle(@net, @now, due) }
+  }
+
+  max(try @agenda.first_moment(), @now)
+}
 
 // Moves on to `moment`, unless that has passed. The slots in between go unused, so a page that was
 // due in one waits for its phone's next listening moment.
-pub fn Pager.skip_to(edit self, moment: Int) { @now = max(@now, moment) }
+pub fn Pager.skip_to(edit self, moment: Int) {
+  claim @now == max(old @now, moment)
+
+  @now = max(@now, moment)
+}
 
 // Ends every search, oldest first.
 pub fn Pager.stop(edit self) -> List<Report> {
@@ -129,17 +147,6 @@ pub fn Pager.stop(edit self) -> List<Report> {
   @searches.clear()
   @agenda = Agenda.new()
   open.map(search => reports.ended(search, :stopped, @now))
-}
-
-spec fn may_become(was: Search, search: Search, now: Int) -> Bool {
-  search.priority == was.priority
-    and search.arrivals == was.arrivals
-    and (search.stage == was.stage
-      or was.has_timed_out(now) and Int(search.stage) == Int(was.stage) + 1)
-}
-
-spec fn reports_end(told: [Report], phone: PhoneId) -> Bool {
-  any report in told { report.phone == phone and report.news is :ended(_) }
 }
 
 // Runs the present moment's timers, fills its slots, and moves on to the next moment.
@@ -171,72 +178,25 @@ pub fn Pager.run_moment(edit self) -> List<Report> {
 
   // This is the order in which they get slots: the highest priority, and then the oldest search.
   due.sort_by(phone => (-@searches[phone].priority.rank, @searches[phone].serial))
-  changes = @check_timers(due)
+  changes = passes.check_timers(edit @searches, due, @net, @now)
   due.retain(phone => @searches.has(phone))
-  pages = @send_pages(due)
+  pages = passes.send_pages(edit @searches, due, @net, @now)
 
   @now += 1
-  for phone in due { @agenda.set(phone, @searches[phone].next_due(@net, @now)) }
-
+  reschedule(edit @agenda, @searches, due, @net, @now)
   changes + pages
 }
 
-fn Pager.check_timers(edit self, phones: [PhoneId]) -> List<Report> {
-  claim every report in result { report.moment == @now and report.news is not :paged(_) }
-  claim every phone, search in @searches {
-    (old @searches).get(phone) is some(was) and may_become(was, search, @now)
+fn reschedule(edit agenda: Agenda, searches: Searches, phones: [PhoneId], net: Network, now: Int) {
+  claim every phone in phones {
+    agenda.due.get(phone) is some(due)
+      and searches.get(phone) is some(search)
+      and search.is_idle(net, now, due)
   }
 
-  claim every phone, _ in old @searches { @searches.has(phone) or reports_end(result, phone) }
-
-  var changes = List<Report>()
-  for phone in phones {
-    invariant every other, search in @searches {
-      (old @searches).get(other) is some(was)
-        and may_become(was, search, @now)
-        and (search == was or not search.unsent.is_empty() and search.stage != was.stage)
-    }
-
-    match @searches[phone].check_timers(@net, @now) {
-      :carry_on => {}
-      :widened(stage) => changes.push(Report { moment: @now, phone, news: :widened(stage) })
-      :gave_up(reason) => {
-        changes.push(reports.ended(@searches[phone], :gave_up(reason), @now))
-        @searches.swap_remove(phone)
-      }
-    }
+  claim every other: PhoneId {
+    phones.has(other) or agenda.due.get(other) == (old agenda).due.get(other)
   }
 
-  changes
-}
-
-fn Pager.send_pages(edit self, phones: [PhoneId]) -> List<Report> {
-  claim every report in result {
-    report.moment == @now and @searches.has(report.phone) and is_listening(@net, report.phone, @now)
-  }
-
-  claim every tower: TowerId {
-    result.count(report => report.news == :paged(tower)) <= capacity(@net, tower)
-  }
-
-  claim every phone: PhoneId {
-    progress(@searches.get(phone)) == progress((old @searches).get(phone))
-  }
-
-  var slots = Slots.new(@net, @now)
-  for phone in phones {
-    invariant every page in slots.pages { @searches.has(page.phone) }
-    invariant every other: PhoneId {
-      progress(@searches.get(other)) == progress((old @searches).get(other))
-    }
-
-    @searches[phone].send_pages(edit slots)
-  }
-
-  slots.pages.map(page => Report { moment: @now, phone: page.phone, news: :paged(page.tower) })
-}
-
-// The parts of a search that sending its pages leaves alone.
-spec fn progress(search: Search?) -> (Priority, Int, Stage)? {
-  if search is some(it) { (it.priority, it.arrivals, it.stage) } else { none }
+  for phone in phones { agenda.set(phone, searches[phone].next_due(net, now)) }
 }

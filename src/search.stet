@@ -1,6 +1,6 @@
 // The search for one phone: which towers it asks, and when it widens or gives up.
 import ./network { Network, Patience, PhoneId, TowerId }
-import ./slots { Page, Slots }
+import ./slots { Page, Slots, is_listening }
 
 pub table Priority | rank: Int {
   background       | 1
@@ -122,16 +122,42 @@ pub spec fn Search.has_timed_out(self, now: Int) -> Bool {
   @unsent.is_empty() and now >= @answer_by
 }
 
+// This attempt hasn't yet waited at a full tower for as long as its priority allows.
+pub spec fn Search.is_patient(self, net: Network, now: Int) -> Bool {
+  if @held_since is some(since) {
+    now - since < patience_for(net.timing.patience, @priority)
+  } else {
+    true
+  }
+}
+
+pub spec fn Search.widens(self, now: Int) -> Bool { @has_timed_out(now) and @stage is not :area }
+
+pub spec fn Search.gives_up(self, net: Network, now: Int) -> GiveUp? {
+  if @has_timed_out(now) and @stage is :area { return :no_answer }
+  is_stuck = not @unsent.is_empty() and not @is_patient(net, now)
+  if is_stuck and now >= @answer_by { :overload } else { none }
+}
+
+pub spec fn Search.wants_slots(self, net: Network, now: Int) -> Bool {
+  not @unsent.is_empty() and is_listening(net, @phone, now) and @is_patient(net, now)
+}
+
+pub spec fn Search.has_work(self, net: Network, now: Int) -> Bool {
+  @widens(now) or @gives_up(net, now) is not none or @wants_slots(net, now)
+}
+
+pub spec fn Search.is_idle(self, net: Network, from: Int, until: Int) -> Bool {
+  every moment in from..until { not @has_work(net, moment) }
+}
+
 // Widens the search if its attempt has timed out, or says that it's time to give up.
 pub fn Search.check_timers(edit self, net: Network, now: Int) -> Step {
   claim match result {
     :widened(stage) =>
-      (old self).has_timed_out(now) and @stage == stage and Int(stage) == Int(old @stage) + 1
-    :gave_up(:no_answer) => @has_timed_out(now) and @stage is :area
-    :gave_up(:overload) => @held_since is some(since)
-      and now >= @answer_by
-      and now - since >= patience_for(net.timing.patience, @priority)
-    :carry_on => not @has_timed_out(now)
+      (old self).widens(now) and @stage == stage and Int(stage) == Int(old @stage) + 1
+    :gave_up(reason) => @gives_up(net, now) == reason
+    :carry_on => not @widens(now) and @gives_up(net, now) is none
   }
 
   claim result is :widened(_) or self == old self
@@ -197,7 +223,7 @@ pub fn Search.send_pages(edit self, edit slots: Slots) {
 
 // Returns the first moment, from `from` on, at which the search has a page to send or a timer due.
 pub fn Search.next_due(self, net: Network, from: Int) -> Int {
-  claim result >= from
+  claim result >= from and @is_idle(net, from, result) and @has_work(net, result)
 
   if @unsent.is_empty() { return max(from, @answer_by) }
   listens = net.phones[@phone].listening.next(from)
