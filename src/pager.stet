@@ -2,8 +2,8 @@
 // each event, and says when a moment has come.
 import ./agenda { Agenda }
 import ./network { Network, PhoneId, TowerId }
-import ./passes { Searches, may_become, reports_end }
-import ./reports { Report }
+import ./passes { Searches, is_timer_news }
+import ./reports { Report, ends_in, widenings_in }
 import ./search { Priority, Search }
 import ./slots { capacity, is_listening }
 
@@ -166,13 +166,29 @@ pub fn Pager.run_moment(edit self) -> List<Report> {
     result.count(report => report.news == :paged(tower)) <= capacity(@net, tower)
   }
 
-  // No search starts here, and one widens only if its attempt had timed out.
-  claim every phone, search in @searches {
-    (old @searches).get(phone) is some(was) and may_become(was, search, old @now)
+  // No search starts here. One ends just when it's time to give up, and that's reported once.
+  claim every phone, _ in @searches { (old @searches).has(phone) }
+  claim every phone, was in old @searches {
+    @searches.has(phone) == (was.gives_up(@net, old @now) is none)
   }
 
-  // No search disappears without a report.
-  claim every phone, _ in old @searches { @searches.has(phone) or reports_end(result, phone) }
+  claim every phone: PhoneId {
+    ends_in(result, phone) == Int((old @searches).has(phone) and not @searches.has(phone))
+  }
+
+  // A search widens by one stage just when its attempt has timed out, and that's reported once.
+  claim every phone, search in @searches {
+    (old @searches).get(phone) is some(was)
+      and search.is_same_search(was)
+      and Int(search.stage) == Int(was.stage) + Int(was.widens(old @now))
+      and widenings_in(result, phone) == Int(was.widens(old @now))
+  }
+
+  // Nothing but pages and those two is reported, and each has its search's stage or totals.
+  claim every report in result {
+    (old @searches).get(report.phone) is some(was)
+      and (report.news is :paged(_) or is_timer_news(report.news, was, @net, old @now))
+  }
 
   var due = @agenda.take_due(@now)
 

@@ -24,6 +24,14 @@ pub spec fn News.is_end_of(self, search: Search, cause: Cause, now: Int) -> Bool
     and ending.duration == now - search.started
 }
 
+pub spec fn ends_in(told: [Report], phone: PhoneId) -> Int {
+  told.count(report => report.phone == phone and report.news is :ended(_))
+}
+
+pub spec fn widenings_in(told: [Report], phone: PhoneId) -> Int {
+  told.count(report => report.phone == phone and report.news is :widened(_))
+}
+
 pub fn ended(search: Search, cause: Cause, now: Int) -> Report {
   duration = now - search.started
   ending = Ending { cause, priority: search.priority, arrivals: search.arrivals, duration }

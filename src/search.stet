@@ -151,23 +151,31 @@ pub spec fn Search.is_idle(self, net: Network, from: Int, until: Int) -> Bool {
   every moment in from..until { not @has_work(net, moment) }
 }
 
+// What the timers and the pages leave alone.
+pub spec fn Search.is_same_search(self, was: Search) -> Bool {
+  @origin() == was.origin() and @priority == was.priority and @arrivals == was.arrivals
+}
+
+// This is `was` one stage wider. It has yet to ask each tower that the stage reaches, and no other.
+pub spec fn Search.is_widened(self, was: Search, net: Network) -> Bool {
+  @is_same_search(was)
+    and Int(@stage) == Int(was.stage) + 1
+    and (every tower: TowerId {
+      @unsent.has(tower) == reaches(net, @last_tower, @stage, tower)
+    })
+    and @answer_by == was.answer_by
+    and @held_since is none
+}
+
 // Widens the search if its attempt has timed out, or says that it's time to give up.
 pub fn Search.check_timers(edit self, net: Network, now: Int) -> Step {
   claim match result {
-    :widened(stage) =>
-      (old self).widens(now) and @stage == stage and Int(stage) == Int(old @stage) + 1
+    :widened(stage) => (old self).widens(now) and @is_widened(old self, net) and @stage == stage
     :gave_up(reason) => @gives_up(net, now) == reason
     :carry_on => not @widens(now) and @gives_up(net, now) is none
   }
 
   claim result is :widened(_) or self == old self
-
-  // A wider attempt has yet to ask each tower that it reaches, and no other.
-  claim if result is :widened(stage) {
-    every tower: TowerId {
-      @unsent.has(tower) == reaches(net, @last_tower, stage, tower)
-    }
-  }
 
   // Even a search that's out of patience waits for an answer to the pages that it got out.
   if now < @answer_by { return :carry_on }
