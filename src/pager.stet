@@ -3,7 +3,7 @@
 import ./agenda { Agenda }
 import ./network { Network, PhoneId, TowerId }
 import ./passes { Searches, is_timer_news }
-import ./reports { Report, ends_in, widenings_in }
+import ./reports { Report, ends_in, pages_at, pages_in, widenings_in }
 import ./search { Priority, Search }
 import ./slots { capacity, is_listening }
 
@@ -184,7 +184,39 @@ pub fn Pager.run_moment(edit self) -> List<Report> {
       and widenings_in(result, phone) == Int(was.widens(old @now))
   }
 
-  // Nothing but pages and those two is reported, and each has its search's stage or totals.
+  // Each page that an attempt has is either reported, once, or still unsent. No other is reported.
+  claim every phone, search in @searches {
+    (old @searches).get(phone) is some(was) and every tower: TowerId {
+      pages_at(result, phone, tower) + Int(search.unsent.has(tower))
+        == Int(was.has_page_for(@net, old @now, tower))
+    }
+  }
+
+  // The timeout counts from the last page that was reported.
+  claim every phone, search in @searches {
+    (old @searches).get(phone) is some(was)
+      and search.answer_by
+        == if pages_in(result, phone) > 0 {
+          old @now + @net.timing.answer_timeout
+        } else {
+          was.answer_by
+        }
+  }
+
+  // Patience counts from when an attempt is first turned away. Once it's over, no page is sent.
+  claim every phone, search in @searches {
+    (old @searches).get(phone) is some(was) and {
+      since = if was.widens(old @now) { none } else { was.held_since }
+      if was.may_send(@net, old @now) {
+        search.held_since
+          == if since is none and not search.unsent.is_empty() { old @now } else { since }
+      } else {
+        search.held_since == since and pages_in(result, phone) == 0
+      }
+    }
+  }
+
+  // Any other report is of a widening or an end, and has its search's stage or totals.
   claim every report in result {
     (old @searches).get(report.phone) is some(was)
       and (report.news is :paged(_) or is_timer_news(report.news, was, @net, old @now))

@@ -1,8 +1,8 @@
 // The two passes that a moment makes over the searches that are due: timers, and then pages.
 import ./network { Network, PhoneId, TowerId }
-import ./reports { News, Report, ends_in, widenings_in }
-import ./search { Priority, Search, Stage }
-import ./slots { Slots, capacity, is_listening }
+import ./reports { News, Report, ends_in, pages_at, pages_in, widenings_in }
+import ./search { Search }
+import ./slots { Page, Slots, booked_at, booked_for, capacity, is_listening }
 
 pub type Searches = Map<PhoneId, Search>
 
@@ -94,40 +94,76 @@ pub fn send_pages(
   net: Network,
   now: Int,
 ) -> List<Report> {
-  proved require is_filed(searches)
+  proved require is_filed(searches) and are_due(phones, searches, net, now)
 
-  claim is_filed(searches)
-  claim every phone: PhoneId {
-    phones.has(phone) or searches.get(phone) == (old searches).get(phone)
-  }
-
-  claim every report in result { report.news is :paged(_) }
   claim every report in result {
-    report.moment == now and searches.has(report.phone) and is_listening(net, report.phone, now)
+    report.news is :paged(_)
+      and report.moment == now
+      and searches.has(report.phone)
+      and is_listening(net, report.phone, now)
   }
 
   claim every tower: TowerId {
     result.count(report => report.news == :paged(tower)) <= capacity(net, tower)
   }
 
-  claim every phone: PhoneId {
-    progress(searches.get(phone)) == progress((old searches).get(phone))
+  claim every phone, _ in searches { (old searches).has(phone) }
+  claim every phone, was in old searches {
+    searches.get(phone) is some(search)
+      and search.is_after_pages(was, pages_in(result, phone), net, now)
+      and every tower: TowerId {
+        pages_at(result, phone, tower) + Int(search.unsent.has(tower)) == Int(was.unsent.has(tower))
+      }
   }
 
   var slots = Slots.new(net, now)
-  for phone in phones {
-    invariant every page in slots.pages { searches.has(page.phone) }
-    invariant every other: PhoneId {
-      progress(searches.get(other)) == progress((old searches).get(other))
+  for at, phone in phones {
+    invariant every page in slots.pages {
+      phones[..at].has(page.phone) and searches.has(page.phone)
     }
 
+    invariant every other: PhoneId {
+      if (old searches).get(other) is some(was) and phones[..at].has(other) {
+        searches.get(other) is some(search) and is_booked(search, was, slots.pages, net, now)
+      } else {
+        searches.get(other) == (old searches).get(other)
+      }
+    }
+
+    spec before = slots.pages
     searches[phone].send_pages(edit slots)
+    spec added = slots.pages[before.size..]
+    prove booked_for(before, phone) == 0
+      and every tower: TowerId { booked_at(before, phone, tower) == 0 }
+    prove booked_for(slots.pages, phone) == added.size
+    prove every other: PhoneId {
+      other == phone or booked_for(slots.pages, other) == booked_for(before, other)
+    }
+
+    prove every other: PhoneId {
+      every tower: TowerId {
+        other == phone or booked_at(slots.pages, other, tower) == booked_at(before, other, tower)
+      }
+    }
   }
 
-  slots.pages.map(page => Report { moment: now, phone: page.phone, news: :paged(page.tower) })
+  page_reports(slots.pages, now)
 }
 
-// The parts of a search that sending its pages leaves alone.
-spec fn progress(search: Search?) -> (Priority, Int, Stage, (Int, PhoneId, TowerId, Int))? {
-  if search is some(it) { (it.priority, it.arrivals, it.stage, it.origin()) } else { none }
+// The search is `was` after its turn at the slots, and the pages have just the ones that it sent.
+spec fn is_booked(search: Search, was: Search, pages: [Page], net: Network, now: Int) -> Bool {
+  search.is_after_pages(was, booked_for(pages, was.phone), net, now) and every tower: TowerId {
+    booked_at(pages, was.phone, tower) + Int(search.unsent.has(tower)) == Int(was.unsent.has(tower))
+  }
+}
+
+fn page_reports(pages: [Page], now: Int) -> List<Report> {
+  claim every phone: PhoneId { pages_in(result, phone) == booked_for(pages, phone) }
+  claim every phone: PhoneId {
+    every tower: TowerId {
+      pages_at(result, phone, tower) == booked_at(pages, phone, tower)
+    }
+  }
+
+  pages.map(page => Report { moment: now, phone: page.phone, news: :paged(page.tower) })
 }

@@ -32,6 +32,14 @@ pub spec fn widenings_in(told: [Report], phone: PhoneId) -> Int {
   told.count(report => report.phone == phone and report.news is :widened(_))
 }
 
+pub spec fn pages_in(told: [Report], phone: PhoneId) -> Int {
+  told.count(report => report.phone == phone and report.news is :paged(_))
+}
+
+pub spec fn pages_at(told: [Report], phone: PhoneId, tower: TowerId) -> Int {
+  told.count(report => report.phone == phone and report.news == :paged(tower))
+}
+
 pub fn ended(search: Search, cause: Cause, now: Int) -> Report {
   duration = now - search.started
   ending = Ending { cause, priority: search.priority, arrivals: search.arrivals, duration }

@@ -1,6 +1,6 @@
 // The search for one phone: which towers it asks, and when it widens or gives up.
 import ./network { Network, Patience, PhoneId, TowerId }
-import ./slots { Page, Slots, is_listening }
+import ./slots { Page, Slots, booked_at, capacity, is_listening, load }
 
 pub table Priority | rank: Int {
   background       | 1
@@ -151,6 +151,17 @@ pub spec fn Search.is_idle(self, net: Network, from: Int, until: Int) -> Bool {
   every moment in from..until { not @has_work(net, moment) }
 }
 
+// Once this moment's timers have run, the search has a page for this tower.
+pub spec fn Search.has_page_for(self, net: Network, now: Int, tower: TowerId) -> Bool {
+  if not @widens(now) { return @unsent.has(tower) }
+  reaches(net, @last_tower, if @stage is :last_tower { :neighbors } else { :area }, tower)
+}
+
+// Once this moment's timers have run, the search may send whatever pages it has.
+pub spec fn Search.may_send(self, net: Network, now: Int) -> Bool {
+  is_listening(net, @phone, now) and (@widens(now) or @is_patient(net, now))
+}
+
 // What the timers and the pages leave alone.
 pub spec fn Search.is_same_search(self, was: Search) -> Bool {
   @origin() == was.origin() and @priority == was.priority and @arrivals == was.arrivals
@@ -194,30 +205,56 @@ pub fn Search.check_timers(edit self, net: Network, now: Int) -> Step {
   :widened(@stage)
 }
 
+// This is `was` after a moment's slots, in which this many of its pages were sent. Each page
+// restarts the timeout, and the first one that's turned away starts the patience.
+pub spec fn Search.is_after_pages(self, was: Search, sent: Int, net: Network, now: Int) -> Bool {
+  is_crowded_out = was.wants_slots(net, now) and not @unsent.is_empty()
+  @is_same_search(was)
+    and @stage == was.stage
+    and (was.wants_slots(net, now) or sent == 0 and self == was)
+    and @answer_by == (if sent > 0 { now + net.timing.answer_timeout } else { was.answer_by })
+    and @held_since == if is_crowded_out and was.held_since is none { now } else { was.held_since }
+}
+
 // Books the pages that fit, if the phone is listening. The rest wait for its next listening moment.
 pub fn Search.send_pages(edit self, edit slots: Slots) {
-  claim every page in slots.pages {
-    (old slots.pages).has(page) or page.phone == @phone and (old @unsent).has(page.tower)
+  claim @is_after_pages(
+    old self,
+    slots.pages.size - (old slots.pages).size,
+    slots.net,
+    slots.moment,
+  )
+
+  // A tower is struck off just when it has room, and then it carries the page, once.
+  claim every tower: TowerId {
+    is_sent = (old self).wants_slots(slots.net, slots.moment)
+      and (old @unsent).has(tower)
+      and load(old slots.pages, tower) < capacity(slots.net, tower)
+    @unsent.has(tower) == ((old @unsent).has(tower) and not is_sent)
+      and load(slots.pages, tower) == load(old slots.pages, tower) + Int(is_sent)
+      and booked_at(slots.pages, @phone, tower)
+        == booked_at(old slots.pages, @phone, tower) + Int(is_sent)
   }
 
-  // A tower is struck off only once it has carried the page, and each page restarts the timeout.
-  claim every tower in old @unsent {
-    @unsent.has(tower) or slots.pages.has(Page { phone: @phone, tower })
-  }
-
-  claim @answer_by
-    == if slots.pages.size > (old slots.pages).size {
-      slots.moment + slots.net.timing.answer_timeout
-    } else {
-      old @answer_by
-    }
+  claim slots.pages == old slots.pages + slots.pages[(old slots.pages).size..]
+  claim every page in slots.pages[(old slots.pages).size..] { page.phone == @phone }
 
   now = slots.moment
   if not slots.net.phones[@phone].listening.includes(now) { return }
   if @is_out_of_patience(slots.net, now) { return }
 
   var crowded_out = List<TowerId>()
-  for tower in @unsent {
+  for at, tower in @unsent {
+    invariant crowded_out.all_distinct(each => each)
+    invariant every each: TowerId {
+      is_done = @unsent[..at].has(each)
+      has_room = load(old slots.pages, each) < capacity(slots.net, each)
+      crowded_out.has(each) == (is_done and not has_room)
+        and load(slots.pages, each) == load(old slots.pages, each) + Int(is_done and has_room)
+        and booked_at(slots.pages, @phone, each)
+          == booked_at(old slots.pages, @phone, each) + Int(is_done and has_room)
+    }
+
     if slots.book(Page { phone: @phone, tower }) {
       @answer_by = now + slots.net.timing.answer_timeout
     } else {

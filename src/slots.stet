@@ -11,6 +11,14 @@ pub spec fn is_listening(net: Network, phone: PhoneId, moment: Int) -> Bool {
 
 pub spec fn load(pages: [Page], tower: TowerId) -> Int { pages.count(page => page.tower == tower) }
 
+pub spec fn booked_for(pages: [Page], phone: PhoneId) -> Int {
+  pages.count(page => page.phone == phone)
+}
+
+pub spec fn booked_at(pages: [Page], phone: PhoneId, tower: TowerId) -> Int {
+  pages.count(page => page.phone == phone and page.tower == tower)
+}
+
 pub spec fn capacity(net: Network, tower: TowerId) -> Int {
   if net.towers.get(Int(tower)) is some(known) { known.capacity } else { 0 }
 }
