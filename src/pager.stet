@@ -2,7 +2,7 @@
 // each event, and says when a moment has come.
 import ./agenda { Agenda }
 import ./network { Network, PhoneId, TowerId }
-import ./passes { Searches, is_timer_news }
+import ./passes { Searches, comes_first, is_timer_news }
 import ./reports { Report, ends_in, pages_at, pages_in, widenings_in }
 import ./search { Priority, Search }
 import ./slots { capacity, is_listening }
@@ -216,6 +216,29 @@ pub fn Pager.run_moment(edit self) -> List<Report> {
     }
   }
 
+  // A page that could be sent is left only if its tower is full, of pages that go before it.
+  claim every phone, search in @searches {
+    if (old @searches).get(phone) is some(was) and was.may_send(@net, old @now) {
+      every tower in search.unsent {
+        result.count(report => report.news == :paged(tower)) == capacity(@net, tower)
+          and every report in result {
+            if report.news == :paged(tower) { comes_first(@searches, report.phone, phone) }
+          }
+      }
+    }
+  }
+
+  // So data never takes a slot that a voice call could have used.
+  claim every report in result {
+    if report.news is :paged(tower) and @searches.get(report.phone)?.priority != :voice {
+      every _, call in @searches {
+        not (call.priority is :voice
+          and call.wants_slots(@net, old @now)
+          and call.unsent.has(tower))
+      }
+    }
+  }
+
   // Any other report is of a widening or an end, and has its search's stage or totals.
   claim every report in result {
     (old @searches).get(report.phone) is some(was)
@@ -223,15 +246,23 @@ pub fn Pager.run_moment(edit self) -> List<Report> {
   }
 
   var due = @agenda.take_due(@now)
-
-  // This is the order in which they get slots: the highest priority, and then the oldest search.
-  due.sort_by(phone => (-@searches[phone].priority.rank, @searches[phone].serial))
+  passes.put_in_order(edit due, @searches)
   changes = passes.check_timers(edit @searches, due, @net, @now)
+  spec sorted = due
   due.retain(phone => @searches.has(phone))
+  proof passes.order_is_kept(sorted, due, old @searches, @searches)
+  spec timed = @searches
   pages = passes.send_pages(edit @searches, due, @net, @now)
+  prove every phone, search in @searches {
+    (old @searches).get(phone) is some(was)
+      and timed.get(phone) is some(it)
+      and (search.unsent.is_empty() or was.may_send(@net, @now) == it.wants_slots(@net, @now))
+      and (not search.wants_slots(@net, @now) or was.may_send(@net, @now))
+  }
 
   @now += 1
   reschedule(edit @agenda, @searches, due, @net, @now)
+  proof reports.counts_add_up(changes, pages)
   changes + pages
 }
 

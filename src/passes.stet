@@ -2,7 +2,7 @@
 import ./network { Network, PhoneId, TowerId }
 import ./reports { News, Report, ends_in, pages_at, pages_in, widenings_in }
 import ./search { Search }
-import ./slots { Page, Slots, booked_at, booked_for, capacity, is_listening }
+import ./slots { Page, Slots, booked_at, booked_for, capacity, is_listening, load }
 
 pub type Searches = Map<PhoneId, Search>
 
@@ -88,6 +88,37 @@ pub fn check_timers(
   changes
 }
 
+pub spec fn comes_first(searches: Searches, phone: PhoneId, other: PhoneId) -> Bool {
+  searches.get(phone) is some(first)
+    and searches.get(other) is some(second)
+    and first.goes_before(second)
+}
+
+spec fn are_in_order(phones: [PhoneId], searches: Searches) -> Bool {
+  every later in 0..phones.size {
+    every earlier in 0..later { comes_first(searches, phones[earlier], phones[later]) }
+  }
+}
+
+// This is the order in which they get slots: the highest priority, and then the oldest search.
+pub fn put_in_order(edit phones: List<PhoneId>, searches: Searches) {
+  proved require every phone in phones { searches.has(phone) }
+
+  claim is_permutation(phones, old phones) and are_in_order(phones, searches)
+
+  phones.sort_by(phone => (-searches[phone].priority.rank, searches[phone].serial))
+}
+
+// The searches that are left after the timers are still in order.
+pub proof fn order_is_kept(sorted: [PhoneId], left: [PhoneId], before: Searches, after: Searches) {
+  require are_in_order(sorted, before) and left == sorted.filter(phone => after.has(phone))
+  require every phone, search in after {
+    before.get(phone) is some(was) and search.is_same_search(was)
+  }
+
+  claim are_in_order(left, after)
+}
+
 pub fn send_pages(
   edit searches: Searches,
   phones: [PhoneId],
@@ -95,6 +126,7 @@ pub fn send_pages(
   now: Int,
 ) -> List<Report> {
   proved require is_filed(searches) and are_due(phones, searches, net, now)
+  proved require are_in_order(phones, searches)
 
   claim every report in result {
     report.news is :paged(_)
@@ -116,6 +148,17 @@ pub fn send_pages(
       }
   }
 
+  claim every phone, search in searches {
+    if (old searches).get(phone) is some(was) and was.wants_slots(net, now) {
+      every tower in search.unsent {
+        result.count(report => report.news == :paged(tower)) == capacity(net, tower)
+          and every report in result {
+            if report.news == :paged(tower) { comes_first(searches, report.phone, phone) }
+          }
+      }
+    }
+  }
+
   var slots = Slots.new(net, now)
   for at, phone in phones {
     invariant every page in slots.pages {
@@ -130,12 +173,28 @@ pub fn send_pages(
       }
     }
 
+    invariant every other in phones[..at] {
+      if searches.get(other) is some(search)
+          and (old searches).get(other) is some(was)
+          and was.wants_slots(net, now) {
+        every tower in search.unsent {
+          load(slots.pages, tower) == capacity(net, tower) and every page in slots.pages {
+            if page.tower == tower { comes_first(old searches, page.phone, other) }
+          }
+        }
+      }
+    }
+
+    prove every page in slots.pages { comes_first(old searches, page.phone, phone) }
     spec before = slots.pages
     searches[phone].send_pages(edit slots)
     spec added = slots.pages[before.size..]
     prove booked_for(before, phone) == 0
       and every tower: TowerId { booked_at(before, phone, tower) == 0 }
     prove booked_for(slots.pages, phone) == added.size
+    prove comes_first(old searches, phone, phone)
+    prove every page in added { load(added, page.tower) > 0 }
+    prove every page in added { load(before, page.tower) < capacity(net, page.tower) }
     prove every other: PhoneId {
       other == phone or booked_for(slots.pages, other) == booked_for(before, other)
     }

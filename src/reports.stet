@@ -40,6 +40,27 @@ pub spec fn pages_at(told: [Report], phone: PhoneId, tower: TowerId) -> Int {
   told.count(report => report.phone == phone and report.news == :paged(tower))
 }
 
+// When pages follow other reports, each count comes from just one of the two lists.
+pub proof fn counts_add_up(changes: [Report], pages: [Report]) {
+  require every report in changes { report.news is not :paged(_) }
+  require every report in pages { report.news is :paged(_) }
+
+  spec told = changes + pages
+  claim every phone: PhoneId { ends_in(told, phone) == ends_in(changes, phone) }
+  claim every phone: PhoneId { widenings_in(told, phone) == widenings_in(changes, phone) }
+  claim every phone: PhoneId { pages_in(told, phone) == pages_in(pages, phone) }
+  claim every phone: PhoneId {
+    every tower: TowerId {
+      pages_at(told, phone, tower) == pages_at(pages, phone, tower)
+    }
+  }
+
+  claim every tower: TowerId {
+    told.count(report => report.news == :paged(tower))
+      == pages.count(report => report.news == :paged(tower))
+  }
+}
+
 pub fn ended(search: Search, cause: Cause, now: Int) -> Report {
   duration = now - search.started
   ending = Ending { cause, priority: search.priority, arrivals: search.arrivals, duration }

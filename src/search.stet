@@ -21,6 +21,9 @@ pub proof fn voice_comes_first(patience: Patience) {
   claim Priority.background.rank < Priority.data.rank < Priority.voice.rank
   claim patience_for(patience, :background) < patience_for(patience, :data)
   claim patience_for(patience, :data) < patience_for(patience, :voice)
+  claim patience_for(patience, :background) == patience.background
+    and patience_for(patience, :data) == patience.data
+    and patience_for(patience, :voice) == patience.voice
 }
 
 // How far an attempt reaches.
@@ -129,6 +132,21 @@ pub spec fn Search.is_patient(self, net: Network, now: Int) -> Bool {
   } else {
     true
   }
+}
+
+// A lower priority that has been held up for at least as long is the first to stop asking for room.
+pub proof fn lower_stops_first(lower: Search, higher: Search, net: Network, now: Int) {
+  require lower.priority.rank < higher.priority.rank
+  require lower.held_since is some(earlier)
+    and higher.held_since is some(later)
+    and earlier <= later
+
+  claim if not higher.is_patient(net, now) { not lower.is_patient(net, now - 1) }
+}
+
+// It has a higher priority than the other, or the same one and didn't start later.
+pub spec fn Search.goes_before(self, other: Search) -> Bool {
+  @priority.rank > other.priority.rank or @priority == other.priority and @serial <= other.serial
 }
 
 pub spec fn Search.widens(self, now: Int) -> Bool { @has_timed_out(now) and @stage is not :area }
