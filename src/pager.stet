@@ -1,6 +1,7 @@
 // All the searches in progress. It has no clock and does no input or output: its caller passes on
 // each event, and says when a moment has come.
 import ./agenda { Agenda }
+import ./deadline { ends_by, is_current }
 import ./network { Network, PhoneId, TowerId }
 import ./passes { Searches, comes_first, is_timer_news }
 import ./reports { Report, ends_in, pages_at, pages_in, widenings_in }
@@ -26,6 +27,7 @@ pub type Pager {
   claim every phone, search in @searches {
     search.phone == phone and search.serial < @searches_started
   }
+  claim @now >= 0 and every _, search in @searches { is_current(search, @net, @now) }
   // The agenda has every search and nothing else, and none has work before it's due.
   claim every phone, _ in @agenda.due { @searches.has(phone) }
   claim every phone, search in @searches {
@@ -127,6 +129,15 @@ pub fn Pager.next_due(self) -> Int? {
 // due in one waits for its phone's next listening moment.
 pub fn Pager.skip_to(edit self, moment: Int) {
   claim @now == max(old @now, moment)
+
+  // A search's deadline stands, unless it had work in a moment that's skipped.
+  claim every _, search in @searches {
+    if search.is_idle(@net, old @now, @now) {
+      ends_by(search, @net, @now) <= ends_by(search, @net, old @now)
+    }
+  } by {
+    deadline.waiting_keeps_it(search, @net, old @now, @now)
+  }
 
   @now = max(@now, moment)
 }
@@ -239,6 +250,12 @@ pub fn Pager.run_moment(edit self) -> List<Report> {
     }
   }
 
+  // No search's deadline is put off.
+  claim every phone, search in @searches {
+    (old @searches).get(phone) is some(was)
+      and ends_by(search, @net, @now) <= ends_by(was, @net, old @now)
+  }
+
   // Any other report is of a widening or an end, and has its search's stage or totals.
   claim every report in result {
     (old @searches).get(report.phone) is some(was)
@@ -258,6 +275,14 @@ pub fn Pager.run_moment(edit self) -> List<Report> {
       and timed.get(phone) is some(it)
       and (search.unsent.is_empty() or was.may_send(@net, @now) == it.wants_slots(@net, @now))
       and (not search.wants_slots(@net, @now) or was.may_send(@net, @now))
+  }
+
+  prove every phone, search in @searches {
+    (old @searches).get(phone) is some(was)
+      and is_current(search, @net, @now + 1)
+      and ends_by(search, @net, @now + 1) <= ends_by(was, @net, @now)
+  } by {
+    deadline.a_moment_keeps_it((old @searches)[phone], timed[phone], search, @net, @now)
   }
 
   @now += 1

@@ -1,5 +1,6 @@
 // Runs a list of timed events as fast as it can. The same events always give the same output.
 import io
+import ./deadline { ends_by, longest_attempt }
 import ./events { Problem }
 import ./network { Network }
 import ./pager { Pager }
@@ -16,19 +17,78 @@ pub fn run(net: Network, take input: io.Reader) -> Int {
       print(pager.handle(event).line(net))
     })
 
-    while pager.next_due() is some(due) { run_until(edit pager, due + 1, print) }
+    finish(edit pager, print)
   })
 
   skipped
 }
 
+// Each search that's still open was open before, and its deadline hasn't been put off.
+spec fn keeps_deadlines(pager: Pager, before: Pager) -> Bool {
+  every phone, search in pager.searches {
+    before.searches.get(phone) is some(was)
+      and ends_by(search, pager.net, pager.now) <= ends_by(was, before.net, before.now)
+  }
+}
+
 // Runs each moment before `end` that has work in it.
 fn run_until(edit pager: Pager, end: Int, print: fn([u8]) fails io.Error) {
+  claim if succeeds {
+    pager.now == max((old pager).now, end) and keeps_deadlines(pager, old pager)
+  }
+
+  // With no more arrivals, no search lasts longer than three attempts can.
+  claim if succeeds {
+    every phone, was in (old pager).searches {
+      not pager.searches.has(phone) or end <= (old pager).now + 3 * longest_attempt(was, pager.net)
+    }
+  }
+
   while pager.next_due() is some(due) and due < end {
+    invariant (old pager).now <= pager.now <= max((old pager).now, end)
+    invariant keeps_deadlines(pager, old pager)
+
     pager.skip_to(due)
     told = pager.run_moment()
     print(reports.lines(pager.net, told))
   }
 
   pager.skip_to(end)
+  prove every _, search in pager.searches {
+    pager.now <= ends_by(search, pager.net, pager.now)
+  } by {
+    deadline.is_within_three_attempts(search, pager.net, pager.now)
+  }
+
+  prove every _, was in (old pager).searches {
+    ends_by(was, pager.net, (old pager).now)
+      <= (old pager).now + 3 * longest_attempt(was, pager.net)
+  } by {
+    deadline.is_within_three_attempts(was, pager.net, (old pager).now)
+  }
+}
+
+// Runs until every search has ended. A print may wait forever, so this can't claim to terminate,
+// but `decreases` proves that the loop itself does.
+fn finish(edit pager: Pager, print: fn([u8]) fails io.Error) {
+  claim if succeeds { pager.searches.is_empty() }
+
+  // Each of three attempts has three waits, and a Span is at most 10^9.
+  spec horizon = pager.now + 9_000_000_000
+  prove every _, search in pager.searches { ends_by(search, pager.net, pager.now) <= horizon } by {
+    deadline.is_within_three_attempts(search, pager.net, pager.now)
+  }
+
+  while pager.next_due() is some(due) {
+    invariant every _, search in pager.searches { ends_by(search, pager.net, pager.now) <= horizon }
+    decreases horizon - pager.now
+
+    prove every _, search in pager.searches {
+      pager.now <= ends_by(search, pager.net, pager.now)
+    } by {
+      deadline.is_within_three_attempts(search, pager.net, pager.now)
+    }
+
+    run_until(edit pager, due + 1, print)
+  }
 }
