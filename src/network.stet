@@ -50,6 +50,9 @@ pub type Network {
   tower_ids: Map<Text, TowerId> = Map(),
   phone_ids: Map<Text, PhoneId> = Map(),
 }
+  // A name leads to the tower or the phone that has it.
+  claim every name, id in @tower_ids { @towers.get(Int(id)) is some(tower) and tower.name == name }
+  claim every name, id in @phone_ids { @phones.get(Int(id)) is some(phone) and phone.name == name }
   // A tower lists each neighbor once, and isn't its own.
   claim every id: TowerId {
     if @towers.get(Int(id)) is some(tower) {
@@ -119,13 +122,54 @@ pub PlanError is Shown {
   }
 }
 
+// The id is that of a tower with this name.
+spec fn Network.is_named(self, id: TowerId, name: Text) -> Bool {
+  @towers.get(Int(id)) is some(tower) and tower.name == name
+}
+
+spec fn Network.has_tower(self, at: Int, plan: TowerPlan) -> Bool {
+  @towers.get(at) is some(tower)
+    and (tower.name, tower.area, tower.capacity) == (plan.name, plan.area, plan.capacity)
+}
+
+spec fn Network.has_phone(self, at: Int, plan: PhonePlan) -> Bool {
+  @phones.get(at) is some(phone)
+    and phone.name == plan.name
+    and (phone.listening.cycle, phone.listening.offset) == (plan.cycle, plan.offset)
+    and @is_named(phone.first_tower, plan.tower)
+}
+
 pub fn Network.new(plan: Plan) -> Network {
+  // The timings, capacities and listening moments that the pager keeps to are the plan's.
+  claim if succeeds {
+    result.timing == plan.timing
+      and result.towers.size == plan.towers.size
+      and result.phones.size == plan.phones.size
+      and (every at, tower in plan.towers { result.has_tower(at, tower) })
+      and every at, phone in plan.phones { result.has_phone(at, phone) }
+  }
+
   var network = Network { timing: plan.timing }
-  for tower in plan.towers { network.add_tower(tower) }
+  for done, tower in plan.towers {
+    invariant network.towers.size == done
+      and every at in 0..done { network.has_tower(at, plan.towers[at]) }
+
+    network.add_tower(tower)
+  }
 
   // A neighbor may come later in the file, so they're linked once every tower is there.
-  for tower in plan.towers { network.link_neighbors(tower) }
-  for phone in plan.phones { network.add_phone(phone) }
+  for tower in plan.towers {
+    invariant every at, each in plan.towers { network.has_tower(at, each) }
+
+    network.link_neighbors(tower)
+  }
+
+  for done, phone in plan.phones {
+    invariant network.phones.size == done
+      and every at in 0..done { network.has_phone(at, plan.phones[at]) }
+
+    network.add_phone(phone)
+  }
 
   network
 }

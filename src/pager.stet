@@ -41,7 +41,11 @@ pub type Pager {
   // Only an answer changes where a phone was last heard from.
   claim every pub method except [handle] { @last_answers == old @last_answers }
 
-pub fn Pager.new(net: Network) -> Pager { Pager { net, agenda: Agenda.new() } }
+pub fn Pager.new(net: Network) -> Pager {
+  claim result.now == 0 and result.searches.is_empty() and result.last_answers.is_empty()
+
+  Pager { net, agenda: Agenda.new() }
+}
 
 // An event counts before the timers and the pages of the present moment.
 pub fn Pager.handle(edit self, event: Event) -> Report {
