@@ -8,18 +8,30 @@ import ./reports
 
 // Returns how many lines were skipped.
 pub fn run(net: Network, take input: io.Reader) -> Int {
+  // No search is left open, even if reading fails.
+  claim if succeeds { finish returned _ }
+  claim finish returned _ or Pager.stop called or Pager.handle never called
+
   var pager = Pager.new(net), skipped = 0
   io.with_stdout(print => {
-    skipped = events.each_line(edit input, words => {
-      (moment, event) = events.parse_timed(net, words)
-      if moment < pager.now { fail Problem.out_of_order }
-      run_until(edit pager, moment, print)
-      print(pager.handle(event).line(net))
-    })
-
-    finish(edit pager, print)
+    skipped = play(edit pager, edit input, print) catch e {
+      print(reports.lines(net, pager.stop()))
+      fail e
+    }
   })
 
+  skipped
+}
+
+fn play(edit pager: Pager, edit input: io.Reader, print: fn([u8]) fails io.Error) -> Int {
+  skipped = events.each_line(edit input, words => {
+    (moment, event) = events.parse_timed(pager.net, words)
+    if moment < pager.now { fail Problem.out_of_order }
+    run_until(edit pager, moment, print)
+    print(pager.handle(event).line(pager.net))
+  })
+
+  finish(edit pager, print)
   skipped
 }
 
