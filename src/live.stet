@@ -58,6 +58,14 @@ fn read_events(net: Network) -> Int {
 }
 
 fn work(net: Network) {
+  // No moment is run early or late: it's always the one that the clock last showed.
+  claim before Pager.run_moment(running) {
+    last Timetable.present_moment returned shown and running.now == shown
+  }
+
+  // Unless printing fails, the searches that are left get their report.
+  claim if succeeds { Pager.stop called }
+
   moment_length = Duration.from_ms(net.timing.moment_ms)
   timetable = Timetable { start: Clock.monotonic(), moment_length }
   var pager = Pager.new(net), has_input = true

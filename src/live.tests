@@ -1,8 +1,10 @@
 // These tests run the real main on a simulated machine, where a moment of the sample takes 1 s.
 import tasks
-import server/scenarios { CommandResult, run_command, start_command }
+import unix { SignalKind }
+import server/scenarios { CommandResult, HostProcess, run_command, start_command }
 import ./main
 import ./samples { town_json }
+import ./search { Priority }
 
 fn with_worker(scene: fn()) {
   scenarios.run(main.main, autostart: false, files: [("town", town_json.bytes)], scene)
@@ -65,14 +67,78 @@ test "a signal ends each open search with a report, whether or not the input has
     worker.type_text("voice ed\ndata di\n")
     if each(true, false) { worker.close_input() }
     pause(2.5s)
-    worker.signal(:term)
-    expect worker.wait_for_exit(1s) == 143 and worker.stderr() == ""
+    (signal, exit_code) = each((SignalKind.hup, 129), (SignalKind.int, 130), (SignalKind.term, 143))
+    worker.signal(signal)
+    expect worker.wait_for_exit(1s) == exit_code and worker.stderr() == ""
 
     // Moment 2 has been run for di, so the first one that's still open is 3.
     expect worker.stdout().lines()[2..] == [
       "3 give_up ed stopped priority=voice arrivals=1 moments=3",
       "3 give_up di stopped priority=data arrivals=1 moments=3",
     ]
+  })
+}
+
+test "a search that's stopped while it waits ends in the present moment" with scenarios {
+  with_worker(() => {
+    worker = start_command("run town")
+    worker.type_text("voice ed\n")
+    pause(7.5s)
+    worker.signal(:term)
+    expect worker.wait_for_exit(1s) == 143
+    expect worker.stdout()
+      == "0 start ed voice\n7 give_up ed stopped priority=voice arrivals=1 moments=7\n"
+  })
+}
+
+type Who = ann | bob | cy | di
+type Action = call(Who, Priority) | answer_at_b(Who) | wait_a_moment
+type Actions = List<Action> where it.size <= 24
+
+fn moment_of(line: Str) -> Int {
+  line.cut(' ').0.to_int() else panic("a line has its moment first")
+}
+
+// Waits until partway through the next moment, which is `moment`, and expects only its lines.
+fn pass_a_moment(worker: HostProcess, moment: Int) {
+  seen = worker.stdout().size
+  pause(1s)
+  expect worker.stdout()[seen..].lines().all(line => moment_of(line) == moment)
+}
+
+test "events at any time go as in a replay, and each page is printed in its moment" (
+  actions: Actions,
+) with scenarios {
+  with_worker(() => {
+    worker = start_command("run town")
+    var now = 0, typed = List<Text>()
+    pause(200ms)
+    for action in actions + List.filled(45, Action.wait_a_moment) {
+      event = match action {
+        :call(who, priority) => "{priority.name} {who.name}\n"
+        :answer_at_b(who) => "answer {who.name} b\n"
+        :wait_a_moment => {
+          now += 1
+          pass_a_moment(worker, now)
+          continue
+        }
+      }
+
+      // The event gets one line, in this moment or the next, and no later moment is run yet.
+      seen = worker.stdout().size
+      worker.type_text(event)
+      pause(20ms)
+      printed = copy worker.stdout()[seen..]
+      moment = moment_of(printed)
+      expect moment == now or moment == now + 1
+      expect printed.lines()[1..].all(line => moment_of(line) == now)
+      typed.push("{moment} {event}")
+    }
+
+    worker.close_input()
+    expect worker.wait_for_exit(100ms) == 0
+    expect run_command("replay town -", input: typed.join(""))
+      == CommandResult { stdout: worker.stdout() }
   })
 }
 
