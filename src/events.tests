@@ -11,6 +11,7 @@ test "a bad line says what's wrong with it" {
     each("1", "1 voice", "1 fax ann", "1 answer ann", "1 data ann a")
   ) fails :not_an_event
   expect timed("1 voice a") fails :unknown_phone("a")
+  expect timed("1 answer a a") fails :unknown_phone("a")
   expect timed("1 answer ann bob") fails :unknown_tower("bob")
   expect timed(each("voice ann", "-1 voice ann", "1000000000000001 data ann")) fails :bad_moment
   expect timed("99999999999999999999999 data ann") fails :bad_moment

@@ -1,6 +1,9 @@
 // Compares the pager with a slow and plain model, on busy random networks. The model looks at every
 // search in every moment, and fills the slots tower by tower. It calls nothing of the pager's.
+import json
 import random
+import server/scenarios { run_command }
+import ./main
 import ./network { Name, Network, Patience, PhonePlan, Plan, Timing, TowerPlan }
 import ./pager { Pager }
 import ./search { Priority }
@@ -170,4 +173,39 @@ test "the pager agrees with the model, and every search ends" (seed: u32) { comp
 
 test "the same, for 500 fixed networks" {
   for seed in 0..500 { compare(seed) }
+}
+
+// Gives the model a random event, and returns its line of input.
+fn Model.random_line(edit self, edit rng: random.Rng, now: Int) -> Text {
+  index = rng.below(@plan.phones.size)
+  if rng.chance(0.8) {
+    level = rng.below(3)
+    @arrive(now, index, level)
+    return "{now} {priorities[level]} p{index}\n"
+  }
+
+  tower = "t{rng.below(@plan.towers.size)}"
+  @answer(now, index, tower)
+  "{now} answer p{index} {tower}\n"
+}
+
+// This covers what the proofs don't: the network's file, the lines of input and the printing.
+test "the whole replay command agrees with the model" (seed: u32) with scenarios {
+  var rng = random.new(seed)
+  plan = random_plan(edit rng)
+  var model = Model { plan }, input = ""
+  for now in 0..200 {
+    while now < 50 and rng.chance(0.6) { input.add(model.random_line(edit rng, now)) }
+    model.run_timers(now)
+    model.fill_slots(now)
+  }
+
+  file = json.encode(plan)
+  scenarios.run(main.main, autostart: false, files: [("net", file.bytes)], () => {
+    result = run_command("replay net -", input: input)
+    expect result.exit_code == 0 and result.stderr == ""
+    lines = result.stdout.lines().map(line => copy line)
+    expect lines.sorted() == model.lines.sorted()
+    expect lines.map(line => line.cut(' ').0.to_int() else -1).is_sorted()
+  })
 }

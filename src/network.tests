@@ -35,6 +35,12 @@ test "numbers are checked, and a misspelled field is refused" {
   expect problem("neighbors", "neighbours").contains("neighbours")
 }
 
+test "the timings default to those in README.md" {
+  patience = Patience { background: 200, data: 500, voice: 1500 }
+  expect parse(`{"towers": [], "phones": []}`).timing
+    == Timing { moment_ms: 10, answer_timeout: 20, patience }
+}
+
 test "the next listening moment may be the present one" {
   listening = Listening { cycle: 4, offset: 1 }
   expect [0, 1, 2, 5, 6].map(from => listening.next(from)) == [1, 1, 5, 5, 9]

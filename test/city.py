@@ -4,9 +4,11 @@ import collections
 import json
 import os
 import random
+import signal
 import subprocess
 
 SIDE, CAPACITY, TIMEOUT = 30, 2, 20
+BURST = 20_000
 PATIENCE = {"background": 200, "data": 500, "voice": 1500}
 RANK = list(PATIENCE).index
 STAGES = ["last_tower", "neighbors", "area"]
@@ -51,45 +53,90 @@ def run(*arguments):
         [os.environ["PROGRAM"], *arguments], check=True, stdout=subprocess.PIPE, text=True).stdout
 
 
-output = run("simulate", "city.json", "--moments", "400", "--rate", "500")
-searches, loads, present = {}, collections.Counter(), 0
-ends = collections.defaultdict(collections.Counter)
-arrivals = 0
-for line in output.splitlines():
-    moment, kind, name, detail, *totals = line.split()
-    now, phone, search = int(moment), phones[name], searches.get(name)
-    assert now >= present and (search is None) == (kind == "start"), line
-    if now > present:
-        present, loads = now, collections.Counter()
+def check(lines, sent, is_stopped=False):
+    """Checks each line, and that every arrival was reported. Returns how the searches ended."""
+    searches, loads, present = {}, collections.Counter(), 0
+    ends = collections.defaultdict(collections.Counter)
+    last_towers, arrivals = {}, 0
+    for line in lines:
+        moment, kind, name, detail, *totals = line.split()
+        now, phone, search = int(moment), phones[name], searches.get(name)
+        assert now >= present and (search is None) == (kind == "start"), line
+        if now > present:
+            present, loads = now, collections.Counter()
 
-    if kind == "start":
-        searches[name] = Search(phone["tower"], detail)
-    elif kind == "join":
-        assert RANK(detail) >= RANK(search.priority), line
-        search.priority = detail
-        search.arrivals += 1
-    elif kind == "page":
-        loads[detail] += 1
-        assert now % phone["cycle"] == phone["offset"] and loads[detail] <= CAPACITY, line
-        search.unsent.remove(detail)
-        search.last_page = now
-    elif kind == "widen":
-        assert search.has_timed_out(now) and detail == STAGES[search.stage + 1], line
-        search.widen()
-    else:
-        assert totals[:2] == [f"priority={search.priority}", f"arrivals={search.arrivals}"], line
-        if kind == "found":
-            phone["tower"] = detail
-        elif detail == "no_answer":
-            assert search.has_timed_out(now) and search.stage == 2, line
+        if kind == "start":
+            searches[name] = Search(last_towers.get(name, phone["tower"]), detail)
+        elif kind == "join":
+            assert RANK(detail) >= RANK(search.priority), line
+            search.priority = detail
+            search.arrivals += 1
+        elif kind == "page":
+            loads[detail] += 1
+            assert now % phone["cycle"] == phone["offset"] and loads[detail] <= CAPACITY, line
+            search.unsent.remove(detail)
+            search.last_page = now
+        elif kind == "widen":
+            assert search.has_timed_out(now) and detail == STAGES[search.stage + 1], line
+            search.widen()
         else:
-            waited = int(totals[2].removeprefix("moments="))
-            assert detail == "overload" and search.unsent, line
-            assert waited >= PATIENCE[search.priority], line
-        ends[search.priority][kind if kind == "found" else detail] += 1
-        arrivals += search.arrivals
-        del searches[name]
+            expected = [f"priority={search.priority}", f"arrivals={search.arrivals}"]
+            assert totals[:2] == expected, line
+            if kind == "found":
+                last_towers[name] = detail
+            elif detail == "no_answer":
+                assert search.has_timed_out(now) and search.stage == 2, line
+            elif detail == "stopped":
+                assert is_stopped, line
+            else:
+                waited = int(totals[2].removeprefix("moments="))
+                assert detail == "overload" and search.unsent, line
+                assert waited >= PATIENCE[search.priority], line
+            ends[search.priority][kind if kind == "found" else detail] += 1
+            arrivals += search.arrivals
+            del searches[name]
 
-assert not searches and arrivals == 400 * 500
-lost = {priority: counts["overload"] / sum(counts.values()) for priority, counts in ends.items()}
-assert lost["voice"] < lost["data"] < lost["background"], lost
+    assert not searches and arrivals == sent
+    return ends
+
+
+def random_arrivals(count):
+    kinds, names = rng.choices(list(PATIENCE), k=count), rng.choices(list(phones), k=count)
+    return [f"{kind} {name}\n" for kind, name in zip(kinds, names)]
+
+
+def simulates_an_overload():
+    output = run("simulate", "city.json", "--moments", "400", "--rate", "500")
+    ends = check(output.splitlines(), 400 * 500)
+    lost = {kind: counts["overload"] / sum(counts.values()) for kind, counts in ends.items()}
+    assert lost["voice"] < lost["data"] < lost["background"], lost
+
+
+def replays_a_burst():
+    with open("timed.events", "w") as file:
+        file.writelines(f"{at // 1000} {line}" for at, line in enumerate(random_arrivals(BURST)))
+    check(run("replay", "city.json", "timed.events").splitlines(), BURST)
+
+
+def works_through_a_burst_until_a_signal():
+    with open("live.events", "w") as file:
+        file.writelines(random_arrivals(BURST))
+    with open("live.events") as events, subprocess.Popen(
+            [os.environ["PROGRAM"], "run", "city.json"],
+            stdin=events, stdout=subprocess.PIPE, text=True) as worker:
+        lines, kinds = [], collections.Counter()
+        for line in worker.stdout:
+            lines.append(line)
+            kinds[line.split()[1]] += 1
+            if kinds["start"] + kinds["join"] == BURST and kinds["widen"] >= 1000:
+                break
+
+        worker.terminate()
+        lines += worker.stdout
+    assert worker.returncode == -signal.SIGTERM
+    check(lines, BURST, is_stopped=True)
+
+
+simulates_an_overload()
+replays_a_burst()
+works_through_a_burst_until_a_signal()
