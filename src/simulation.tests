@@ -1,4 +1,4 @@
-import ./samples { town }
+import ./samples { tower, town }
 
 fn reports_of(net: Network, traffic: Traffic) -> List<Report> {
   var told = List<Report>()
@@ -29,4 +29,41 @@ test "a phone answers only at a tower that paged it, and never too late" (seed: 
 test "a network with no phones has no traffic" {
   net = network.parse(`{"towers": [], "phones": []}`)
   expect reports_of(net, Traffic { moments: 5, rate: 1.0, seed: 1 }).is_empty()
+}
+
+fn world_of(net: Network) -> World { World { net, rng: random.new(1), answers: Agenda.new() } }
+
+// The count is within a point and a half of this percentage of 10,000 draws.
+fn is_about(count: Int, percent: Int) -> Bool { (count - percent * 100).abs() <= 150 }
+
+test "arrivals come at the rate that was asked for, in the mix that NOTES.md gives" {
+  net = town()
+  var world = world_of(net), events = List<Event>()
+  traffic = Traffic { moments: 8000, rate: 1.25, seed: 1 }
+  for now in 0..9000 { events.append(world.events_at(now, traffic)) }
+
+  expect is_about(events.size, 100)
+  for (priority, percent) in [
+    (Priority.voice, 20),
+    (Priority.data, 30),
+    (Priority.background, 50),
+  ] {
+    expect is_about(events.count(event => event is :arrival(_, it) and it == priority), percent)
+  }
+}
+
+test "a phone wanders as NOTES.md says" {
+  net = town()
+  var world = world_of(net)
+  start = tower("a")
+  places = List.filled_by(10_000, _ => world.wander(start))
+
+  // The 6% that are anywhere in the area are shared by a, its neighbor b, and c.
+  expect is_about(places.count(place => place == start), 75 + 2)
+  for (name, percent) in [("b", 17 + 2), ("c", 2)] {
+    id = tower(name)
+    expect is_about(places.count(place => place == id), percent)
+  }
+
+  expect is_about(places.count(place => place is none), 2)
 }
