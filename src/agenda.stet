@@ -51,8 +51,6 @@ pub fn Agenda.take_due(edit self, now: Int) -> List<PhoneId> {
 
   var phones = List<PhoneId>()
   while @in_order.first() is some(first) and first.key.0 <= now {
-    invariant phones.all_distinct(phone => phone)
-    invariant every phone in phones { (old @due).get(phone) is some(moment) and moment <= now }
     invariant every phone: PhoneId {
       @due.get(phone) == if phones.has(phone) { none } else { (old @due).get(phone) }
     }

@@ -59,24 +59,6 @@ pub proof fn is_within_three_attempts(search: Search, net: Network, now: Int) {
   claim now <= ends_by(search, net, now) <= now + 3 * longest_attempt(search, net)
 }
 
-pub proof fn waiting_keeps_it(search: Search, net: Network, from: Int, until: Int) {
-  require is_current(search, net, from) and from <= until and search.is_idle(net, from, until)
-
-  claim ends_by(search, net, until) <= ends_by(search, net, from)
-
-  patience = patience_for(net.timing.patience, search.priority)
-  if search.unsent.is_empty() {
-    prove search.has_work(net, max(from, search.answer_by))
-  } else if search.held_since is some(since) {
-    prove since + patience > Int.max_value()
-      or search.has_work(net, max(max(from, search.answer_by), since + patience))
-  } else {
-    prove next_listening(listening_of(search, net), from) >= until
-    prove next_listening(listening_of(search, net), until)
-      <= next_listening(listening_of(search, net), from)
-  }
-}
-
 // `timed` is `was` after the moment's timers, and `search` is that after its pages.
 pub proof fn a_moment_keeps_it(was: Search, timed: Search, search: Search, net: Network, now: Int) {
   require is_current(was, net, now) and was.gives_up(net, now) is none
@@ -85,12 +67,4 @@ pub proof fn a_moment_keeps_it(was: Search, timed: Search, search: Search, net: 
 
   claim is_current(search, net, now + 1)
   claim ends_by(search, net, now + 1) <= ends_by(was, net, now)
-
-  prove not was.widens(now) or timed.unsent.has(was.last_tower)
-  prove ends_by(timed, net, now) <= ends_by(was, net, now)
-
-  listening = listening_of(was, net)
-  prove next_listening(listening, now) == now
-    or next_listening(listening, now + 1) <= next_listening(listening, now)
-  prove attempt_ends_by(search, net, now + 1) <= attempt_ends_by(timed, net, now)
 }

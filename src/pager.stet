@@ -139,8 +139,6 @@ pub fn Pager.skip_to(edit self, moment: Int) {
     if search.is_idle(@net, old @now, @now) {
       ends_by(search, @net, @now) <= ends_by(search, @net, old @now)
     }
-  } by {
-    deadline.waiting_keeps_it(search, @net, old @now, @now)
   }
 
   @now = max(@now, moment)

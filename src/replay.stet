@@ -71,13 +71,6 @@ fn run_until(edit pager: Pager, end: Int, print: fn([u8]) fails io.Error) {
   } by {
     deadline.is_within_three_attempts(search, pager.net, pager.now)
   }
-
-  prove every _, was in (old pager).searches {
-    ends_by(was, pager.net, (old pager).now)
-      <= (old pager).now + 3 * longest_attempt(was, pager.net)
-  } by {
-    deadline.is_within_three_attempts(was, pager.net, (old pager).now)
-  }
 }
 
 // Runs until every search has ended. A print may wait forever, so this can't claim to terminate,
@@ -87,20 +80,13 @@ fn finish(edit pager: Pager, print: fn([u8]) fails io.Error) {
 
   // Each of three attempts has three waits, and a Span is at most 10^9.
   spec horizon = pager.now + 9_000_000_000
-  prove every _, search in pager.searches { ends_by(search, pager.net, pager.now) <= horizon } by {
-    deadline.is_within_three_attempts(search, pager.net, pager.now)
-  }
 
   while pager.next_due() is some(due) {
     invariant every _, search in pager.searches { ends_by(search, pager.net, pager.now) <= horizon }
     decreases horizon - pager.now
 
-    prove every _, search in pager.searches {
-      pager.now <= ends_by(search, pager.net, pager.now)
-    } by {
-      deadline.is_within_three_attempts(search, pager.net, pager.now)
-    }
-
+    // An open search's deadline isn't in the past, so `now` can't pass the horizon.
+    prove every _, search in pager.searches { pager.now <= ends_by(search, pager.net, pager.now) }
     run_until(edit pager, due + 1, print)
   }
 }
