@@ -57,14 +57,31 @@ fn read_events(net: Network) -> Int {
   skipped
 }
 
+spec fn is_printed(made: [Report]) -> Bool {
+  any print(_, told) returned _ {
+    every report in made { told.has(report) }
+  }
+}
+
 fn work(net: Network) {
   // No moment is run early or late: it's always the one that the clock last showed.
   claim before Pager.run_moment(running) {
     last Timetable.present_moment returned shown and running.now == shown
   }
 
-  // Unless printing fails, the searches that are left get their report.
+  // Unless printing fails, the searches that are left are stopped, and every report is passed on.
   claim if succeeds { Pager.stop called }
+  claim if succeeds {
+    after Pager.handle(_, _) returned report { is_printed([report]) }
+  }
+
+  claim if succeeds {
+    after Pager.run_moment(_) returned made { is_printed(made) }
+  }
+
+  claim if succeeds {
+    after Pager.stop(_) returned made { is_printed(made) }
+  }
 
   moment_length = Duration.from_ms(net.timing.moment_ms)
   timetable = Timetable { start: Clock.monotonic(), moment_length }
@@ -106,7 +123,11 @@ fn catch_up(edit pager: Pager, now: Int) {
 
 // Handles the events that are waiting. Returns false once there will be no more.
 fn take_events(edit pager: Pager, edit told: List<Report>) -> Bool {
+  claim every Pager.handle(_, _) returned report { told.has(report) }
+
   loop {
+    invariant every Pager.handle(_, _) returned report { told.has(report) }
+
     match queue.try_pop(inbox) {
       :ok(event) => told.push(pager.handle(event))
       :not_yet => return true

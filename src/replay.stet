@@ -49,6 +49,13 @@ fn run_until(edit pager: Pager, end: Int, print: fn([u8]) fails io.Error) {
     pager.now == max((old pager).now, end) and keeps_deadlines(pager, old pager)
   }
 
+  // Each moment's reports are all turned into lines.
+  claim if succeeds {
+    after Pager.run_moment(_) returned made {
+      any reports.lines(_, told) returned _ { told == made }
+    }
+  }
+
   // With no more arrivals, no search lasts longer than three attempts can.
   claim if succeeds {
     every phone, was in (old pager).searches {
