@@ -71,6 +71,7 @@ fn work(net: Network) {
 
   // Unless printing fails, the searches that are left are stopped, and every report is passed on.
   claim if succeeds { Pager.stop called }
+  claim before Pager.handle(_, _) { not Pager.stop called }
   claim if succeeds {
     after Pager.handle(_, _) returned report { is_printed([report]) }
   }

@@ -27,6 +27,7 @@ pub type Pager {
   claim every phone, search in @searches {
     search.phone == phone and search.serial < @searches_started
   }
+  // No search's timers were set in the future, which is what limits its deadline.
   claim @now >= 0 and every _, search in @searches { is_current(search, @net, @now) }
   // The agenda has every search and nothing else, and none has work before it's due.
   claim every phone, _ in @agenda.due { @searches.has(phone) }
@@ -36,6 +37,7 @@ pub type Pager {
 
   // Time never goes back, so a moment's slots can't be filled twice.
   claim every method { @now >= old @now }
+  claim every method { identical(@net, old @net) }
   // Only these three change a search, and each has claims about what it reports.
   claim every pub method except [handle, run_moment, stop] { @searches == old @searches }
   // Only an answer changes where a phone was last heard from.

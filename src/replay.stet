@@ -11,6 +11,7 @@ pub fn run(net: Network, take input: io.Reader) -> Int {
   // No search is left open, even if reading fails.
   claim if succeeds { finish returned _ }
   claim finish returned _ or Pager.stop called or Pager.handle never called
+  claim before Pager.handle(_, _) { not finish called and not Pager.stop called }
 
   var pager = Pager.new(net), skipped = 0
   io.with_stdout(print => {
