@@ -9,6 +9,9 @@
   attempt's pages are already out and nobody answers, it ends with that search.
 - **Is there data that isn't background data?** Here there is. The priorities are `background`,
   `data` and `voice`, lowest first.
+- **May a steady stream of calls keep a search open?** Here it may. Each call restarts the patience,
+  so a search that's stuck at a full tower lasts as long as calls keep coming, and the earliest
+  caller hears nothing meanwhile. Rule 7 holds once they stop.
 
 ## Rules that must always hold
 1. A phone is paged only at its own listening moments.
@@ -26,7 +29,8 @@
 - Among searches of one priority, the one that started first gets the slot.
 - A page that finds its tower full is tried again at the phone's next listening moment. The attempt
   doesn't time out meanwhile, so a search that's stuck gives up without widening.
-- A search that's out of patience sends nothing more, but waits out the pages that it has sent.
+- A search that's out of patience sends nothing more, but waits out the pages that it has sent. So
+  its end can be reported after that of a higher priority which stopped asking later.
 - A voice call, or an arrival that raises the priority, restarts its search's patience. Other
   arrivals don't.
 - An answer is believed from any tower, paged or not, and the phone's next search starts there. That
