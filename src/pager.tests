@@ -1,11 +1,13 @@
-import ./samples { phone, tower, town }
+import ./network
+import ./samples { phone, tower, town, town_json }
 
 fn call(who: Str, priority: Priority) -> Event { :arrival(phone(who), priority) }
 fn answer(who: Str, at: Str) -> Event { :answer(phone(who), tower(at)) }
 
 // Runs the first 30 moments, with each event at its moment, and returns the lines.
-fn story(events: [(Int, Event)]) -> List<Text> {
-  net = town()
+fn story(events: [(Int, Event)]) -> List<Text> { story_in(town(), events) }
+
+fn story_in(net: Network, events: [(Int, Event)]) -> List<Text> {
   var pager = Pager.new(net), told = List<Report>()
   for now in 0..30 {
     for (moment, event) in events {
@@ -58,6 +60,25 @@ test "at a full tower the call goes first, and the background data gives up" {
       "5 give_up ann overload priority=background arrivals=1 moments=5",
       "5 page bob a",
       "6 found bob a priority=data arrivals=1 moments=6",
+    ]
+}
+
+test "a call that joins a held-up search gets its turn, however seldom the phone listens" {
+  sleepy_town = network.parse(town_json.replace(`"cycle": 4`, `"cycle": 16`))
+  expect story_in(sleepy_town, [
+    (0, call("bob", :background)),
+    (0, call("ann", :background)),
+    (2, answer("bob", "a")),
+    (3, call("ann", :voice)),
+    (3, call("cy", :background)),
+    (18, answer("ann", "a")),
+  ])[4..]
+    == [
+      "3 join ann voice",
+      "3 start cy background",
+      "17 page ann a",
+      "18 found ann a priority=voice arrivals=2 moments=18",
+      "21 give_up cy overload priority=background arrivals=1 moments=18",
     ]
 }
 
