@@ -16,6 +16,10 @@ spec fn Event.phone(self) -> PhoneId {
   }
 }
 
+spec fn is_owed_a_turn(searches: Searches, phone: PhoneId, priority: Priority) -> Bool {
+  priority is :voice or priority.rank > (searches.get(phone)?.priority.rank else 0)
+}
+
 pub type Pager {
   pub readonly net: read Network,
   pub readonly now: Int = 0,  // the first moment whose slots are still open
@@ -70,6 +74,13 @@ pub fn Pager.handle(edit self, event: Event) -> Report {
       and search.stage is :last_tower
       and search.unsent == [search.last_tower]
       and search.held_since is none
+  }
+
+  // A call, or an arrival that starts a search or raises its priority, is never given up on for
+  // overload before it has had a turn at the slots, however long the phone sleeps.
+  claim if event is :arrival(phone, priority) and is_owed_a_turn(old @searches, phone, priority) {
+    @searches.get(phone) is some(search)
+      and search.is_patient(@net, @net.phones[phone].listening.next(@now))
   }
 
   // An answer ends the search, and says so. If there was none, it reports no end.
