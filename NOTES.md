@@ -31,8 +31,8 @@
   doesn't time out meanwhile, so a search that's stuck gives up without widening.
 - A search that's out of patience sends nothing more, but waits out the pages that it has sent. So
   its end can be reported after that of a higher priority which stopped asking later.
-- A voice call, or an arrival that raises the priority, restarts its search's patience. Other
-  arrivals don't.
+- A voice call, or an arrival that raises the priority, renews its search's patience, which starts
+  again when the search is next turned away. Other arrivals don't.
 - An answer is believed from any tower, paged or not, and the phone's next search starts there. That
   is forgotten when the program ends.
 - Neighbors are one-way, as listed, and may be in another area. The area's attempt includes them.

@@ -49,7 +49,7 @@ fn Model.end(edit self, at: Int, now: Int, outcome: Str) {
 fn Model.arrive(edit self, now: Int, index: Int, level: Int) {
   phone = copy @plan.phones[index]
   if edit @sought.first_where(one => one.phone == phone) is some(one) {
-    if (level == 2 or level > one.level) and one.held_since is not none { one.held_since = now }
+    if level == 2 or level > one.level { one.held_since = none }
     one.level = max(one.level, level)
     one.arrivals += 1
     @lines.push("{now} join {phone.name} {priorities[one.level]}")

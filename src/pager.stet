@@ -60,7 +60,7 @@ pub fn Pager.handle(edit self, event: Event) -> Report {
   // An arrival shares the phone's search if there is one, and reports that search's priority.
   claim if event is :arrival(phone, priority) and (old @searches).get(phone) is some(was) {
     @searches.get(phone) is some(search)
-      and search.is_joined(was, priority, @now)
+      and search.is_joined(was, priority)
       and result.news == :joined(search.priority)
   }
 
@@ -110,7 +110,7 @@ pub fn Pager.handle(edit self, event: Event) -> Report {
 
 fn Pager.arrive(edit self, phone: PhoneId, priority: Priority) -> Report {
   if edit @searches.get(phone) is some(search) {
-    search.join(priority, @now)
+    search.join(priority)
     @agenda.set(phone, search.next_due(@net, @now))
     return Report { moment: @now, phone, news: :joined(search.priority) }
   }

@@ -87,26 +87,24 @@ pub spec fn Search.origin(self) -> (Int, PhoneId, TowerId, Int) {
   (@serial, @phone, @last_tower, @started)
 }
 
-// This is `was` with one more arrival, at the higher priority, and with its attempt as it was. Its
-// patience starts again for a call or a higher priority.
-pub spec fn Search.is_joined(self, was: Search, priority: Priority, now: Int) -> Bool {
-  is_renewed =
-    was.held_since is not none and (priority is :voice or priority.rank > was.priority.rank)
+// This is `was` with one more arrival, at the higher priority, and with its attempt as it was.
+// After a call or a higher priority, its patience has yet to start.
+pub spec fn Search.is_joined(self, was: Search, priority: Priority) -> Bool {
+  is_renewed = priority is :voice or priority.rank > was.priority.rank
   @priority.rank == max(was.priority.rank, priority.rank)
     and @arrivals == was.arrivals + 1
     and @origin() == was.origin()
     and (@stage, @unsent, @answer_by) == (was.stage, was.unsent, was.answer_by)
-    and @held_since == if is_renewed { now } else { was.held_since }
+    and @held_since == if is_renewed { none } else { was.held_since }
 }
 
 // Adds another arrival to the search, which carries on from where it is.
-pub fn Search.join(edit self, priority: Priority, now: Int) {
-  claim @is_joined(old self, priority, now)
+pub fn Search.join(edit self, priority: Priority) {
+  claim @is_joined(old self, priority)
 
-  // A call always gets its full patience. More data of the same kind gets none, or a steady trickle
-  // of it would never give up.
-  renews_patience = priority is :voice or priority.rank > @priority.rank
-  if renews_patience and @held_since is not none { @held_since = now }
+  // A call always gets its full patience, from when it's first turned away. More data of the same
+  // kind gets none, or a steady trickle of it would never give up.
+  if priority is :voice or priority.rank > @priority.rank { @held_since = none }
   if priority.rank > @priority.rank { @priority = priority }
   @arrivals += 1
 }

@@ -43,11 +43,12 @@ test "a call or a higher priority renews the patience, and other arrivals don't"
   (first, second, ends) = each(
     (Priority.background, Priority.background, 4),
     (Priority.data, Priority.background, 8),
-    (Priority.background, Priority.data, 11),
-    (Priority.voice, Priority.voice, 15),
+    (Priority.background, Priority.data, 12),
+    (Priority.voice, Priority.voice, 16),
   )
   var search = search_for("di", "d", first)
   _ = search.pages_at(0)
-  search.join(second, 3)
+  search.join(second)
+  _ = search.pages_at(4)
   expect search.patience_ends(town()) == ends
 }
