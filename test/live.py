@@ -1,9 +1,11 @@
 #!/usr/bin/env python3
 """Talks to the built worker, $PROGRAM, through real pipes and on the real clock."""
+import fcntl
 import json
 import os
 import signal
 import subprocess
+import threading
 import time
 
 MOMENT = 0.1
@@ -18,15 +20,19 @@ with open("net.json", "w") as file:
         "phones": [
             {"name": "ann", "tower": "a", "cycle": 4, "offset": 1},
             {"name": "bob", "tower": "a", "cycle": 20, "offset": 19},
+            {"name": "cy", "tower": "a", "cycle": 1, "offset": 0},
         ],
     }, file)
 
 
 class Worker:
+    def __init__(self, stderr=subprocess.PIPE):
+        self.stderr = stderr
+
     def __enter__(self):
         self.process = subprocess.Popen(
             [os.environ["PROGRAM"], "run", "net.json"],
-            stdin=subprocess.PIPE, stdout=subprocess.PIPE, stderr=subprocess.PIPE, text=True)
+            stdin=subprocess.PIPE, stdout=subprocess.PIPE, stderr=self.stderr, text=True)
         return self
 
     def __exit__(self, *_):
@@ -81,6 +87,24 @@ def sends_no_page_late_after_being_held_up():
         assert "fell behind" in worker.process.stderr.read()
 
 
+def sends_no_page_late_when_its_warning_has_to_wait():
+    warnings, full_pipe = os.pipe()
+    size = os.write(full_pipe, b"x" * fcntl.fcntl(full_pipe, fcntl.F_GETPIPE_SZ))
+    with Worker(stderr=full_pipe) as worker:
+        worker.send("voice cy")
+        started = worker.expect("start cy voice")
+        moment_0 = time.monotonic() - started * MOMENT
+        worker.expect("page cy a")
+        worker.hold_up(32)
+
+        # The worker can't say that it fell behind until 20 more moments have passed.
+        threading.Timer(20 * MOMENT, os.read, [warnings, size]).start()
+        worker.expect("widen cy neighbors")
+        paged = worker.expect("page cy a")
+        present = (time.monotonic() - moment_0) / MOMENT
+        assert present < paged + 10, f"the page for moment {paged} came at {present:.0f}"
+
+
 def reports_open_searches_at_a_signal():
     with Worker() as worker:
         worker.send("data ann")
@@ -94,4 +118,5 @@ def reports_open_searches_at_a_signal():
 signal.alarm(55)
 finds_a_phone_at_a_neighbor()
 sends_no_page_late_after_being_held_up()
+sends_no_page_late_when_its_warning_has_to_wait()
 reports_open_searches_at_a_signal()
