@@ -63,11 +63,20 @@ spec fn is_printed(made: [Report]) -> Bool {
   }
 }
 
+// Each moment that was read from the clock has had its lines printed.
+spec fn is_up_to_date() -> Bool {
+  after Timetable.present_moment returned _ { print called }
+}
+
 fn work(net: Network) {
-  // No moment is run early or late: it's always the one that the clock last showed.
+  // The moment that's run is always the one that the clock last showed.
   claim before Pager.run_moment(running) {
     last Timetable.present_moment returned shown and running.now == shown
   }
+
+  // From then until its pages are printed, the worker doesn't wait for its log or its input.
+  claim before Log.line(_) { is_up_to_date() }
+  claim before queue.wait_for_item(_) { is_up_to_date() }
 
   // Unless printing fails, the searches that are left are stopped, and every report is passed on.
   claim if succeeds { Pager.stop called }
