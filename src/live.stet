@@ -107,28 +107,31 @@ fn work(net: Network) {
     // When the worker is behind there's no wait above, and the reader still needs its turn.
     if not tasks.yield_now() { break }
 
+    // A moment that has passed is never run late, since its phones have stopped listening.
+    was_due = pager.next_due()
     now = timetable.present_moment()
-    catch_up(edit pager, now)
+    pager.skip_to(now)
     var told = List<Report>()
     has_input = take_events(edit pager, edit told)
     if pager.next_due() == now { told.append(pager.run_moment()) }
     print(net, told)
+    warn_if_behind(was_due, now)
   }
 
   // After a cancel, whoever is waiting for a search is told that it's over.
-  catch_up(edit pager, timetable.present_moment())
+  was_due = pager.next_due()
+  now = timetable.present_moment()
+  pager.skip_to(now)
   var last = List<Report>()
   _ = take_events(edit pager, edit last)
   print(net, last + pager.stop())
+  warn_if_behind(was_due, now)
 }
 
-// A moment that has passed is never run late, since its phones have stopped listening.
-fn catch_up(edit pager: Pager, now: Int) {
-  if pager.next_due() is some(due) and due < now {
+fn warn_if_behind(was_due: Int?, now: Int) {
+  if was_due is some(due) and due < now {
     Log.line("pager: fell behind, and went on from moment {due} to {now}")
   }
-
-  pager.skip_to(now)
 }
 
 // Handles the events that are waiting. Returns false once there will be no more.
