@@ -1,5 +1,6 @@
 // Reads events, which come one to a line, as in "voice ann" or "answer ann mill".
 import io
+import tasks
 import ./network { Network }
 import ./pager { Event }
 import ./search { Priority }
@@ -51,16 +52,25 @@ pub fn parse_timed(net: Network, words: [Str]) -> (Int, Event) {
 
 fn words_in(line: [u8]) -> List<Str> { (line.utf8() else fail Problem.not_utf8).words().list() }
 
+// A line that isn't an event never waits for room in the worker's inbox, so a flood of them could
+// make it miss its moments. After a cancel, the next read fails.
+fn share_the_core() { _ = tasks.yield_now() }
+
 // Passes on the words of each line that isn't blank or a comment. A line with a problem is reported
 // and skipped, so that one mistake doesn't end every search. Returns how many were.
 pub fn each_line(edit input: io.Reader, handle: fn([Str]) fails Problem | io.Error) -> Int {
   var line_number = 0, skipped = 0
   while input.read_line() is some(line) {
     line_number += 1
-    if line.trim().is_empty() or line.trim().starts_with("#") { continue }
+    if line.trim().is_empty() or line.trim().starts_with("#") {
+      share_the_core()
+      continue
+    }
+
     handle(words_in(line)) catch Problem(problem) {
       Log.line("pager: line {line_number} is skipped: {problem}")
       skipped += 1
+      share_the_core()
     }
   }
 
