@@ -39,7 +39,8 @@ fn load(file: cli.File) -> Network {
 
 fn check(net: Network) -> u8 {
   towers = net.towers.size.with_noun("tower", "towers")
-  Console.print("{towers}, {net.phones.size.with_noun("phone", "phones")}")
+  phones = net.phones.size.with_noun("phone", "phones")
+  io.with_stdout(print => print("{towers}, {phones}\n"))
   0
 }
 
