@@ -135,11 +135,14 @@ fn Pager.answer(edit self, phone: PhoneId, tower: TowerId) -> Report {
 // Returns the next moment that has work in it, or none if there are no searches.
 pub fn Pager.next_due(self) -> Int? {
   claim (result is none) == @searches.is_empty()
-  claim if result is some(due) {
-    due >= @now and every _, search in @searches { search.is_idle(@net, @now, due) }
-  }
+  claim if result is some(due) { due >= @now and @is_idle_until(due) }
 
   max(try @agenda.first_moment(), @now)
+}
+
+// No search has work in the moments from now until `moment`, so skipping them loses nothing.
+pub spec fn Pager.is_idle_until(self, moment: Int) -> Bool {
+  every _, search in @searches { search.is_idle(@net, @now, moment) }
 }
 
 // Moves on to `moment`, unless that has passed. The slots in between go unused, so a page that was

@@ -13,6 +13,9 @@ pub fn run(net: Network, take input: io.Reader) -> Int {
   claim finish returned _ or Pager.stop called or Pager.handle never called
   claim before Pager.handle(_, _) { not finish called and not Pager.stop called }
 
+  // No moment that has work in it is missed.
+  claim before Pager.skip_to(skipping, moment) { skipping.is_idle_until(moment) }
+
   var pager = Pager.new(net), skipped = 0
   io.with_stdout(print => {
     skipped = play(edit pager, edit input, print) catch e {

@@ -70,6 +70,9 @@ fn World.events_at(edit self, now: Int, traffic: Traffic) -> List<Event> {
 
 // Makes traffic for a while, and goes on until every search has ended. Passes on each report.
 pub fn run<E>(net: Network, traffic: Traffic, tell: fn(Report) fails E) {
+  // No moment that has work in it is missed.
+  claim before Pager.skip_to(skipping, moment) { skipping.is_idle_until(moment) }
+
   var pager = Pager.new(net)
   var world = World { net, rng: random.new(traffic.seed), answers: Agenda.new() }
   loop {
