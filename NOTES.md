@@ -43,7 +43,8 @@
 - If `run` is held up, as by a slow reader of its output, it says so on standard error and skips the
   moments that it missed. Their pages wait for the next listening moment, and timers keep running.
 - At SIGINT, SIGTERM or SIGHUP, `run` reports each open search as `stopped`, allows 5 seconds for
-  that to be read, and ends by the signal. Input that it hadn't yet taken in gets no report.
+  that to be read, and ends by the signal. Events that it had queued are handled first, but input
+  that it hadn't yet queued gets no report.
 - If reading the events fails, `run` and `replay` report each open search as `stopped`.
 - In `simulate`, 20% of arrivals are voice, 30% data and 50% background. When a search starts, the
   phone is at its last tower 75% of the time, at a neighbor 17%, anywhere in the area 6%, and off 2%.

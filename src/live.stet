@@ -80,6 +80,10 @@ fn work(net: Network) {
 
   // Unless printing fails, the searches that are left are stopped, and every report is passed on.
   claim if succeeds { Pager.stop called }
+  claim before Pager.stop(_) {
+    after Timetable.present_moment returned _ { take_events returned _ }
+  }
+
   claim before Pager.handle(_, _) { not Pager.stop called }
   claim if succeeds {
     after Pager.handle(_, _) returned report { is_printed([report]) }
@@ -134,14 +138,20 @@ fn warn_if_behind(was_due: Int?, now: Int) {
   }
 }
 
+fn next_event() -> tasks.Next<Event> { queue.try_pop(inbox) }
+
 // Handles the events that are waiting. Returns false once there will be no more.
 fn take_events(edit pager: Pager, edit told: List<Report>) -> Bool {
   claim every Pager.handle(_, _) returned report { told.has(report) }
 
+  // It empties the inbox, and the pager gets each event that was there.
+  claim if result { last next_event returned :not_yet } else { last next_event returned :done }
+  claim after next_event returned :ok(event) { Pager.handle(event: event) called }
+
   loop {
     invariant every Pager.handle(_, _) returned report { told.has(report) }
 
-    match queue.try_pop(inbox) {
+    match next_event() {
       :ok(event) => told.push(pager.handle(event))
       :not_yet => return true
       :done => return false
