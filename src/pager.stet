@@ -74,6 +74,7 @@ pub fn Pager.handle(edit self, event: Event) -> Report {
       and search.stage is :last_tower
       and search.unsent == [search.last_tower]
       and search.held_since is none
+      and search.answer_by <= @now
   }
 
   // A call, or an arrival that starts a search or raises its priority, is never given up on for
