@@ -132,6 +132,12 @@ spec fn Network.has_tower(self, at: Int, plan: TowerPlan) -> Bool {
     and (tower.name, tower.area, tower.capacity) == (plan.name, plan.area, plan.capacity)
 }
 
+spec fn Network.has_neighbors(self, at: Int, plan: TowerPlan) -> Bool {
+  @towers.get(at) is some(tower)
+    and tower.neighbors.size == plan.neighbors.size
+    and every place, name in plan.neighbors { @is_named(tower.neighbors[place], name) }
+}
+
 spec fn Network.has_phone(self, at: Int, plan: PhonePlan) -> Bool {
   @phones.get(at) is some(phone)
     and phone.name == plan.name
@@ -140,12 +146,14 @@ spec fn Network.has_phone(self, at: Int, plan: PhonePlan) -> Bool {
 }
 
 pub fn Network.new(plan: Plan) -> Network {
-  // The timings, capacities and listening moments that the pager keeps to are the plan's.
+  // The timings, capacities, neighbors and listening moments that the pager keeps to are the
+  // plan's.
   claim if succeeds {
     result.timing == plan.timing
       and result.towers.size == plan.towers.size
       and result.phones.size == plan.phones.size
       and (every at, tower in plan.towers { result.has_tower(at, tower) })
+      and (every at, tower in plan.towers { result.has_neighbors(at, tower) })
       and every at, phone in plan.phones { result.has_phone(at, phone) }
   }
 
@@ -158,10 +166,11 @@ pub fn Network.new(plan: Plan) -> Network {
   }
 
   // A neighbor may come later in the file, so they're linked once every tower is there.
-  for tower in plan.towers {
+  for done, tower in plan.towers {
     invariant every at, each in plan.towers { network.has_tower(at, each) }
+    invariant every at in 0..done { network.has_neighbors(at, plan.towers[at]) }
 
-    network.link_neighbors(tower)
+    network.link_neighbors(TowerId.at(network.towers, done), tower)
   }
 
   for done, phone in plan.phones {
@@ -186,8 +195,7 @@ fn Network.add_tower(edit self, plan: TowerPlan) {
   @areas.get_or_insert(plan.area, []).push(id)
 }
 
-fn Network.link_neighbors(edit self, plan: TowerPlan) {
-  id = @known_tower(plan.name)
+fn Network.link_neighbors(edit self, id: TowerId, plan: TowerPlan) {
   neighbors = plan.neighbors.map(name => @known_tower(name))
   if neighbors.has(id) or Set.of(neighbors).size < neighbors.size {
     fail PlanError.bad_neighbors(plan.name)
