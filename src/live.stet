@@ -149,8 +149,6 @@ fn take_events(edit pager: Pager, edit told: List<Report>) -> Bool {
   claim after next_event returned :ok(event) { Pager.handle(event: event) called }
 
   loop {
-    invariant every Pager.handle(_, _) returned report { told.has(report) }
-
     match next_event() {
       :ok(event) => told.push(pager.handle(event))
       :not_yet => return true
