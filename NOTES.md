@@ -4,14 +4,28 @@
 - **Does a wider attempt page the narrower one's towers again?** Here it does, since the phone may
   have missed a page or moved. So a tower with no neighbors is simply tried twice.
 - **What does "give up earlier" measure?** Here it's the time since an attempt first found a tower
-  full, and not a count of tries, so it compares the same for phones with different cycles.
+  full, and not a count of tries, so it compares the same for phones with different cycles. So a
+  phone whose cycle is longer than the patience gets one try in each attempt, even for a call.
+- **Must background data's end always be reported before a call's?** Here it only stops asking for
+  room first. Patience is for each attempt, and a search waits out the pages that it has sent. So
+  with a patience of 4, 8 and 12 and a timeout of 20, data that came with a call can end a moment
+  after it. The alternative is to refuse timings that are so close, or to drop the data unanswered.
 - **Does an arrival that joins a search late get pages of its own?** Here it doesn't. If the last
-  attempt's pages are already out and nobody answers, it ends with that search.
+  attempt's pages are already out and nobody answers, it ends with that search, so a call can get
+  `no_answer` one moment after it came. The alternative is to repeat the last attempt for it.
 - **Is there data that isn't background data?** Here there is. The priorities are `background`,
   `data` and `voice`, lowest first.
 - **May a steady stream of calls keep a search open?** Here it may. Each call restarts the patience,
   so a search that's stuck at a full tower lasts as long as calls keep coming, and the earliest
-  caller hears nothing meanwhile. Rule 7 holds once they stop.
+  caller hears nothing meanwhile. Rule 7 holds once they stop. The alternative is to renew it only
+  for the first call, which leaves later callers less time.
+- **Should an attempt that's stuck at a full tower time out and widen?** Here it gives up. So a
+  phone last heard at a tower with no capacity is never paged, though its neighbors are idle.
+- **What should `run` do when it can't keep up?** Here it skips the moments that it missed, for as
+  long as that lasts, and a search whose phone listens only in those doesn't end. A moment that it
+  has begun is always printed, even if the work or a slow reader makes that late: with a million
+  searches open, about one page in seven came out after its moment. Each line has its moment, so a
+  reader can tell. The alternative is to take such pages back, or to turn arrivals away.
 
 ## Rules that must always hold
 1. A phone is paged only at its own listening moments.
@@ -29,8 +43,7 @@
 - Among searches of one priority, the one that started first gets the slot.
 - A page that finds its tower full is tried again at the phone's next listening moment. The attempt
   doesn't time out meanwhile, so a search that's stuck gives up without widening.
-- A search that's out of patience sends nothing more, but waits out the pages that it has sent. So
-  its end can be reported after that of a higher priority which stopped asking later.
+- A search that's out of patience sends nothing more, but waits out the pages that it has sent.
 - A voice call, or an arrival that raises the priority, renews its search's patience, which starts
   again when the search is next turned away. Other arrivals don't.
 - An answer is believed from any tower, paged or not, and the phone's next search starts there. That
@@ -48,4 +61,5 @@
 - If reading the events fails, `run` and `replay` report each open search as `stopped`.
 - In `simulate`, 20% of arrivals are voice, 30% data and 50% background. When a search starts, the
   phone is at its last tower 75% of the time, at a neighbor 17%, anywhere in the area 6%, and off 2%.
+- A line of input may be of any length, and is held in memory until it ends.
 - To rule out overflow, a timing or a cycle is at most 10^9, and an event's moment at most 10^15.
