@@ -1,31 +1,11 @@
 # Notes
 
 ## Open questions about the spec
-- **Does a wider attempt page the narrower one's towers again?** Here it does, since the phone may
-  have missed a page or moved. So a tower with no neighbors is simply tried twice.
-- **What does "give up earlier" measure?** Here it's the time since an attempt first found a tower
-  full, and not a count of tries, so it compares the same for phones with different cycles. So a
-  phone whose cycle is longer than the patience gets one try in each attempt, even for a call.
-- **Must background data's end always be reported before a call's?** Here it only stops asking for
-  room first. Patience is for each attempt, and a search waits out the pages that it has sent. So
-  with a patience of 4, 8 and 12 and a timeout of 20, data that came with a call can end a moment
-  after it. The alternative is to refuse timings that are so close, or to drop the data unanswered.
 - **Does an arrival that joins a search late get pages of its own?** Here it doesn't. If the last
   attempt's pages are already out and nobody answers, it ends with that search, so a call can get
   `no_answer` one moment after it came. The alternative is to repeat the last attempt for it.
-- **Is there data that isn't background data?** Here there is. The priorities are `background`,
-  `data` and `voice`, lowest first.
-- **May a steady stream of calls keep a search open?** Here it may. Each call restarts the patience,
-  so a search that's stuck at a full tower lasts as long as calls keep coming, and the earliest
-  caller hears nothing meanwhile. Rule 7 holds once they stop. The alternative is to renew it only
-  for the first call, which leaves later callers less time.
-- **Should an attempt that's stuck at a full tower time out and widen?** Here it gives up. So a
-  phone last heard at a tower with no capacity is never paged, though its neighbors are idle.
-- **What should `run` do when it can't keep up?** Here it skips the moments that it missed, for as
-  long as that lasts, and a search whose phone listens only in those doesn't end. A moment that it
-  has begun is always printed, even if the work or a slow reader makes that late: with a million
-  searches open, about one page in seven came out after its moment. Each line has its moment, so a
-  reader can tell. The alternative is to take such pages back, or to turn arrivals away.
+- **Should a tower with no capacity hold up a search?** Here it counts as full. So a phone last
+  heard at one is never paged, though its neighbors are idle.
 
 ## Rules that must always hold
 1. A phone is paged only at its own listening moments.
@@ -35,17 +15,25 @@
    narrower attempt has timed out.
 5. Once a phone has answered, none of that search's remaining pages is sent.
 6. Under overload, a voice call gets a slot before data does, and background data gives up first.
-7. No arrival is forgotten: every search ends, and its end is reported once.
+   That means that it stops asking for room first, even if its end is printed later.
+7. No arrival is forgotten: every search ends once its arrivals stop, and its end is reported once.
 
 ## Other rules
 - Within a moment, events count first, then timeouts, then pages. So an answer at the very moment of
   a timeout is in time.
+- There are three priorities: `background`, `data` and `voice`, lowest first.
+- A wider attempt pages the narrower one's towers again, since the phone may have missed a page or
+  moved. So a tower with no neighbors is simply tried twice.
 - Among searches of one priority, the one that started first gets the slot.
 - A page that finds its tower full is tried again at the phone's next listening moment. The attempt
-  doesn't time out meanwhile, so a search that's stuck gives up without widening.
+  doesn't time out meanwhile, so a search that's stuck gives up without widening, which would add to
+  the overload.
+- Patience is time, and not a count of tries. So a phone whose cycle is longer than the patience
+  gets one try in each attempt, even for a call.
 - A search that's out of patience sends nothing more, but waits out the pages that it has sent.
 - A voice call, or an arrival that raises the priority, renews its search's patience, which starts
   again when the search is next turned away. Other arrivals don't.
+- Steady calls may keep a search open, and the earliest caller hears nothing meanwhile.
 - An answer is believed from any tower, paged or not, and the phone's next search starts there. That
   is forgotten when the program ends.
 - Neighbors are one-way, as listed, and may be in another area. The area's attempt includes them.
@@ -54,7 +42,9 @@
 - In `run`, moment 0 begins once the network is loaded. An event counts in the present moment, or in
   the next if the present one has already been run.
 - If `run` is held up, as by a slow reader of its output, it says so on standard error and skips the
-  moments that it missed. Their pages wait for the next listening moment, and timers keep running.
+  moments that it missed. Their pages wait for the next listening moment, and timers keep running. A
+  search whose phone listens only in missed moments stays open for as long as that lasts.
+- `run` always prints a moment that it has begun, even if that moment is over by then.
 - At SIGINT, SIGTERM or SIGHUP, `run` reports each open search as `stopped`, allows 5 seconds for
   that to be read, and ends by the signal. Events that it had queued are handled first, but input
   that it hadn't yet queued gets no report.
