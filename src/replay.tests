@@ -1,0 +1,140 @@
+// Whole replays in the west of examples/town.json, where mill, bridge and market are in a row.
+import json
+import server/scenarios { CommandResult, run_command }
+import ./main
+import ./network { Name, Patience, PhonePlan, Plan, Span, Timing, TowerPlan }
+
+fn west(capacities: [Size; 3], phones: [PhonePlan]) -> Plan {
+  patience = Patience { background: 10, data: 40, voice: 120 }
+  towers: List<TowerPlan> = [
+    TowerPlan { name: "mill", area: "west", capacity: capacities[0], neighbors: ["bridge"] },
+    TowerPlan {
+      name: "bridge",
+      area: "west",
+      capacity: capacities[1],
+      neighbors: ["mill", "market"],
+    },
+    TowerPlan { name: "market", area: "west", capacity: capacities[2], neighbors: ["bridge"] },
+  ]
+  Plan { timing: Timing { answer_timeout: 5, patience }, towers, phones }
+}
+
+fn phone(name: Name, tower: Name, cycle: Span, offset: Size) -> PhonePlan {
+  PhonePlan { name, tower, cycle, offset }
+}
+
+fn ann() -> PhonePlan { phone("ann", "mill", 16, 4) }
+
+fn expect_replay(plan: Plan, input: Str, lines: [Str]) {
+  file = json.encode(plan)
+  scenarios.run(main.main, autostart: false, files: [("net", file.bytes)], () => {
+    expect run_command("replay net -", input: input)
+      == CommandResult { stdout: lines.join("\n") + "\n" }
+  })
+}
+
+test "a call that comes after the area's pages has them sent again" with scenarios {
+  net = west([1, 1, 1], [ann()])
+  expect_replay(net, "0 background ann\n38 voice ann\n", [
+    "0 start ann background",
+    "4 page ann mill",
+    "9 widen ann neighbors",
+    "20 page ann mill",
+    "20 page ann bridge",
+    "25 widen ann area",
+    "36 page ann mill",
+    "36 page ann bridge",
+    "36 page ann market",
+    "38 join ann voice",
+    "41 repeat ann area",
+    "52 page ann mill",
+    "52 page ann bridge",
+    "52 page ann market",
+    "57 give_up ann no_answer priority=voice arrivals=2 moments=57",
+  ])
+}
+
+test "a call in the moment of the area's first page earns no repeat, and nor does late data"
+    with scenarios {
+  net = west([1, 1, 1], [ann(), phone("bob", "mill", 16, 12)])
+  expect_replay(net, "0 background ann\n0 background bob\n36 voice ann\n46 data bob\n", [
+    "0 start ann background",
+    "0 start bob background",
+    "4 page ann mill",
+    "9 widen ann neighbors",
+    "12 page bob mill",
+    "17 widen bob neighbors",
+    "20 page ann mill",
+    "20 page ann bridge",
+    "25 widen ann area",
+    "28 page bob mill",
+    "28 page bob bridge",
+    "33 widen bob area",
+    "36 join ann voice",
+    "36 page ann mill",
+    "36 page ann bridge",
+    "36 page ann market",
+    "41 give_up ann no_answer priority=voice arrivals=2 moments=41",
+    "44 page bob mill",
+    "44 page bob bridge",
+    "44 page bob market",
+    "46 join bob data",
+    "49 give_up bob no_answer priority=data arrivals=2 moments=49",
+  ])
+}
+
+test "late calls share a repeat, and one at the very moment of its timeout earns another"
+    with scenarios {
+  net = west([1, 1, 1], [phone("ann", "mill", 1, 0)])
+  expect_replay(
+    net,
+    "0 voice ann\n11 voice ann\n12 voice ann\n20 voice ann\n22 answer ann market\n",
+    [
+      "0 start ann voice",
+      "0 page ann mill",
+      "5 widen ann neighbors",
+      "5 page ann mill",
+      "5 page ann bridge",
+      "10 widen ann area",
+      "10 page ann mill",
+      "10 page ann bridge",
+      "10 page ann market",
+      "11 join ann voice",
+      "12 join ann voice",
+      "15 repeat ann area",
+      "15 page ann mill",
+      "15 page ann bridge",
+      "15 page ann market",
+      "20 join ann voice",
+      "20 repeat ann area",
+      "20 page ann mill",
+      "20 page ann bridge",
+      "20 page ann market",
+      "22 found ann market priority=voice arrivals=4 moments=22",
+    ],
+  )
+}
+
+test "a call between two of the area's pages has the whole attempt made again" with scenarios {
+  net = west([1, 1, 1], [ann(), phone("bob", "market", 16, 4)])
+  expect_replay(net, "0 data ann\n30 voice bob\n37 answer bob market\n45 voice ann\n", [
+    "0 start ann data",
+    "4 page ann mill",
+    "9 widen ann neighbors",
+    "20 page ann mill",
+    "20 page ann bridge",
+    "25 widen ann area",
+    "30 start bob voice",
+    "36 page bob market",
+    "36 page ann mill",
+    "36 page ann bridge",
+    "37 found bob market priority=voice arrivals=1 moments=7",
+    "45 join ann voice",
+    "52 page ann market",
+    "57 repeat ann area",
+    "68 page ann mill",
+    "68 page ann bridge",
+    "68 page ann market",
+    "73 give_up ann no_answer priority=voice arrivals=2 moments=73",
+  ])
+}
