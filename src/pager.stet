@@ -5,7 +5,7 @@ import ./deadline { ends_by, is_current }
 import ./network { Network, PhoneId, TowerId }
 import ./passes { Searches, comes_first, is_timer_news }
 import ./reports { Report, ends_in, pages_at, pages_in, widenings_in }
-import ./search { Priority, Search }
+import ./search { Priority, Search, can_ask }
 import ./slots { capacity, is_listening }
 
 pub type Event = arrival(PhoneId, Priority) | answer(PhoneId, TowerId)
@@ -82,6 +82,16 @@ pub fn Pager.handle(edit self, event: Event) -> Report {
   claim if event is :arrival(phone, priority) and is_owed_a_turn(old @searches, phone, priority) {
     @searches.get(phone) is some(search)
       and search.is_patient(@net, @net.phones[phone].listening.next(@now))
+  }
+
+  // A call is owed a page by every working tower of the widest attempt, whenever it comes, and no
+  // later arrival takes one away. run_moment says what becomes of them.
+  claim if event is :arrival(phone, priority) {
+    @searches.get(phone) is some(search) and every tower: TowerId {
+      is_for_call = priority is :voice and can_ask(@net, search.last_tower, :area, tower)
+      was_owed = (old @searches).get(phone) is some(was) and was.owes_page(@net, tower)
+      if is_for_call or was_owed { search.owes_page(@net, tower) }
+    }
   }
 
   // An answer ends the search, and says so. If there was none, it reports no end.
@@ -219,6 +229,22 @@ pub fn Pager.run_moment(edit self) -> List<Report> {
     (old @searches).get(phone) is some(was) and every tower: TowerId {
       pages_at(result, phone, tower) + Int(search.unsent.has(tower))
         == Int(was.has_page_for(@net, old @now, tower))
+    }
+  }
+
+  // A page is owed until it's reported, and no search that's owed one ends with no answer.
+  claim every phone, search in @searches {
+    (old @searches).get(phone) is some(was) and every tower: TowerId {
+      if was.owes_page(@net, tower) {
+        search.owes_page(@net, tower) or pages_at(result, phone, tower) > 0
+      }
+    }
+  }
+
+  claim every report in result {
+    if report.news is :ended(ending) and ending.cause == :gave_up(:no_answer) {
+      (old @searches).get(report.phone) is some(was)
+        and every tower: TowerId { not was.owes_page(@net, tower) }
     }
   }
 

@@ -43,6 +43,11 @@ pub spec fn reaches(net: Network, last_tower: TowerId, stage: Stage, tower: Towe
   }
 }
 
+// The stage reaches this tower, and the tower is in service.
+pub spec fn can_ask(net: Network, last_tower: TowerId, stage: Stage, tower: TowerId) -> Bool {
+  reaches(net, last_tower, stage, tower) and capacity(net, tower) > 0
+}
+
 fn towers_to_ask(net: Network, last_tower: TowerId, stage: Stage) -> List<TowerId> {
   claim every tower: TowerId { result.has(tower) == reaches(net, last_tower, stage, tower) }
   claim result.all_distinct(tower => tower)
@@ -176,6 +181,11 @@ pub spec fn Search.has_page_for(self, net: Network, now: Int, tower: TowerId) ->
 // Once this moment's timers have run, the search may send whatever pages it has.
 pub spec fn Search.may_send(self, net: Network, now: Int) -> Bool {
   is_listening(net, @phone, now) and (@widens(now) or @is_patient(net, now))
+}
+
+// This tower has yet to page the phone before the search can end with no answer.
+pub spec fn Search.owes_page(self, net: Network, tower: TowerId) -> Bool {
+  can_ask(net, @last_tower, :area, tower) and (@stage is not :area or @unsent.has(tower))
 }
 
 // What the timers and the pages leave alone.
