@@ -1,9 +1,6 @@
 # Notes
 
 ## Open questions about the spec
-- **Does an arrival that joins a search late get pages of its own?** Here it doesn't. If the last
-  attempt's pages are already out and nobody answers, it ends with that search, so a call can get
-  `no_answer` one moment after it came. The alternative is to repeat the last attempt for it.
 - **Should a tower with no capacity hold up a search?** Here it counts as full. So a phone last
   heard at one is never paged, though its neighbors are idle.
 
@@ -17,6 +14,8 @@
 6. Under overload, a voice call gets a slot before data does, and background data gives up first.
    That means that it stops asking for room first, even if its end is printed later.
 7. No arrival is forgotten: every search ends once its arrivals stop, and its end is reported once.
+8. A call ends in `no_answer` only if every working tower of its search's widest attempt has paged
+   the phone since the call came.
 
 ## Other rules
 - Within a moment, events count first, then timeouts, then pages. So an answer at the very moment of
@@ -24,6 +23,12 @@
 - There are three priorities: `background`, `data` and `voice`, lowest first.
 - A wider attempt pages the narrower one's towers again, since the phone may have missed a page or
   moved. So a tower with no neighbors is simply tried twice.
+- A call is late if it joins after the first page of the area's attempt, up to the very moment of
+  the timeout. One in the same moment as that page comes before it.
+- A repeat is a new attempt of the same search. It has fresh patience, and may page in the moment
+  that it begins. Several late calls share one, and a call that's late for the repeat earns another.
+- Only voice earns a repeat. Narrower attempts just widen, and one that ends in `overload` isn't
+  repeated.
 - Among searches of one priority, the one that started first gets the slot.
 - A page that finds its tower full is tried again at the phone's next listening moment. The attempt
   doesn't time out meanwhile, so a search that's stuck gives up without widening, which would add to

@@ -42,7 +42,7 @@ pub spec fn ends_by(search: Search, net: Network, now: Int) -> Int {
   attempt_ends_by(search, net, now) + match search.stage {
     :last_tower => 2 * longest_attempt(search, net)
     :neighbors => longest_attempt(search, net)
-    :area => 0
+    :area => if search.has_late_call { longest_attempt(search, net) } else { 0 }
   }
 }
 
@@ -62,7 +62,7 @@ pub proof fn is_within_three_attempts(search: Search, net: Network, now: Int) {
 // `timed` is `was` after the moment's timers, and `search` is that after its pages.
 pub proof fn a_moment_keeps_it(was: Search, timed: Search, search: Search, net: Network, now: Int) {
   require is_current(was, net, now) and was.gives_up(net, now) is none
-  require if was.widens(now) { timed.is_widened(was, net) } else { timed == was }
+  require if was.tries_again(now) { timed.is_next_attempt(was, net) } else { timed == was }
   require search.is_after_pages(timed, 0, net, now) or search.is_after_pages(timed, 1, net, now)
 
   claim is_current(search, net, now + 1)

@@ -20,6 +20,7 @@ data Sought {
   stage: Int = 0,
   paged: Map<Text, Int> = Map(),  // when each tower carried this attempt's page
   held_since: Int? = none,
+  last_call: Int? = none,  // when a call last joined
 }
 
 // The searches are in the order in which they started.
@@ -50,6 +51,7 @@ fn Model.arrive(edit self, now: Int, index: Int, level: Int) {
   phone = copy @plan.phones[index]
   if edit @sought.first_where(one => one.phone == phone) is some(one) {
     if level == 2 or level > one.level { one.held_since = none }
+    if level == 2 { one.last_call = now }
     one.level = max(one.level, level)
     one.arrivals += 1
     @lines.push("{now} join {phone.name} {priorities[one.level]}")
@@ -74,6 +76,11 @@ fn Model.run_timers(edit self, now: Int) {
     if one.paged.any((_, sent) => now < sent + @plan.timing.answer_timeout) { continue }
     if not @unsent(one).is_empty() {
       if @is_fed_up(one, now) { @end(at, now, "give_up {one.phone.name} overload") }
+    } else if one.stage == 2
+        and one.last_call is some(call)
+        and one.paged.any((_, sent) => sent < call) {
+      @sought[at] = Sought { ..one, paged: Map(), held_since: none }
+      @lines.push("{now} repeat {one.phone.name} area")
     } else if one.stage == 2 {
       @end(at, now, "give_up {one.phone.name} no_answer")
     } else {

@@ -4,7 +4,7 @@ import ./agenda { Agenda }
 import ./deadline { ends_by, is_current }
 import ./network { Network, PhoneId, TowerId }
 import ./passes { Searches, comes_first, is_timer_news }
-import ./reports { Report, ends_in, pages_at, pages_in, widenings_in }
+import ./reports { Report, ends_in, pages_at, pages_in, attempts_in }
 import ./search { Priority, Search, can_ask }
 import ./slots { capacity, is_listening }
 
@@ -33,6 +33,7 @@ pub type Pager {
   }
   // No search's timers were set in the future, which is what limits its deadline.
   claim @now >= 0 and every _, search in @searches { is_current(search, @net, @now) }
+  claim every _, search in @searches { search.has_its_towers(@net) }
   // The agenda has every search and nothing else, and none has work before it's due.
   claim every phone, _ in @agenda.due { @searches.has(phone) }
   claim every phone, search in @searches {
@@ -74,6 +75,8 @@ pub fn Pager.handle(edit self, event: Event) -> Report {
       and search.stage is :last_tower
       and search.unsent == [search.last_tower]
       and search.held_since is none
+      and not search.has_paged
+      and not search.has_late_call
       and search.answer_by <= @now
   }
 
@@ -216,12 +219,13 @@ pub fn Pager.run_moment(edit self) -> List<Report> {
     ends_in(result, phone) == Int((old @searches).has(phone) and not @searches.has(phone))
   }
 
-  // A search widens by one stage just when its attempt has timed out, and that's reported once.
+  // A search widens by one stage just when its attempt has timed out, or at the area repeats for a
+  // late call. That's reported once.
   claim every phone, search in @searches {
     (old @searches).get(phone) is some(was)
       and search.is_same_search(was)
       and Int(search.stage) == Int(was.stage) + Int(was.widens(old @now))
-      and widenings_in(result, phone) == Int(was.widens(old @now))
+      and attempts_in(result, phone) == Int(was.tries_again(old @now))
   }
 
   // Each page that an attempt has is either reported, once, or still unsent. No other is reported.
@@ -259,10 +263,19 @@ pub fn Pager.run_moment(edit self) -> List<Report> {
         }
   }
 
+  // A new attempt has no late call, and has paged only once a page of its own is reported.
+  claim every phone, search in @searches {
+    (old @searches).get(phone) is some(was) and {
+      is_same_attempt = not was.tries_again(old @now)
+      search.has_paged == (is_same_attempt and was.has_paged or pages_in(result, phone) > 0)
+        and search.has_late_call == (is_same_attempt and was.has_late_call)
+    }
+  }
+
   // Patience counts from when an attempt is first turned away. Once it's over, no page is sent.
   claim every phone, search in @searches {
     (old @searches).get(phone) is some(was) and {
-      since = if was.widens(old @now) { none } else { was.held_since }
+      since = if was.tries_again(old @now) { none } else { was.held_since }
       if was.may_send(@net, old @now) {
         search.held_since
           == if since is none and not search.unsent.is_empty() { old @now } else { since }
@@ -301,7 +314,7 @@ pub fn Pager.run_moment(edit self) -> List<Report> {
       and ends_by(search, @net, @now) <= ends_by(was, @net, old @now)
   }
 
-  // Any other report is of a widening or an end, and has its search's stage or totals.
+  // Any other report is of a new attempt or an end, and has its search's stage or totals.
   claim every report in result {
     (old @searches).get(report.phone) is some(was)
       and (report.news is :paged(_) or is_timer_news(report.news, was, @net, old @now))

@@ -1,6 +1,6 @@
 // The two passes that a moment makes over the searches that are due: timers, and then pages.
 import ./network { Network, PhoneId, TowerId }
-import ./reports { News, Report, ends_in, pages_at, pages_in, widenings_in }
+import ./reports { News, Report, ends_in, pages_at, pages_in, attempts_in }
 import ./search { Search }
 import ./slots { Page, Slots, booked_at, booked_for, capacity, is_listening, load }
 
@@ -21,7 +21,7 @@ spec fn are_due(phones: [PhoneId], searches: Searches, net: Network, now: Int) -
 spec fn is_after_timers(search: Search?, was: Search, net: Network, now: Int) -> Bool {
   match search {
     none => was.gives_up(net, now) is not none
-    some(it) if was.widens(now) => it.is_widened(was, net)
+    some(it) if was.tries_again(now) => it.is_next_attempt(was, net)
     some(it) => was.gives_up(net, now) is none and it == was
   }
 }
@@ -30,6 +30,7 @@ spec fn is_after_timers(search: Search?, was: Search, net: Network, now: Int) ->
 pub spec fn is_timer_news(news: News, was: Search, net: Network, now: Int) -> Bool {
   match was.gives_up(net, now) {
     some(reason) => news.is_end_of(was, :gave_up(reason), now)
+    none if was.repeats(now) => news is :repeated
     none => was.widens(now) and news is :widened(stage) and Int(stage) == Int(was.stage) + 1
   }
 }
@@ -46,7 +47,7 @@ pub fn check_timers(
   claim every phone, was in old searches {
     is_after_timers(searches.get(phone), was, net, now)
       and ends_in(result, phone) == Int(was.gives_up(net, now) is not none)
-      and widenings_in(result, phone) == Int(was.widens(now))
+      and attempts_in(result, phone) == Int(was.tries_again(now))
   }
 
   claim every report in result {
@@ -61,11 +62,11 @@ pub fn check_timers(
       if (old searches).get(other) is some(was) and phones[..at].has(other) {
         is_after_timers(searches.get(other), was, net, now)
           and ends_in(changes, other) == Int(was.gives_up(net, now) is not none)
-          and widenings_in(changes, other) == Int(was.widens(now))
+          and attempts_in(changes, other) == Int(was.tries_again(now))
       } else {
         searches.get(other) == (old searches).get(other)
           and ends_in(changes, other) == 0
-          and widenings_in(changes, other) == 0
+          and attempts_in(changes, other) == 0
       }
     }
 
@@ -78,6 +79,7 @@ pub fn check_timers(
     match searches[phone].check_timers(net, now) {
       :carry_on => {}
       :widened(stage) => changes.push(Report { moment: now, phone, news: :widened(stage) })
+      :repeated => changes.push(Report { moment: now, phone, news: :repeated })
       :gave_up(reason) => {
         changes.push(reports.ended(searches[phone], :gave_up(reason), now))
         searches.swap_remove(phone)

@@ -138,3 +138,44 @@ test "a call between two of the area's pages has the whole attempt made again" w
     "73 give_up ann no_answer priority=voice arrivals=2 moments=73",
   ])
 }
+
+test "an attempt that ends in overload isn't repeated, even with a late call" with scenarios {
+  // Bob's and Cy's older calls take the mill at both of the repeat's turns.
+  phones = [
+    phone("ann", "mill", 200, 4),
+    phone("bob", "mill", 999, 604),
+    phone("cy", "mill", 999, 804),
+  ]
+  input = """
+    0 voice bob
+    0 voice cy
+    0 voice ann
+    405 voice ann
+    605 answer bob mill
+    605 voice ann
+    805 answer cy mill
+    """
+  expect_replay(west([1, 1, 1], phones), input, [
+    "0 start bob voice",
+    "0 start cy voice",
+    "0 start ann voice",
+    "4 page ann mill",
+    "9 widen ann neighbors",
+    "204 page ann mill",
+    "204 page ann bridge",
+    "209 widen ann area",
+    "404 page ann mill",
+    "404 page ann bridge",
+    "404 page ann market",
+    "405 join ann voice",
+    "409 repeat ann area",
+    "604 page bob mill",
+    "604 page ann bridge",
+    "604 page ann market",
+    "605 found bob mill priority=voice arrivals=1 moments=605",
+    "605 join ann voice",
+    "804 page cy mill",
+    "805 found cy mill priority=voice arrivals=1 moments=805",
+    "924 give_up ann overload priority=voice arrivals=3 moments=924",
+  ])
+}

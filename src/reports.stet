@@ -9,6 +9,7 @@ pub type News =
   | joined(Priority)  // the search's priority, now that another arrival shares it
   | paged(TowerId)
   | widened(Stage)
+  | repeated  // the area's attempt is made again, for a call that came after its first page
   | ended(Ending)
   | seen(TowerId)  // an answer from a phone that had no search
 
@@ -28,8 +29,9 @@ pub spec fn ends_in(told: [Report], phone: PhoneId) -> Int {
   told.count(report => report.phone == phone and report.news is :ended(_))
 }
 
-pub spec fn widenings_in(told: [Report], phone: PhoneId) -> Int {
-  told.count(report => report.phone == phone and report.news is :widened(_))
+// Counts the attempts that began after a timeout.
+pub spec fn attempts_in(told: [Report], phone: PhoneId) -> Int {
+  told.count(report => report.phone == phone and report.news is :widened(_) | :repeated)
 }
 
 pub spec fn pages_in(told: [Report], phone: PhoneId) -> Int {
@@ -47,7 +49,7 @@ pub proof fn counts_add_up(changes: [Report], pages: [Report]) {
 
   spec told = changes + pages
   claim every phone: PhoneId { ends_in(told, phone) == ends_in(changes, phone) }
-  claim every phone: PhoneId { widenings_in(told, phone) == widenings_in(changes, phone) }
+  claim every phone: PhoneId { attempts_in(told, phone) == attempts_in(changes, phone) }
   claim every phone: PhoneId { pages_in(told, phone) == pages_in(pages, phone) }
   claim every phone: PhoneId {
     every tower: TowerId {
@@ -74,6 +76,7 @@ pub fn Report.line(self, net: Network) -> Text {
     :joined(priority) => "{@moment} join {phone} {priority.name}\n"
     :paged(tower) => "{@moment} page {phone} {net.towers[tower].name}\n"
     :widened(stage) => "{@moment} widen {phone} {stage.name}\n"
+    :repeated => "{@moment} repeat {phone} area\n"
     :seen(tower) => "{@moment} seen {phone} {net.towers[tower].name}\n"
     :ended(Ending { cause, priority, arrivals, duration }) => {
       outcome = match cause {

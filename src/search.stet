@@ -1,4 +1,4 @@
-// The search for one phone: which towers it asks, and when it widens or gives up.
+// The search for one phone: which towers it asks, and when it tries again or gives up.
 import ./network { Network, Patience, PhoneId, TowerId }
 import ./slots { Page, Slots, booked_at, capacity, is_listening, load }
 
@@ -30,7 +30,7 @@ pub proof fn voice_comes_first(patience: Patience) {
 pub type Stage = last_tower | neighbors | area
 
 pub type GiveUp = no_answer | overload
-pub type Step = carry_on | widened(Stage) | gave_up(GiveUp)
+pub type Step = carry_on | widened(Stage) | repeated | gave_up(GiveUp)
 
 // Each stage includes the narrower one's towers, since the phone may have missed a page or moved.
 pub spec fn reaches(net: Network, last_tower: TowerId, stage: Stage, tower: TowerId) -> Bool {
@@ -70,9 +70,11 @@ pub type Search {
   pub readonly priority: Priority,
   pub readonly arrivals: Int = 1,
   pub readonly stage: Stage = :last_tower,
-  pub readonly unsent: List<TowerId>,    // the towers that have yet to carry this attempt's page
-  pub readonly answer_by: Int = 0,       // when the latest page that was sent times out
+  pub readonly unsent: List<TowerId>,  // the towers that have yet to carry this attempt's page
+  pub readonly answer_by: Int = 0,  // when the latest page that was sent times out
   pub readonly held_since: Int? = none,  // when this attempt began to wait for a full tower
+  pub readonly has_paged: Bool = false,  // this attempt's first page has gone out
+  pub readonly has_late_call: Bool = false,  // a call has joined since then
 }
   // No tower is asked twice in one attempt.
   claim @unsent.all_distinct(tower => tower)
@@ -93,13 +95,16 @@ pub spec fn Search.origin(self) -> (Int, PhoneId, TowerId, Int) {
 }
 
 // This is `was` with one more arrival, at the higher priority, and with its attempt as it was.
-// After a call or a higher priority, its patience has yet to start.
+// After a call or a higher priority, its patience has yet to start. A call is late if the attempt
+// has already paged.
 pub spec fn Search.is_joined(self, was: Search, priority: Priority) -> Bool {
   is_renewed = priority is :voice or priority.rank > was.priority.rank
   @priority.rank == max(was.priority.rank, priority.rank)
     and @arrivals == was.arrivals + 1
     and @origin() == was.origin()
     and (@stage, @unsent, @answer_by) == (was.stage, was.unsent, was.answer_by)
+    and @has_paged == was.has_paged
+    and @has_late_call == (was.has_late_call or priority is :voice and was.has_paged)
     and @held_since == if is_renewed { none } else { was.held_since }
 }
 
@@ -111,6 +116,7 @@ pub fn Search.join(edit self, priority: Priority) {
   // kind gets none, or a steady trickle of it would never give up.
   if priority is :voice or priority.rank > @priority.rank { @held_since = none }
   if priority.rank > @priority.rank { @priority = priority }
+  if priority is :voice and @has_paged { @has_late_call = true }
   @arrivals += 1
 }
 
@@ -154,8 +160,18 @@ pub spec fn Search.goes_before(self, other: Search) -> Bool {
 
 pub spec fn Search.widens(self, now: Int) -> Bool { @has_timed_out(now) and @stage is not :area }
 
+pub spec fn Search.repeats(self, now: Int) -> Bool {
+  @has_timed_out(now) and @stage is :area and @has_late_call
+}
+
+pub spec fn Search.tries_again(self, now: Int) -> Bool { @widens(now) or @repeats(now) }
+
+pub spec fn Search.next_stage(self) -> Stage {
+  if @stage is :last_tower { :neighbors } else { :area }
+}
+
 pub spec fn Search.gives_up(self, net: Network, now: Int) -> GiveUp? {
-  if @has_timed_out(now) and @stage is :area { return :no_answer }
+  if @has_timed_out(now) and not @tries_again(now) { return :no_answer }
   is_stuck = not @unsent.is_empty() and not @is_patient(net, now)
   if is_stuck and now >= @answer_by { :overload } else { none }
 }
@@ -165,7 +181,7 @@ pub spec fn Search.wants_slots(self, net: Network, now: Int) -> Bool {
 }
 
 pub spec fn Search.has_work(self, net: Network, now: Int) -> Bool {
-  @widens(now) or @gives_up(net, now) is not none or @wants_slots(net, now)
+  @tries_again(now) or @gives_up(net, now) is not none or @wants_slots(net, now)
 }
 
 pub spec fn Search.is_idle(self, net: Network, from: Int, until: Int) -> Bool {
@@ -174,18 +190,26 @@ pub spec fn Search.is_idle(self, net: Network, from: Int, until: Int) -> Bool {
 
 // Once this moment's timers have run, the search has a page for this tower.
 pub spec fn Search.has_page_for(self, net: Network, now: Int, tower: TowerId) -> Bool {
-  if not @widens(now) { return @unsent.has(tower) }
-  reaches(net, @last_tower, if @stage is :last_tower { :neighbors } else { :area }, tower)
+  if not @tries_again(now) { return @unsent.has(tower) }
+  reaches(net, @last_tower, @next_stage(), tower)
 }
 
 // Once this moment's timers have run, the search may send whatever pages it has.
 pub spec fn Search.may_send(self, net: Network, now: Int) -> Bool {
-  is_listening(net, @phone, now) and (@widens(now) or @is_patient(net, now))
+  is_listening(net, @phone, now) and (@tries_again(now) or @is_patient(net, now))
 }
 
 // This tower has yet to page the phone before the search can end with no answer.
 pub spec fn Search.owes_page(self, net: Network, tower: TowerId) -> Bool {
-  can_ask(net, @last_tower, :area, tower) and (@stage is not :area or @unsent.has(tower))
+  can_ask(net, @last_tower, :area, tower)
+    and (@stage is not :area or @unsent.has(tower) or @has_late_call)
+}
+
+// Until its first page, the attempt has yet to ask each tower that its stage reaches, and no other.
+pub spec fn Search.has_its_towers(self, net: Network) -> Bool {
+  @has_paged or every tower: TowerId {
+    @unsent.has(tower) == reaches(net, @last_tower, @stage, tower)
+  }
 }
 
 // What the timers and the pages leave alone.
@@ -193,26 +217,28 @@ pub spec fn Search.is_same_search(self, was: Search) -> Bool {
   @origin() == was.origin() and @priority == was.priority and @arrivals == was.arrivals
 }
 
-// This is `was` one stage wider. It has yet to ask each tower that the stage reaches, and no other.
-pub spec fn Search.is_widened(self, was: Search, net: Network) -> Bool {
+// This is `was` at the start of its next attempt, which is one stage wider or the area's again.
+pub spec fn Search.is_next_attempt(self, was: Search, net: Network) -> Bool {
   @is_same_search(was)
-    and Int(@stage) == Int(was.stage) + 1
-    and (every tower: TowerId {
-      @unsent.has(tower) == reaches(net, @last_tower, @stage, tower)
-    })
+    and @stage == was.next_stage()
+    and not @has_paged
+    and not @has_late_call
+    and @has_its_towers(net)
     and @answer_by == was.answer_by
     and @held_since is none
 }
 
-// Widens the search if its attempt has timed out, or says that it's time to give up.
+// Widens or repeats the attempt if it has timed out, or says that it's time to give up.
 pub fn Search.check_timers(edit self, net: Network, now: Int) -> Step {
   claim match result {
-    :widened(stage) => (old self).widens(now) and @is_widened(old self, net) and @stage == stage
+    :widened(stage) =>
+      (old self).widens(now) and @is_next_attempt(old self, net) and @stage == stage
+    :repeated => (old self).repeats(now) and @is_next_attempt(old self, net)
     :gave_up(reason) => @gives_up(net, now) == reason
-    :carry_on => not @widens(now) and @gives_up(net, now) is none
+    :carry_on => not @tries_again(now) and @gives_up(net, now) is none
   }
 
-  claim result is :widened(_) or self == old self
+  claim result is :widened(_) | :repeated or self == old self
 
   // Even a search that's out of patience waits for an answer to the pages that it got out.
   if now < @answer_by { return :carry_on }
@@ -220,15 +246,23 @@ pub fn Search.check_timers(edit self, net: Network, now: Int) -> Step {
     return if @is_out_of_patience(net, now) { :gave_up(:overload) } else { :carry_on }
   }
 
-  @stage = match @stage {
-    :last_tower => :neighbors
-    :neighbors => :area
+  step: Step = match @stage {
+    :last_tower => :widened(:neighbors)
+    :neighbors => :widened(:area)
+    :area if @has_late_call => :repeated
     :area => return :gave_up(:no_answer)
   }
 
+  if step is :widened(wider) { @stage = wider }
+  @begin_attempt(net)
+  step
+}
+
+fn Search.begin_attempt(edit self, net: Network) {
   @unsent = towers_to_ask(net, @last_tower, @stage)
   @held_since = none
-  :widened(@stage)
+  @has_paged = false
+  @has_late_call = false
 }
 
 // This is `was` after a moment's slots, in which this many of its pages were sent. Each page
@@ -237,6 +271,8 @@ pub spec fn Search.is_after_pages(self, was: Search, sent: Int, net: Network, no
   is_crowded_out = was.wants_slots(net, now) and not @unsent.is_empty()
   @is_same_search(was)
     and @stage == was.stage
+    and @has_paged == (was.has_paged or sent > 0)
+    and @has_late_call == was.has_late_call
     and (was.wants_slots(net, now) or sent == 0 and self == was)
     and @answer_by == (if sent > 0 { now + net.timing.answer_timeout } else { was.answer_by })
     and @held_since == if is_crowded_out and was.held_since is none { now } else { was.held_since }
@@ -283,6 +319,7 @@ pub fn Search.send_pages(edit self, edit slots: Slots) {
 
     if slots.book(Page { phone: @phone, tower }) {
       @answer_by = now + slots.net.timing.answer_timeout
+      @has_paged = true
     } else {
       crowded_out.push(tower)
     }

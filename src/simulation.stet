@@ -49,7 +49,7 @@ fn World.observe(edit self, pager: Pager, report: Report) {
       @answers.set(phone, report.moment + @rng.between(1, @net.timing.answer_timeout))
     }
     :ended(_) => _ = @places.swap_remove(phone)
-    :joined(_) | :widened(_) | :seen(_) => {}
+    :joined(_) | :widened(_) | :repeated | :seen(_) => {}
   }
 }
 

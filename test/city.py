@@ -37,12 +37,15 @@ class Search:
     def __init__(self, tower, priority):
         self.tower, self.priority = towers[tower], priority
         self.arrivals, self.stage, self.unsent, self.last_page = 1, 0, {tower}, None
+        # A join's line has the search's priority, so it's known to be a call only if it raised that.
+        self.has_paged = self.has_late_call = self.may_have_late_call = False
 
     def has_timed_out(self, now):
         return not self.unsent and now >= self.last_page + TIMEOUT
 
-    def widen(self):
-        self.stage += 1
+    def begin_attempt(self, stage):
+        self.stage = stage
+        self.has_paged = self.has_late_call = self.may_have_late_call = False
         self.unsent = {self.tower["name"], *self.tower["neighbors"]}
         if self.stage == 2:
             self.unsent |= areas[self.tower["area"]]
@@ -69,16 +72,23 @@ def check(lines, sent, is_stopped=False):
             searches[name] = Search(last_towers.get(name, phone["tower"]), detail)
         elif kind == "join":
             assert RANK(detail) >= RANK(search.priority), line
+            if detail == "voice" and search.has_paged:
+                search.may_have_late_call = True
+                search.has_late_call |= search.priority != "voice"
             search.priority = detail
             search.arrivals += 1
         elif kind == "page":
             loads[detail] += 1
             assert now % phone["cycle"] == phone["offset"] and loads[detail] <= CAPACITY, line
             search.unsent.remove(detail)
-            search.last_page = now
+            search.last_page, search.has_paged = now, True
         elif kind == "widen":
             assert search.has_timed_out(now) and detail == STAGES[search.stage + 1], line
-            search.widen()
+            search.begin_attempt(search.stage + 1)
+        elif kind == "repeat":
+            assert search.has_timed_out(now) and search.may_have_late_call, line
+            assert detail == STAGES[search.stage] == "area", line
+            search.begin_attempt(search.stage)
         else:
             expected = [f"priority={search.priority}", f"arrivals={search.arrivals}"]
             assert totals[:2] == expected, line
@@ -86,6 +96,7 @@ def check(lines, sent, is_stopped=False):
                 last_towers[name] = detail
             elif detail == "no_answer":
                 assert search.has_timed_out(now) and search.stage == 2, line
+                assert not search.has_late_call, line
             elif detail == "stopped":
                 assert is_stopped, line
             else:
@@ -108,6 +119,7 @@ def random_arrivals(count):
 def simulates_an_overload():
     output = run("simulate", "city.json", "--moments", "400", "--rate", "500")
     ends = check(output.splitlines(), 400 * 500)
+    assert " repeat " in output
     lost = {kind: counts["overload"] / sum(counts.values()) for kind, counts in ends.items()}
     assert lost["voice"] < lost["data"] < lost["background"], lost
 
