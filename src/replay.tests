@@ -179,3 +179,56 @@ test "an attempt that ends in overload isn't repeated, even with a late call" wi
     "924 give_up ann overload priority=voice arrivals=3 moments=924",
   ])
 }
+
+test "a phone last heard at a dead tower is found at its neighbor" with scenarios {
+  net = west([0, 1, 1], [ann()])
+  expect_replay(net, "0 voice ann\n22 answer ann bridge\n", [
+    "0 start ann voice",
+    "5 widen ann neighbors",
+    "20 page ann bridge",
+    "22 found ann bridge priority=voice arrivals=1 moments=22",
+  ])
+}
+
+test "the wider attempts go around a dead tower" with scenarios {
+  net = west([1, 0, 1], [ann()])
+  expect_replay(net, "0 voice ann\n", [
+    "0 start ann voice",
+    "4 page ann mill",
+    "9 widen ann neighbors",
+    "20 page ann mill",
+    "25 widen ann area",
+    "36 page ann mill",
+    "36 page ann market",
+    "41 give_up ann no_answer priority=voice arrivals=1 moments=41",
+  ])
+}
+
+test "an attempt with no tower times out from when it began, whatever joins" with scenarios {
+  net = west([0, 0, 1], [ann()])
+  expect_replay(net, "0 background ann\n3 data ann\n22 voice ann\n", [
+    "0 start ann background",
+    "3 join ann data",
+    "5 widen ann neighbors",
+    "10 widen ann area",
+    "20 page ann market",
+    "22 join ann voice",
+    "25 repeat ann area",
+    "36 page ann market",
+    "41 give_up ann no_answer priority=voice arrivals=3 moments=41",
+  ])
+}
+
+test "a search with no working tower in reach ends in overload" with scenarios {
+  net = west([0, 0, 0], [ann(), phone("bob", "mill", 16, 4)])
+  expect_replay(net, "0 voice ann\n0 background bob\n", [
+    "0 start ann voice",
+    "0 start bob background",
+    "5 widen ann neighbors",
+    "5 widen bob neighbors",
+    "10 widen ann area",
+    "10 widen bob area",
+    "30 give_up bob overload priority=background arrivals=1 moments=30",
+    "140 give_up ann overload priority=voice arrivals=1 moments=140",
+  ])
+}
