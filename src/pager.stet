@@ -308,6 +308,16 @@ pub fn Pager.run_moment(edit self) -> List<Report> {
     }
   }
 
+  // A search ends in overload only for want of room at a working tower, unless even its widest
+  // attempt has none. So a tower that's out of service never keeps it from one that works.
+  claim every report in result {
+    if report.news is :ended(ending) and ending.cause == :gave_up(:overload) {
+      (old @searches).get(report.phone) is some(was)
+        and ((any tower in was.unsent { capacity(@net, tower) > 0 })
+          or every tower: TowerId { not can_ask(@net, was.last_tower, :area, tower) })
+    }
+  }
+
   // No search's deadline is put off.
   claim every phone, search in @searches {
     (old @searches).get(phone) is some(was)
