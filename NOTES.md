@@ -1,8 +1,7 @@
 # Notes
 
 ## Open questions about the spec
-- **Should a tower with no capacity hold up a search?** Here it counts as full. So a phone last
-  heard at one is never paged, though its neighbors are idle.
+None.
 
 ## Rules that must always hold
 1. A phone is paged only at its own listening moments.
@@ -16,6 +15,7 @@
 7. No arrival is forgotten: every search ends once its arrivals stop, and its end is reported once.
 8. A call ends in `no_answer` only if every working tower of its search's widest attempt has paged
    the phone since the call came.
+9. A tower that's out of service never keeps a search from a working one.
 
 ## Other rules
 - Within a moment, events count first, then timeouts, then pages. So an answer at the very moment of
@@ -29,6 +29,12 @@
   that it begins. Several late calls share one, and a call that's late for the repeat earns another.
 - Only voice earns a repeat. Narrower attempts just widen, and one that ends in `overload` isn't
   repeated.
+- The neighbors and the area of a tower that's out of service still count for a phone last heard
+  there.
+- A first or second attempt that's left with no working tower times out `answer_timeout` moments
+  after it began, whatever joins meanwhile.
+- If the area's attempt is left with none, it's turned away whenever the phone listens, and ends in
+  `overload` by the usual rules of patience.
 - Among searches of one priority, the one that started first gets the slot.
 - A page that finds its tower full is tried again at the phone's next listening moment. The attempt
   doesn't time out meanwhile, so a search that's stuck gives up without widening, which would add to
@@ -39,7 +45,7 @@
 - A voice call, or an arrival that raises the priority, renews its search's patience, which starts
   again when the search is next turned away. Other arrivals don't.
 - Steady calls may keep a search open, and the earliest caller hears nothing meanwhile.
-- An answer is believed from any tower, paged or not, and the phone's next search starts there. That
+- An answer is believed from any tower, paged or not, in service or not, and the phone's next search starts there. That
   is forgotten when the program ends.
 - Neighbors are one-way, as listed, and may be in another area. The area's attempt includes them.
 - A bad line of input is reported on standard error and skipped. In a replay, so is one whose moment

@@ -25,7 +25,7 @@ pub spec fn longest_attempt(search: Search, net: Network) -> Int {
 
 spec fn attempt_ends_by(search: Search, net: Network, now: Int) -> Int {
   earliest = max(now, search.answer_by)
-  if search.unsent.is_empty() { return earliest }
+  if not search.needs_room() { return earliest }
   held_since = if search.held_since is some(since) {
     since
   } else {
@@ -62,7 +62,7 @@ pub proof fn is_within_three_attempts(search: Search, net: Network, now: Int) {
 // `timed` is `was` after the moment's timers, and `search` is that after its pages.
 pub proof fn a_moment_keeps_it(was: Search, timed: Search, search: Search, net: Network, now: Int) {
   require is_current(was, net, now) and was.gives_up(net, now) is none
-  require if was.tries_again(now) { timed.is_next_attempt(was, net) } else { timed == was }
+  require if was.tries_again(now) { timed.is_next_attempt(was, net, now) } else { timed == was }
   require search.is_after_pages(timed, 0, net, now) or search.is_after_pages(timed, 1, net, now)
 
   claim is_current(search, net, now + 1)

@@ -44,10 +44,19 @@ test "searches that run at the same time go as they do in a replay" with scenari
 }
 
 test "a bad line is skipped, and the searches go on" with scenarios {
+  stdout = """
+    0 start di data
+    3 widen di neighbors
+    4 page di c
+    7 widen di area
+    8 page di c
+    11 give_up di no_answer priority=data arrivals=1 moments=11
+
+    """
   with_worker(() => {
     expect run_command("run town", input: "data di\nfax di\n") == CommandResult {
       exit_code: 1,
-      stdout: "0 start di data\n8 give_up di overload priority=data arrivals=1 moments=8\n",
+      stdout,
       stderr: "pager: line 2 is skipped: {events.Problem.not_an_event}\n",
     }
   })
@@ -66,15 +75,17 @@ test "a signal ends each open search with a report, whether or not the input has
     worker = start_command("run town")
     worker.type_text("voice ed\ndata di\n")
     if each(true, false) { worker.close_input() }
-    pause(2.5s)
+    pause(3.5s)
     (signal, exit_code) = each((SignalKind.hup, 129), (SignalKind.int, 130), (SignalKind.term, 143))
     worker.signal(signal)
     expect worker.wait_for_exit(1s) == exit_code and worker.stderr() == ""
 
-    // Moment 2 has been run for di, so the first one that's still open is 3.
+    // Moment 3 has been run, so the first one that's still open is 4.
     expect worker.stdout().lines()[2..] == [
-      "3 give_up ed stopped priority=voice arrivals=1 moments=3",
-      "3 give_up di stopped priority=data arrivals=1 moments=3",
+      "3 widen ed neighbors",
+      "3 widen di neighbors",
+      "4 give_up ed stopped priority=voice arrivals=1 moments=4",
+      "4 give_up di stopped priority=data arrivals=1 moments=4",
     ]
   })
 }
@@ -87,7 +98,7 @@ test "a search that's stopped while it waits ends in the present moment" with sc
     worker.signal(:term)
     expect worker.wait_for_exit(1s) == 143
     expect worker.stdout()
-      == "0 start ed voice\n7 give_up ed stopped priority=voice arrivals=1 moments=7\n"
+      == "0 start ed voice\n3 widen ed neighbors\n7 give_up ed stopped priority=voice arrivals=1 moments=7\n"
   })
 }
 

@@ -16,6 +16,7 @@ data Sought {
   center: Text,
   started: Int,
   level: Int,
+  began: Int,  // when this attempt did
   arrivals: Int = 1,
   stage: Int = 0,
   paged: Map<Text, Int> = Map(),  // when each tower carried this attempt's page
@@ -32,8 +33,16 @@ fn Model.unsent(self, one: Sought) -> List<Text> {
     is_asked = tower.name == center.name
       or (one.stage >= 1 and center.neighbors.has(tower.name))
       or (one.stage == 2 and tower.area == center.area)
-    if is_asked and not one.paged.has(tower.name) { copy tower.name } else { none }
+    if is_asked and tower.capacity > 0 and not one.paged.has(tower.name) {
+      copy tower.name
+    } else {
+      none
+    }
   })
+}
+
+fn Model.has_no_tower(self, one: Sought) -> Bool {
+  one.paged.is_empty() and @unsent(one).is_empty()
 }
 
 fn Model.is_fed_up(self, one: Sought, now: Int) -> Bool {
@@ -56,7 +65,7 @@ fn Model.arrive(edit self, now: Int, index: Int, level: Int) {
     one.arrivals += 1
     @lines.push("{now} join {phone.name} {priorities[one.level]}")
   } else {
-    @sought.push(Sought { phone, center: phone.tower, started: now, level })
+    @sought.push(Sought { phone, center: phone.tower, started: now, began: now, level })
     @lines.push("{now} start {phone.name} {priorities[level]}")
   }
 }
@@ -74,23 +83,41 @@ fn Model.run_timers(edit self, now: Int) {
   for at in reverse 0..@sought.size {
     one = copy @sought[at]
     if one.paged.any((_, sent) => now < sent + @plan.timing.answer_timeout) { continue }
-    if not @unsent(one).is_empty() {
+    if @has_no_tower(one) and one.stage < 2 and now < one.began + @plan.timing.answer_timeout {
+      continue
+    }
+
+    if not @unsent(one).is_empty() or @has_no_tower(one) and one.stage == 2 {
       if @is_fed_up(one, now) { @end(at, now, "give_up {one.phone.name} overload") }
     } else if one.stage == 2
         and one.last_call is some(call)
         and one.paged.any((_, sent) => sent < call) {
-      @sought[at] = Sought { ..one, paged: Map(), held_since: none }
+      @sought[at] = Sought { ..one, began: now, paged: Map(), held_since: none }
       @lines.push("{now} repeat {one.phone.name} area")
     } else if one.stage == 2 {
       @end(at, now, "give_up {one.phone.name} no_answer")
     } else {
-      @sought[at] = Sought { ..one, stage: one.stage + 1, paged: Map(), held_since: none }
+      @sought[at] = Sought {
+        ..one,
+        stage: one.stage + 1,
+        began: now,
+        paged: Map(),
+        held_since: none,
+      }
+
       @lines.push("{now} widen {one.phone.name} {stages[one.stage + 1]}")
     }
   }
 }
 
 fn Model.fill_slots(edit self, now: Int) {
+  for at in 0..@sought.size {
+    one = copy @sought[at]
+    if one.stage == 2 and @has_no_tower(one) and now % one.phone.cycle == one.phone.offset {
+      @sought[at].held_since = one.held_since else now
+    }
+  }
+
   for tower in copy @plan.towers {
     var room: Int = tower.capacity
     for level in [2, 1, 0] {

@@ -5,7 +5,7 @@ import ./deadline { ends_by, is_current }
 import ./network { Network, PhoneId, TowerId }
 import ./passes { Searches, comes_first, is_timer_news }
 import ./reports { Report, ends_in, pages_at, pages_in, attempts_in }
-import ./search { Priority, Search, can_ask }
+import ./search { Priority, Search, can_ask, waits_for_a_working_tower }
 import ./slots { capacity, is_listening }
 
 pub type Event = arrival(PhoneId, Priority) | answer(PhoneId, TowerId)
@@ -66,6 +66,7 @@ pub fn Pager.handle(edit self, event: Event) -> Report {
   }
 
   // Otherwise it starts the newest search, which asks just the tower that last heard the phone.
+  // If that's out of service, it asks none, and its timeout starts.
   claim if event is :arrival(phone, priority) and not (old @searches).has(phone) {
     @searches.get(phone) is some(search)
       and result.news == :started(priority)
@@ -73,11 +74,14 @@ pub fn Pager.handle(edit self, event: Event) -> Report {
       and (every _, other in old @searches { other.serial < search.serial })
       and search.last_tower == (@last_answers.get(phone) else @net.phones[phone].first_tower)
       and search.stage is :last_tower
-      and search.unsent == [search.last_tower]
       and search.held_since is none
       and not search.has_paged
       and not search.has_late_call
-      and search.answer_by <= @now
+      and if capacity(@net, search.last_tower) > 0 {
+        search.unsent == [search.last_tower] and search.answer_by <= @now
+      } else {
+        search.unsent.is_empty() and search.answer_by == @now + @net.timing.answer_timeout
+      }
   }
 
   // A call, or an arrival that starts a search or raises its priority, is never given up on for
@@ -129,8 +133,9 @@ fn Pager.arrive(edit self, phone: PhoneId, priority: Priority) -> Report {
     return Report { moment: @now, phone, news: :joined(search.priority) }
   }
 
-  last_tower = @last_answers.get(phone) else @net.phones[phone].first_tower
-  search = Search.new(@searches_started, phone, last_tower, priority, @now)
+  first_tower = @net.phones[phone].first_tower
+  last_tower = @last_answers.get(phone) else first_tower
+  search = Search.new(@searches_started, phone, last_tower, priority, @net, @now)
   @searches_started += 1
   @agenda.set(phone, search.next_due(@net, @now))
   @searches[phone] = search
@@ -252,11 +257,13 @@ pub fn Pager.run_moment(edit self) -> List<Report> {
     }
   }
 
-  // The timeout counts from the last page that was reported.
+  // The timeout counts from the last page that was reported, or from the start of a narrower
+  // attempt that has no tower.
   claim every phone, search in @searches {
+    only_waits = search.has_no_tower() and search.stage is not :area
     (old @searches).get(phone) is some(was)
       and search.answer_by
-        == if pages_in(result, phone) > 0 {
+        == if pages_in(result, phone) > 0 or only_waits and was.widens(old @now) {
           old @now + @net.timing.answer_timeout
         } else {
           was.answer_by
@@ -277,8 +284,7 @@ pub fn Pager.run_moment(edit self) -> List<Report> {
     (old @searches).get(phone) is some(was) and {
       since = if was.tries_again(old @now) { none } else { was.held_since }
       if was.may_send(@net, old @now) {
-        search.held_since
-          == if since is none and not search.unsent.is_empty() { old @now } else { since }
+        search.held_since == if since is none and search.needs_room() { old @now } else { since }
       } else {
         search.held_since == since and pages_in(result, phone) == 0
       }
@@ -330,6 +336,15 @@ pub fn Pager.run_moment(edit self) -> List<Report> {
       and (report.news is :paged(_) or is_timer_news(report.news, was, @net, old @now))
   }
 
+  prove every _, was in @searches {
+    if was.needs_room() {
+      (any tower in was.unsent { capacity(@net, tower) > 0 })
+        or every tower: TowerId { not can_ask(@net, was.last_tower, :area, tower) }
+    }
+  } by {
+    if was.needs_room() { waits_for_a_working_tower(was, @net) }
+  }
+
   var due = @agenda.take_due(@now)
   passes.put_in_order(edit due, @searches)
   changes = passes.check_timers(edit @searches, due, @net, @now)
@@ -341,7 +356,7 @@ pub fn Pager.run_moment(edit self) -> List<Report> {
   prove every phone, search in @searches {
     (old @searches).get(phone) is some(was)
       and timed.get(phone) is some(it)
-      and (search.unsent.is_empty() or was.may_send(@net, @now) == it.wants_slots(@net, @now))
+      and (not search.needs_room() or was.may_send(@net, @now) == it.wants_slots(@net, @now))
       and (not search.wants_slots(@net, @now) or was.may_send(@net, @now))
   }
 
@@ -351,6 +366,19 @@ pub fn Pager.run_moment(edit self) -> List<Report> {
       and ends_by(search, @net, @now + 1) <= ends_by(was, @net, @now)
   } by {
     deadline.a_moment_keeps_it((old @searches)[phone], timed[phone], search, @net, @now)
+  }
+
+  prove every phone, search in @searches {
+    (old @searches).get(phone) is some(was)
+      and timed.get(phone) is some(it)
+      and (if was.tries_again(@now) { it.is_next_attempt(was, @net, @now) } else { it == was })
+      and search.is_after_pages(it, pages_in(pages, phone), @net, @now)
+  }
+
+  prove every phone, search in @searches {
+    timed.get(phone) is some(it) and every tower: TowerId {
+      pages_at(pages, phone, tower) + Int(search.unsent.has(tower)) == Int(it.unsent.has(tower))
+    }
   }
 
   @now += 1

@@ -21,7 +21,7 @@ spec fn are_due(phones: [PhoneId], searches: Searches, net: Network, now: Int) -
 spec fn is_after_timers(search: Search?, was: Search, net: Network, now: Int) -> Bool {
   match search {
     none => was.gives_up(net, now) is not none
-    some(it) if was.tries_again(now) => it.is_next_attempt(was, net)
+    some(it) if was.tries_again(now) => it.is_next_attempt(was, net, now)
     some(it) => was.gives_up(net, now) is none and it == was
   }
 }

@@ -190,6 +190,22 @@ test "a phone last heard at a dead tower is found at its neighbor" with scenario
   ])
 }
 
+test "an answer from a dead tower is believed, and the next search starts around it"
+    with scenarios {
+  expect_replay(
+    west([1, 1, 0], [ann()]),
+    "0 data ann\n1 answer ann market\n2 data ann\n21 answer ann bridge",
+    [
+      "0 start ann data",
+      "1 found ann market priority=data arrivals=1 moments=1",
+      "2 start ann data",
+      "7 widen ann neighbors",
+      "20 page ann bridge",
+      "21 found ann bridge priority=data arrivals=1 moments=19",
+    ],
+  )
+}
+
 test "the wider attempts go around a dead tower" with scenarios {
   net = west([1, 0, 1], [ann()])
   expect_replay(net, "0 voice ann\n", [

@@ -1,7 +1,8 @@
 // A small network that the tests share.
 import ./network { Network, PhoneId, TowerId }
 
-// The towers a, b and c are in a row in one area, and d is next to c in another.
+// The towers a, b and c are in a row in one area, and d is next to c in another. It's out of
+// service.
 pub const town_json = """
   \{
     "timing": \{

@@ -48,7 +48,7 @@ pub spec fn can_ask(net: Network, last_tower: TowerId, stage: Stage, tower: Towe
   reaches(net, last_tower, stage, tower) and capacity(net, tower) > 0
 }
 
-fn towers_to_ask(net: Network, last_tower: TowerId, stage: Stage) -> List<TowerId> {
+fn towers_in_reach(net: Network, last_tower: TowerId, stage: Stage) -> List<TowerId> {
   claim every tower: TowerId { result.has(tower) == reaches(net, last_tower, stage, tower) }
   claim result.all_distinct(tower => tower)
 
@@ -62,6 +62,15 @@ fn towers_to_ask(net: Network, last_tower: TowerId, stage: Stage) -> List<TowerI
   towers
 }
 
+fn towers_to_ask(net: Network, last_tower: TowerId, stage: Stage) -> List<TowerId> {
+  claim every tower: TowerId { result.has(tower) == can_ask(net, last_tower, stage, tower) }
+  claim result.all_distinct(tower => tower)
+
+  var towers = towers_in_reach(net, last_tower, stage)
+  towers.retain(tower => net.towers[tower].capacity > 0)
+  towers
+}
+
 pub type Search {
   pub readonly serial: Int,  // lower for a search that started earlier
   pub readonly phone: PhoneId,
@@ -71,7 +80,7 @@ pub type Search {
   pub readonly arrivals: Int = 1,
   pub readonly stage: Stage = :last_tower,
   pub readonly unsent: List<TowerId>,  // the towers that have yet to carry this attempt's page
-  pub readonly answer_by: Int = 0,  // when the latest page that was sent times out
+  pub readonly answer_by: Int = 0,  // when the latest page times out, or an attempt with no tower
   pub readonly held_since: Int? = none,  // when this attempt began to wait for a full tower
   pub readonly has_paged: Bool = false,  // this attempt's first page has gone out
   pub readonly has_late_call: Bool = false,  // a call has joined since then
@@ -84,9 +93,12 @@ pub fn Search.new(
   phone: PhoneId,
   last_tower: TowerId,
   priority: Priority,
+  net: Network,
   now: Int,
 ) -> Search {
-  Search { serial, phone, last_tower, started: now, priority, unsent: [last_tower] }
+  var search = Search { serial, phone, last_tower, started: now, priority, unsent: [] }
+  search.begin_attempt(net, now)
+  search
 }
 
 // What never changes in a search.
@@ -129,10 +141,20 @@ pub fn Search.is_out_of_patience(self, net: Network, now: Int) -> Bool {
   @patience_ends(net) is some(end) and now >= end
 }
 
-// Every page of this attempt has been sent, and has had its time to be answered.
-pub spec fn Search.has_timed_out(self, now: Int) -> Bool {
-  @unsent.is_empty() and now >= @answer_by
+// The area's attempt has to get a page out, so with no working tower it waits as at a full one.
+fn Search.is_waiting_for_room(self) -> Bool {
+  not @unsent.is_empty() or @stage is :area and not @has_paged
 }
+
+// Every tower that this attempt reaches is out of service.
+pub spec fn Search.has_no_tower(self) -> Bool { @unsent.is_empty() and not @has_paged }
+
+pub spec fn Search.needs_room(self) -> Bool {
+  if @has_no_tower() { @stage is :area } else { not @unsent.is_empty() }
+}
+
+// Every page of this attempt has been sent, and has had its time to be answered.
+pub spec fn Search.has_timed_out(self, now: Int) -> Bool { not @needs_room() and now >= @answer_by }
 
 // This attempt hasn't yet waited at a full tower for as long as its priority allows.
 pub spec fn Search.is_patient(self, net: Network, now: Int) -> Bool {
@@ -172,12 +194,12 @@ pub spec fn Search.next_stage(self) -> Stage {
 
 pub spec fn Search.gives_up(self, net: Network, now: Int) -> GiveUp? {
   if @has_timed_out(now) and not @tries_again(now) { return :no_answer }
-  is_stuck = not @unsent.is_empty() and not @is_patient(net, now)
+  is_stuck = @needs_room() and not @is_patient(net, now)
   if is_stuck and now >= @answer_by { :overload } else { none }
 }
 
 pub spec fn Search.wants_slots(self, net: Network, now: Int) -> Bool {
-  not @unsent.is_empty() and is_listening(net, @phone, now) and @is_patient(net, now)
+  @needs_room() and is_listening(net, @phone, now) and @is_patient(net, now)
 }
 
 pub spec fn Search.has_work(self, net: Network, now: Int) -> Bool {
@@ -191,7 +213,7 @@ pub spec fn Search.is_idle(self, net: Network, from: Int, until: Int) -> Bool {
 // Once this moment's timers have run, the search has a page for this tower.
 pub spec fn Search.has_page_for(self, net: Network, now: Int, tower: TowerId) -> Bool {
   if not @tries_again(now) { return @unsent.has(tower) }
-  reaches(net, @last_tower, @next_stage(), tower)
+  can_ask(net, @last_tower, @next_stage(), tower)
 }
 
 // Once this moment's timers have run, the search may send whatever pages it has.
@@ -205,11 +227,23 @@ pub spec fn Search.owes_page(self, net: Network, tower: TowerId) -> Bool {
     and (@stage is not :area or @unsent.has(tower) or @has_late_call)
 }
 
-// Until its first page, the attempt has yet to ask each tower that its stage reaches, and no other.
+// The attempt asks only the working towers that its stage reaches, and until its first page it has
+// yet to ask them all.
 pub spec fn Search.has_its_towers(self, net: Network) -> Bool {
-  @has_paged or every tower: TowerId {
-    @unsent.has(tower) == reaches(net, @last_tower, @stage, tower)
+  every tower: TowerId {
+    is_asked = can_ask(net, @last_tower, @stage, tower)
+    if @unsent.has(tower) { is_asked } else { @has_paged or not is_asked }
   }
+}
+
+// A search waits for room only at a working tower, unless even its widest attempt has none.
+pub proof fn waits_for_a_working_tower(search: Search, net: Network) {
+  require search.has_its_towers(net) and search.needs_room()
+
+  claim (any tower in search.unsent { capacity(net, tower) > 0 })
+    or every tower: TowerId { not can_ask(net, search.last_tower, :area, tower) }
+
+  if not search.unsent.is_empty() { prove search.unsent.has(search.unsent[0]) }
 }
 
 // What the timers and the pages leave alone.
@@ -218,13 +252,14 @@ pub spec fn Search.is_same_search(self, was: Search) -> Bool {
 }
 
 // This is `was` at the start of its next attempt, which is one stage wider or the area's again.
-pub spec fn Search.is_next_attempt(self, was: Search, net: Network) -> Bool {
+pub spec fn Search.is_next_attempt(self, was: Search, net: Network, now: Int) -> Bool {
+  only_waits = @has_no_tower() and @stage is not :area
   @is_same_search(was)
     and @stage == was.next_stage()
     and not @has_paged
     and not @has_late_call
     and @has_its_towers(net)
-    and @answer_by == was.answer_by
+    and @answer_by == (if only_waits { now + net.timing.answer_timeout } else { was.answer_by })
     and @held_since is none
 }
 
@@ -232,8 +267,8 @@ pub spec fn Search.is_next_attempt(self, was: Search, net: Network) -> Bool {
 pub fn Search.check_timers(edit self, net: Network, now: Int) -> Step {
   claim match result {
     :widened(stage) =>
-      (old self).widens(now) and @is_next_attempt(old self, net) and @stage == stage
-    :repeated => (old self).repeats(now) and @is_next_attempt(old self, net)
+      (old self).widens(now) and @is_next_attempt(old self, net, now) and @stage == stage
+    :repeated => (old self).repeats(now) and @is_next_attempt(old self, net, now)
     :gave_up(reason) => @gives_up(net, now) == reason
     :carry_on => not @tries_again(now) and @gives_up(net, now) is none
   }
@@ -242,7 +277,7 @@ pub fn Search.check_timers(edit self, net: Network, now: Int) -> Step {
 
   // Even a search that's out of patience waits for an answer to the pages that it got out.
   if now < @answer_by { return :carry_on }
-  if not @unsent.is_empty() {
+  if @is_waiting_for_room() {
     return if @is_out_of_patience(net, now) { :gave_up(:overload) } else { :carry_on }
   }
 
@@ -254,25 +289,29 @@ pub fn Search.check_timers(edit self, net: Network, now: Int) -> Step {
   }
 
   if step is :widened(wider) { @stage = wider }
-  @begin_attempt(net)
+  @begin_attempt(net, now)
   step
 }
 
-fn Search.begin_attempt(edit self, net: Network) {
+fn Search.begin_attempt(edit self, net: Network, now: Int) {
   @unsent = towers_to_ask(net, @last_tower, @stage)
   @held_since = none
   @has_paged = false
   @has_late_call = false
+
+  // A narrower attempt with no working tower has no page to time out from.
+  if @unsent.is_empty() and @stage is not :area { @answer_by = now + net.timing.answer_timeout }
 }
 
 // This is `was` after a moment's slots, in which this many of its pages were sent. Each page
 // restarts the timeout, and the first one that's turned away starts the patience.
 pub spec fn Search.is_after_pages(self, was: Search, sent: Int, net: Network, now: Int) -> Bool {
-  is_crowded_out = was.wants_slots(net, now) and not @unsent.is_empty()
+  is_crowded_out = was.wants_slots(net, now) and @needs_room()
   @is_same_search(was)
     and @stage == was.stage
     and @has_paged == (was.has_paged or sent > 0)
     and @has_late_call == was.has_late_call
+    and @has_no_tower() == was.has_no_tower()
     and (was.wants_slots(net, now) or sent == 0 and self == was)
     and @answer_by == (if sent > 0 { now + net.timing.answer_timeout } else { was.answer_by })
     and @held_since == if is_crowded_out and was.held_since is none { now } else { was.held_since }
@@ -326,14 +365,14 @@ pub fn Search.send_pages(edit self, edit slots: Slots) {
   }
 
   @unsent = crowded_out
-  if not @unsent.is_empty() and @held_since is none { @held_since = now }
+  if @is_waiting_for_room() and @held_since is none { @held_since = now }
 }
 
 // Returns the first moment, from `from` on, at which the search has a page to send or a timer due.
 pub fn Search.next_due(self, net: Network, from: Int) -> Int {
   claim result >= from and @is_idle(net, from, result) and @has_work(net, result)
 
-  if @unsent.is_empty() { return max(from, @answer_by) }
+  if not @is_waiting_for_room() { return max(from, @answer_by) }
   listens = net.phones[@phone].listening.next(from)
   if @patience_ends(net) is some(end) and end <= listens { return max(from, max(end, @answer_by)) }
   listens

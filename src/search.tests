@@ -1,7 +1,7 @@
-import ./samples { phone, tower, town }
+import ./samples { phone, tower, town, town_json }
 
 fn search_for(who: Str, at: Str, priority: Priority) -> Search {
-  Search.new(0, phone(who), tower(at), priority, 0)
+  Search.new(0, phone(who), tower(at), priority, town(), 0)
 }
 
 // Gives the search every slot of a moment, and returns the names of the towers that page.
@@ -10,6 +10,15 @@ fn Search.pages_at(edit self, moment: Int) -> Text {
   var slots = Slots.new(net, moment)
   @send_pages(edit slots)
   slots.pages.map(page => net.towers[page.tower].name).join(" ")
+}
+
+// Gives the search a moment in which a page for Di has already filled tower c.
+fn Search.find_c_full(edit self, moment: Int) {
+  net = town()
+  var slots = Slots.new(net, moment)
+  expect slots.book(Page { phone: phone("di"), tower: tower("c") })
+  @send_pages(edit slots)
+  expect slots.pages.size == 1
 }
 
 test "a search widens after each timeout, and then gives up" {
@@ -24,16 +33,18 @@ test "a search widens after each timeout, and then gives up" {
   expect search.check_timers(net, 12) == :gave_up(:no_answer)
 }
 
-test "the area's attempt keeps a neighbor from another area" {
-  expect towers_to_ask(town(), tower("c"), :area)
+test "the area's attempt keeps a neighbor from another area, unless it's out of service" {
+  all_working = network.parse(town_json.replace(`"capacity": 0`, `"capacity": 1`))
+  expect towers_to_ask(all_working, tower("c"), :area)
     == [tower("c"), tower("b"), tower("d"), tower("a")]
+  expect towers_to_ask(town(), tower("c"), :area) == [tower("c"), tower("b"), tower("a")]
 }
 
 test "at a full tower, a lower priority gives up sooner, whatever the phone's cycle" {
   net = town()
   (priority, gives_up) = each((Priority.background, 4), (Priority.data, 8), (Priority.voice, 12))
-  var search = search_for(each("di", "ed"), "d", priority)
-  expect search.pages_at(0) == ""
+  var search = search_for(each("di", "ed"), "c", priority)
+  search.find_c_full(0)
   expect search.next_due(net, gives_up - 1) == gives_up
   expect search.check_timers(net, gives_up - 1) == :carry_on
   expect search.check_timers(net, gives_up) == :gave_up(:overload)
@@ -46,9 +57,9 @@ test "a call or a higher priority renews the patience, and other arrivals don't"
     (Priority.background, Priority.data, 12),
     (Priority.voice, Priority.voice, 16),
   )
-  var search = search_for("di", "d", first)
-  _ = search.pages_at(0)
+  var search = search_for("di", "c", first)
+  search.find_c_full(0)
   search.join(second)
-  _ = search.pages_at(4)
+  search.find_c_full(4)
   expect search.patience_ends(town()) == ends
 }

@@ -23,6 +23,10 @@ for x in range(SIDE):
         towers[name] = {"name": name, "area": area, "capacity": CAPACITY, "neighbors": neighbors}
         areas[area].add(name)
 
+DEAD = set(rng.sample(list(towers), 9))
+for name in DEAD:
+    towers[name]["capacity"] = 0
+
 for index, tower in enumerate(rng.choices(list(towers), k=200_000)):
     name, cycle = f"p{index}", rng.choice([32, 64, 128, 256])
     phones[name] = {"name": name, "tower": tower, "cycle": cycle, "offset": rng.randrange(cycle)}
@@ -34,21 +38,24 @@ with open("city.json", "w") as file:
 
 
 class Search:
-    def __init__(self, tower, priority):
+    def __init__(self, tower, priority, now):
         self.tower, self.priority = towers[tower], priority
-        self.arrivals, self.stage, self.unsent, self.last_page = 1, 0, {tower}, None
-        # A join's line has the search's priority, so it's known to be a call only if it raised that.
-        self.has_paged = self.has_late_call = self.may_have_late_call = False
+        self.arrivals = 1
+        self.begin_attempt(0, now)
 
     def has_timed_out(self, now):
-        return not self.unsent and now >= self.last_page + TIMEOUT
+        return not self.unsent and now >= self.waits_from + TIMEOUT
 
-    def begin_attempt(self, stage):
-        self.stage = stage
+    def begin_attempt(self, stage, now):
+        self.stage, self.waits_from = stage, now
+        # A join's line has the search's priority, so it's surely a call only if it raised that.
         self.has_paged = self.has_late_call = self.may_have_late_call = False
-        self.unsent = {self.tower["name"], *self.tower["neighbors"]}
+        self.unsent = {self.tower["name"]}
+        if self.stage >= 1:
+            self.unsent.update(self.tower["neighbors"])
         if self.stage == 2:
             self.unsent |= areas[self.tower["area"]]
+        self.unsent -= DEAD
 
 
 def run(*arguments):
@@ -69,7 +76,7 @@ def check(lines, sent, is_stopped=False):
             present, loads = now, collections.Counter()
 
         if kind == "start":
-            searches[name] = Search(last_towers.get(name, phone["tower"]), detail)
+            searches[name] = Search(last_towers.get(name, phone["tower"]), detail, now)
         elif kind == "join":
             assert RANK(detail) >= RANK(search.priority), line
             if detail == "voice" and search.has_paged:
@@ -81,14 +88,14 @@ def check(lines, sent, is_stopped=False):
             loads[detail] += 1
             assert now % phone["cycle"] == phone["offset"] and loads[detail] <= CAPACITY, line
             search.unsent.remove(detail)
-            search.last_page, search.has_paged = now, True
+            search.waits_from, search.has_paged = now, True
         elif kind == "widen":
             assert search.has_timed_out(now) and detail == STAGES[search.stage + 1], line
-            search.begin_attempt(search.stage + 1)
+            search.begin_attempt(search.stage + 1, now)
         elif kind == "repeat":
             assert search.has_timed_out(now) and search.may_have_late_call, line
             assert detail == STAGES[search.stage] == "area", line
-            search.begin_attempt(search.stage)
+            search.begin_attempt(search.stage, now)
         else:
             expected = [f"priority={search.priority}", f"arrivals={search.arrivals}"]
             assert totals[:2] == expected, line
