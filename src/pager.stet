@@ -192,6 +192,10 @@ pub fn Pager.stop(edit self) -> List<Report> {
   }
 
   open = @searches.values().sorted_by(search => search.serial)
+  spec unsorted = @searches.values()
+  prove unsorted.map(search => search.phone) == @searches.keys()
+  prove every phone, _ in @searches { unsorted.count(search => search.phone == phone) == 1 }
+  prove every phone, _ in @searches { open.count(search => search.phone == phone) == 1 }
   @searches.clear()
   @agenda = Agenda.new()
   open.map(search => reports.ended(search, :stopped, @now))

@@ -242,8 +242,6 @@ pub proof fn waits_for_a_working_tower(search: Search, net: Network) {
 
   claim (any tower in search.unsent { capacity(net, tower) > 0 })
     or every tower: TowerId { not can_ask(net, search.last_tower, :area, tower) }
-
-  if not search.unsent.is_empty() { prove search.unsent.has(search.unsent[0]) }
 }
 
 // What the timers and the pages leave alone.
