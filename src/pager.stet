@@ -33,6 +33,7 @@ pub type Pager {
   }
   // No search's timers were set in the future, which is what limits its deadline.
   claim @now >= 0 and every _, search in @searches { is_current(search, @net, @now) }
+  // No search waits for a tower that's out of service, or passes over one that works.
   claim every _, search in @searches { search.has_its_towers(@net) }
   // The agenda has every search and nothing else, and none has work before it's due.
   claim every phone, _ in @agenda.due { @searches.has(phone) }
