@@ -45,8 +45,8 @@ None.
 - A voice call, or an arrival that raises the priority, renews its search's patience, which starts
   again when the search is next turned away. Other arrivals don't.
 - Steady calls may keep a search open, and the earliest caller hears nothing meanwhile.
-- An answer is believed from any tower, paged or not, in service or not, and the phone's next search starts there. That
-  is forgotten when the program ends.
+- An answer is believed from any tower, paged or not, in service or not, and the phone's next
+  search starts there. That is forgotten when the program ends.
 - Neighbors are one-way, as listed, and may be in another area. The area's attempt includes them.
 - A bad line of input is reported on standard error and skipped. In a replay, so is one whose moment
   is before an earlier event's.
