@@ -4,18 +4,21 @@
 None.
 
 ## Rules that must always hold
-1. A phone is paged only at its own listening moments.
-2. No tower carries more pages in a moment than it has room for.
+1. A phone is paged only at its latest listening moments.
+2. No tower carries more pages in a moment than its latest capacity.
 3. Several arrivals for one phone share one search, at the highest of their priorities.
 4. A search goes from the last tower to the neighbors to the area, and widens only after the
    narrower attempt has timed out.
 5. Once a phone has answered, none of that search's remaining pages is sent.
 6. Under overload, a voice call gets a slot before data does, and background data gives up first.
    That means that it stops asking for room first, even if its end is printed later.
-7. No arrival is forgotten: every search ends once its arrivals stop, and its end is reported once.
-8. A call ends in `no_answer` only if every working tower of its search's widest attempt has paged
-   the phone since the call came.
-9. A tower that's out of service never keeps a search from a working one.
+7. No arrival is forgotten: every search ends once its arrivals and the changes to towers stop, and
+   its end is reported once.
+8. A call ends in `no_answer` only if every tower of its search's widest attempt that's working then
+   has paged the phone since the call came.
+9. However towers come and go, none that's out of service keeps a search from a working one.
+10. A detached phone is never paged, and each arrival for it is reported as ended in the moment that
+    it comes.
 
 ## Other rules
 - Within a moment, events count first, then timeouts, then pages. So an answer at the very moment of
@@ -31,10 +34,18 @@ None.
   repeated.
 - The neighbors and the area of a tower that's out of service still count for a phone last heard
   there.
-- A first or second attempt that's left with no working tower times out `answer_timeout` moments
-  after it began, whatever joins meanwhile.
-- If the area's attempt is left with none, it's turned away whenever the phone listens, and ends in
-  `overload` by the usual rules of patience.
+- A first or second attempt that has no working tower, and has sent no page, times out
+  `answer_timeout` moments after it began or lost its last tower, whatever joins meanwhile.
+- If the area's attempt has none, and has sent no page, it's turned away whenever the phone listens,
+  and ends in `overload` by the usual rules of patience.
+- When a tower goes out of service, every open attempt drops its unsent page there. One that has
+  sent all its others then times out as usual, or at once if that time has passed, even if its
+  patience had run out.
+- When a tower comes into service, an open attempt for the area, or a repeat, that reaches it and
+  hasn't paged there gains a page for it, after its other unsent pages. A first or second attempt
+  gains nothing, even if it has just dropped that tower.
+- A change to a tower never starts or renews patience. So if an attempt's patience runs out before
+  the phone next listens, a page that it has gained is never sent, and it ends in `overload`.
 - Among searches of one priority, the one that started first gets the slot.
 - A page that finds its tower full is tried again at the phone's next listening moment. The attempt
   doesn't time out meanwhile, so a search that's stuck gives up without widening, which would add to
@@ -46,10 +57,14 @@ None.
   again when the search is next turned away. Other arrivals don't.
 - Steady calls may keep a search open, and the earliest caller hears nothing meanwhile.
 - An answer is believed from any tower, paged or not, in service or not, and the phone's next
-  search starts there. That is forgotten when the program ends.
+  search starts there. It puts a detached phone back on, with the listening moments that it had.
+- An `attach` ends an open search as `found`, and may name a tower that's out of service.
+- Nothing is kept for a detached phone: an arrival that it missed isn't tried again when it's back.
+- Answers, `attach`, `detach` and `capacity` are forgotten when the program ends. Areas and
+  neighbors never change.
 - Neighbors are one-way, as listed, and may be in another area. The area's attempt includes them.
 - A bad line of input is reported on standard error and skipped. In a replay, so is one whose moment
-  is before an earlier event's.
+  is before an earlier event's. A skipped line changes nothing, so a skipped `attach` adds no phone.
 - In `run`, moment 0 begins once the network is loaded. An event counts in the present moment, or in
   the next if the present one has already been run.
 - If `run` is held up, as by a slow reader of its output, it says so on standard error and skips the
@@ -62,5 +77,6 @@ None.
 - If reading the events fails, `run` and `replay` report each open search as `stopped`.
 - In `simulate`, 20% of arrivals are voice, 30% data and 50% background. When a search starts, the
   phone is at its last tower 75% of the time, at a neighbor 17%, anywhere in the area 6%, and off 2%.
+  No phone attaches or detaches there, and no tower changes.
 - A line of input may be of any length, and is held in memory until it ends.
 - To rule out overflow, a timing or a cycle is at most 10^9, and an event's moment at most 10^15.
