@@ -1,7 +1,7 @@
 // Reads events, which come one to a line, as in "voice ann" or "answer ann mill".
 import io
 import tasks
-import ./network { Network }
+import ./names { Names }
 import ./pager { Event }
 import ./search { Priority }
 
@@ -29,25 +29,25 @@ pub Problem is Shown {
   }
 }
 
-pub fn parse(net: Network, words: [Str]) -> Event {
+pub fn parse(names: Names, words: [Str]) -> Event {
   match words {
     ["answer", phone, tower] => :answer(
-      net.phone_named(phone) else fail Problem.unknown_phone(phone),
-      net.tower_named(tower) else fail Problem.unknown_tower(tower),
+      names.phone(phone) else fail Problem.unknown_phone(phone),
+      names.tower(tower) else fail Problem.unknown_tower(tower),
     )
     [kind, phone] => {
       priority = Priority.from_name(kind) else fail Problem.not_an_event
-      :arrival(net.phone_named(phone) else fail Problem.unknown_phone(phone), priority)
+      :arrival(names.phone(phone) else fail Problem.unknown_phone(phone), priority)
     }
     else => fail Problem.not_an_event
   }
 }
 
 // Reads an event that has its moment in front, as in "12 voice ann".
-pub fn parse_timed(net: Network, words: [Str]) -> (Int, Event) {
+pub fn parse_timed(names: Names, words: [Str]) -> (Int, Event) {
   moment = words.first()?.parse_digits(10) else fail Problem.bad_moment
   if moment > max_moment { fail Problem.bad_moment }
-  (moment, parse(net, words[1..]))
+  (moment, parse(names, words[1..]))
 }
 
 fn words_in(line: [u8]) -> List<Str> { (line.utf8() else fail Problem.not_utf8).words().list() }

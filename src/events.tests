@@ -1,6 +1,6 @@
 import ./samples { phone, tower, town }
 
-fn timed(line: Str) -> (Int, Event) { parse_timed(town(), line.words().list()) }
+fn timed(line: Str) -> (Int, Event) { parse_timed(Names.of(town()), line.words().list()) }
 
 expect timed("0 voice ann") == (0, :arrival(phone("ann"), :voice))
 expect timed(" 7\tbackground  bob ") == (7, :arrival(phone("bob"), :background))

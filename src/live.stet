@@ -5,6 +5,7 @@ import queue { Queue, Request, Response }
 import sockets
 import tasks
 import ./events
+import ./names { Names }
 import ./network { Network }
 import ./pager { Event, Pager }
 import ./reports { Report }
@@ -30,27 +31,29 @@ fn Timetable.time_until(self, moment: Int) -> Duration {
 
 // Runs until the input and every search have ended, and returns how many lines were skipped. A
 // signal ends the open searches, and then the program.
-pub fn run(net: Network) -> Int {
+pub fn run(take net: Network) -> Int {
+  var pager = Pager.new(net)
   (skipped, received) = sockets.until_signal([:int, :term, :hup], grace, () => {
-    read_and_work(net) catch io.Error { reason: :canceled, .. } { 0 }
+    read_and_work(edit pager) catch io.Error { reason: :canceled, .. } { 0 }
   })
 
   if received is some(signal) { Signals.exit_with_signal(signal) }
   skipped
 }
 
-fn read_and_work(net: Network) -> Int {
+fn read_and_work(edit pager: Pager) -> Int {
+  names = Names.of(pager.net)
   with Inbox = Queue<Event>.new(inbox_size) {
-    (_, skipped) = tasks.all(() => work(net), () => read_events(net))
+    (_, skipped) = tasks.all(() => work(edit pager), () => read_events(names))
     skipped
   }
 }
 
-fn read_events(net: Network) -> Int {
+fn read_events(names: Names) -> Int {
   var input = io.stdin()
   skipped = events.each_line(edit input, words => {
     // This is refused only after a cancel, and then the next read fails and ends the task.
-    _ = queue.put(inbox, events.parse(net, words))
+    _ = queue.put(inbox, events.parse(names, words))
   })
 
   queue.close(inbox)
@@ -68,7 +71,7 @@ spec fn is_up_to_date() -> Bool {
   after Timetable.present_moment returned _ { print called }
 }
 
-fn work(net: Network) {
+fn work(edit pager: Pager) {
   // The moment that's run is always the one that the clock last showed.
   claim before Pager.run_moment(running) {
     last Timetable.present_moment returned shown and running.now == shown
@@ -97,9 +100,9 @@ fn work(net: Network) {
     after Pager.stop(_) returned made { is_printed(made) }
   }
 
-  moment_length = Duration.from_ms(net.timing.moment_ms)
+  moment_length = Duration.from_ms(pager.net.timing.moment_ms)
   timetable = Timetable { start: Clock.monotonic(), moment_length }
-  var pager = Pager.new(net), has_input = true
+  var has_input = true
   while has_input or pager.next_due() is not none {
     wait = pager.next_due().map(due => timetable.time_until(due)) else forever
     if has_input {
@@ -118,7 +121,7 @@ fn work(net: Network) {
     var told = List<Report>()
     has_input = take_events(edit pager, edit told)
     if pager.next_due() == now { told.append(pager.run_moment()) }
-    print(net, told)
+    print(pager.net, told)
     warn_if_behind(was_due, now)
   }
 
@@ -128,7 +131,8 @@ fn work(net: Network) {
   pager.skip_to(now)
   var last = List<Report>()
   _ = take_events(edit pager, edit last)
-  print(net, last + pager.stop())
+  last.append(pager.stop())
+  print(pager.net, last)
   warn_if_behind(was_due, now)
 }
 

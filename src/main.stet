@@ -44,18 +44,19 @@ fn check(net: Network) -> u8 {
   0
 }
 
-fn simulate(net: Network, options: Simulate) -> u8 {
+fn simulate(file: cli.File, options: Simulate) -> u8 {
   traffic = Traffic { moments: options.moments, rate: options.rate, seed: options.seed }
   io.with_stdout(print => {
+    net = load(file)  // The pager takes this, and one from outside the closure would be copied.
     if options.summary {
       var totals = Summary.new()
-      simulation.run(net, traffic, report => if report.news is :ended(ending) {
+      simulation.run(net, traffic, (_, report) => if report.news is :ended(ending) {
         totals.add(ending)
       })
 
       print(totals.to_table())
     } else {
-      simulation.run(net, traffic, report => print(report.line(net)))
+      simulation.run(net, traffic, (about, report) => print(report.line(about)))
     }
   })
 
@@ -70,7 +71,7 @@ fn run(command: Command) -> u8 {
   match command {
     :run(file) => exit_code(live.run(load(file)))
     :replay(file, events) => exit_code(replay.run(load(file), io.reader_or_stdin(events.path())))
-    :simulate(file, options) => simulate(load(file), options)
+    :simulate(file, options) => simulate(file, options)
     :check(file) => check(load(file))
   }
 }

@@ -4,6 +4,7 @@ import json
 import random
 import server/scenarios { run_command }
 import ./main
+import ./names { Names }
 import ./network { Name, Network, Patience, PhonePlan, Plan, Timing, TowerPlan }
 import ./pager { Pager }
 import ./search { Priority }
@@ -161,7 +162,7 @@ fn random_plan(edit rng: random.Rng) -> Plan {
 // Gives the same random event to both, and returns the pager's line.
 fn random_event(edit rng: random.Rng, edit pager: Pager, edit model: Model, now: Int) -> Text {
   index = rng.below(model.plan.phones.size)
-  phone = pager.net.phone_named("p{index}") else panic("it's a phone")
+  phone = Names.of(pager.net).phone("p{index}") else panic("it's a phone")
   pager.skip_to(now)
   if rng.chance(0.8) {
     level = rng.below(3)
@@ -171,7 +172,7 @@ fn random_event(edit rng: random.Rng, edit pager: Pager, edit model: Model, now:
 
   name = copy model.plan.towers[rng.below(model.plan.towers.size)].name
   model.answer(now, index, name)
-  tower = pager.net.tower_named(name) else panic("it's a tower")
+  tower = Names.of(pager.net).tower(name) else panic("it's a tower")
   pager.handle(:answer(phone, tower)).line(pager.net)
 }
 

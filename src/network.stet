@@ -48,11 +48,9 @@ pub type Network {
   pub readonly phones: List<Phone> = [],
   areas: Map<Text, List<TowerId>> = Map(),
   tower_ids: Map<Text, TowerId> = Map(),
-  phone_ids: Map<Text, PhoneId> = Map(),
 }
-  // A name leads to the tower or the phone that has it.
+  // A name leads to the tower that has it.
   claim every name, id in @tower_ids { @towers.get(Int(id)) is some(tower) and tower.name == name }
-  claim every name, id in @phone_ids { @phones.get(Int(id)) is some(phone) and phone.name == name }
   // A tower lists each neighbor once, and isn't its own.
   claim every id: TowerId {
     if @towers.get(Int(id)) is some(tower) {
@@ -81,9 +79,6 @@ pub spec fn Network.share_an_area(self, a: TowerId, b: TowerId) -> Bool {
     and @towers.get(Int(b)) is some(second)
     and first.area == second.area
 }
-
-pub fn Network.tower_named(self, name: Str) -> TowerId? { try @tower_ids.get(name) }
-pub fn Network.phone_named(self, name: Str) -> PhoneId? { try @phone_ids.get(name) }
 
 // Returns every tower in the same area as this one, including itself.
 pub fn Network.area_of(self, tower: TowerId) -> [TowerId] {
@@ -173,10 +168,12 @@ pub fn Network.new(plan: Plan) -> Network {
     network.link_neighbors(TowerId.at(network.towers, done), tower)
   }
 
+  var phone_names = Set<Str>()
   for done, phone in plan.phones {
     invariant network.phones.size == done
       and every at in 0..done { network.has_phone(at, plan.phones[at]) }
 
+    if not phone_names.add(phone.name) { fail PlanError.repeated_phone(phone.name) }
     network.add_phone(phone)
   }
 
@@ -184,7 +181,7 @@ pub fn Network.new(plan: Plan) -> Network {
 }
 
 fn Network.known_tower(self, name: Str) -> TowerId {
-  @tower_named(name) else fail PlanError.unknown_tower(name)
+  @tower_ids.get(name) else fail PlanError.unknown_tower(name)
 }
 
 fn Network.add_tower(edit self, plan: TowerPlan) {
@@ -205,10 +202,8 @@ fn Network.link_neighbors(edit self, id: TowerId, plan: TowerPlan) {
 }
 
 fn Network.add_phone(edit self, plan: PhonePlan) {
-  if @phone_ids.has(plan.name) { fail PlanError.repeated_phone(plan.name) }
   listening = Listening { cycle: plan.cycle, offset: plan.offset }
   @phones.push(Phone { name: plan.name, first_tower: @known_tower(plan.tower), listening })
-  @phone_ids[plan.name] = PhoneId.at(@phones, @phones.size - 1)
 }
 
 pub fn parse(source: [u8]) -> Network { Network.new(json.decode_strict<Plan>(source)) }

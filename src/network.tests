@@ -1,3 +1,4 @@
+import ./names { Names }
 import ./samples { phone, tower, town, town_json }
 
 // Returns what's wrong with the sample once `from` is replaced by `to`.
@@ -11,7 +12,7 @@ test "towers know their neighbors and their area" {
   expect net.towers[tower("c")].neighbors == [tower("b"), tower("d")]
   expect net.area_of(tower("c")) == [tower("a"), tower("b"), tower("c")]
   expect net.phones[phone("di")].first_tower == tower("d")
-  expect net.phone_named("a") is none
+  expect Names.of(net).phone("a") is none
 }
 
 test "names have to be single words that differ and are known" {

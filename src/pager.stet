@@ -21,7 +21,7 @@ spec fn is_owed_a_turn(searches: Searches, phone: PhoneId, priority: Priority) -
 }
 
 pub type Pager {
-  pub readonly net: read Network,
+  pub readonly net: Network,
   pub readonly now: Int = 0,  // the first moment whose slots are still open
   pub readonly searches: Searches = Map(),
   pub readonly last_answers: Map<PhoneId, TowerId> = Map(),
@@ -49,7 +49,7 @@ pub type Pager {
   // Only an answer changes where a phone was last heard from.
   claim every pub method except [handle] { @last_answers == old @last_answers }
 
-pub fn Pager.new(net: Network) -> Pager {
+pub fn Pager.new(take net: Network) -> Pager {
   claim result.now == 0 and result.searches.is_empty() and result.last_answers.is_empty()
 
   Pager { net, agenda: Agenda.new() }

@@ -2,12 +2,13 @@
 import io
 import ./deadline { ends_by, longest_attempt }
 import ./events { Problem }
+import ./names { Names }
 import ./network { Network }
 import ./pager { Pager }
 import ./reports
 
 // Returns how many lines were skipped.
-pub fn run(net: Network, take input: io.Reader) -> Int {
+pub fn run(take net: Network, take input: io.Reader) -> Int {
   // No search is left open, even if reading fails.
   claim if succeeds { finish returned _ }
   claim finish returned _ or Pager.stop called or Pager.handle never called
@@ -19,7 +20,8 @@ pub fn run(net: Network, take input: io.Reader) -> Int {
   var pager = Pager.new(net), skipped = 0
   io.with_stdout(print => {
     skipped = play(edit pager, edit input, print) catch e {
-      print(reports.lines(net, pager.stop()))
+      stopped = pager.stop()
+      print(reports.lines(pager.net, stopped))
       fail e
     }
   })
@@ -28,8 +30,9 @@ pub fn run(net: Network, take input: io.Reader) -> Int {
 }
 
 fn play(edit pager: Pager, edit input: io.Reader, print: fn([u8]) fails io.Error) -> Int {
+  names = Names.of(pager.net)
   skipped = events.each_line(edit input, words => {
-    (moment, event) = events.parse_timed(pager.net, words)
+    (moment, event) = events.parse_timed(names, words)
     if moment < pager.now { fail Problem.out_of_order }
     run_until(edit pager, moment, print)
     print(pager.handle(event).line(pager.net))

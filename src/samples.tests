@@ -1,4 +1,5 @@
 // A small network that the tests share.
+import ./names { Names }
 import ./network { Network, PhoneId, TowerId }
 
 // The towers a, b and c are in a row in one area, and d is next to c in another. It's out of
@@ -30,5 +31,5 @@ pub fn town() -> Network {
   network.parse(town_json) catch e { panic("the sample is valid: {e}") }
 }
 
-pub fn tower(name: Str) -> TowerId { town().tower_named(name) else panic("no such tower") }
-pub fn phone(name: Str) -> PhoneId { town().phone_named(name) else panic("no such phone") }
+pub fn tower(name: Str) -> TowerId { Names.of(town()).tower(name) else panic("no such tower") }
+pub fn phone(name: Str) -> PhoneId { Names.of(town()).phone(name) else panic("no such phone") }

@@ -13,14 +13,13 @@ pub data Traffic { moments: Span, rate: Rate, seed: Int }
 
 // What the phones know and the pager doesn't.
 type World {
-  net: read Network,
   rng: Rng,
   places: Map<PhoneId, TowerId?> = Map(),  // for each phone that's sought, or none if it's off
   answers: Agenda,
 }
 
-fn World.random_arrival(edit self) -> Event {
-  phone = PhoneId.at(@net.phones, @rng.below(@net.phones.size))
+fn World.random_arrival(edit self, net: Network) -> Event {
+  phone = PhoneId.at(net.phones, @rng.below(net.phones.size))
   priority: Priority = match @rng.below(10) {
     0..=1 => :voice
     2..=4 => :data
@@ -31,11 +30,11 @@ fn World.random_arrival(edit self) -> Event {
 }
 
 // Decides where an idle phone has got to since it last answered.
-fn World.wander(edit self, last_tower: TowerId) -> TowerId? {
+fn World.wander(edit self, net: Network, last_tower: TowerId) -> TowerId? {
   match @rng.below(100) {
     0..=74 => last_tower
-    75..=91 => @rng.choice(@net.towers[last_tower].neighbors) else last_tower
-    92..=97 => @rng.choice(@net.area_of(last_tower))
+    75..=91 => @rng.choice(net.towers[last_tower].neighbors) else last_tower
+    92..=97 => @rng.choice(net.area_of(last_tower))
     else => none
   }
 }
@@ -44,47 +43,48 @@ fn World.wander(edit self, last_tower: TowerId) -> TowerId? {
 fn World.observe(edit self, pager: Pager, report: Report) {
   phone = report.phone
   match report.news {
-    :started(_) => @places[phone] = @wander(pager.searches[phone].last_tower)
+    :started(_) => @places[phone] = @wander(pager.net, pager.searches[phone].last_tower)
     :paged(tower) => if @places[phone] == tower {
-      @answers.set(phone, report.moment + @rng.between(1, @net.timing.answer_timeout))
+      @answers.set(phone, report.moment + @rng.between(1, pager.net.timing.answer_timeout))
     }
     :ended(_) => _ = @places.swap_remove(phone)
     :joined(_) | :widened(_) | :repeated | :seen(_) => {}
   }
 }
 
-fn World.events_at(edit self, now: Int, traffic: Traffic) -> List<Event> {
+fn World.events_at(edit self, net: Network, now: Int, traffic: Traffic) -> List<Event> {
   var events: List<Event> = @answers.take_due(now).map(phone => {
     :answer(phone, @places[phone] else panic("a phone that's off hears no page"))
   })
 
-  if now < traffic.moments and not @net.phones.is_empty() {
+  if now < traffic.moments and not net.phones.is_empty() {
     whole = traffic.rate.floor()
     count = whole.to_int() else panic("a Rate is small")
-    for _ in 0..count { events.push(@random_arrival()) }
-    if @rng.chance(traffic.rate - whole) { events.push(@random_arrival()) }
+    for _ in 0..count { events.push(@random_arrival(net)) }
+    if @rng.chance(traffic.rate - whole) { events.push(@random_arrival(net)) }
   }
 
   events
 }
 
-// Makes traffic for a while, and goes on until every search has ended. Passes on each report.
-pub fn run<E>(net: Network, traffic: Traffic, tell: fn(Report) fails E) {
+// Makes traffic for a while, and goes on until every search has ended. Passes on each report,
+// with the network that it's about.
+pub fn run<E>(take net: Network, traffic: Traffic, tell: fn(Network, Report) fails E) {
   // No moment that has work in it is missed.
   claim before Pager.skip_to(skipping, moment) { skipping.is_idle_until(moment) }
 
   var pager = Pager.new(net)
-  var world = World { net, rng: random.new(traffic.seed), answers: Agenda.new() }
+  var world = World { rng: random.new(traffic.seed), answers: Agenda.new() }
   loop {
-    for event in world.events_at(pager.now, traffic) {
+    for event in world.events_at(pager.net, pager.now, traffic) {
       report = pager.handle(event)
       world.observe(pager, report)
-      tell(report)
+      tell(pager.net, report)
     }
 
     for report in pager.run_moment() {
       world.observe(pager, report)
-      tell(report)
+      tell(pager.net, report)
     }
 
     // Once the traffic is over, only the moments with a page, a timer or an answer matter.

@@ -2,7 +2,7 @@ import ./samples { tower, town }
 
 fn reports_of(net: Network, traffic: Traffic) -> List<Report> {
   var told = List<Report>()
-  run(net, traffic, report => told.push(report))
+  run(net, traffic, (_, report) => told.push(report))
   told
 }
 
@@ -31,16 +31,16 @@ test "a network with no phones has no traffic" {
   expect reports_of(net, Traffic { moments: 5, rate: 1.0, seed: 1 }).is_empty()
 }
 
-fn world_of(net: Network) -> World { World { net, rng: random.new(1), answers: Agenda.new() } }
+fn new_world() -> World { World { rng: random.new(1), answers: Agenda.new() } }
 
 // The count is within a point and a half of this percentage of 10,000 draws.
 fn is_about(count: Int, percent: Int) -> Bool { (count - percent * 100).abs() <= 150 }
 
 test "arrivals come at the rate that was asked for, in the mix that NOTES.md gives" {
   net = town()
-  var world = world_of(net), events = List<Event>()
+  var world = new_world(), events = List<Event>()
   traffic = Traffic { moments: 8000, rate: 1.25, seed: 1 }
-  for now in 0..9000 { events.append(world.events_at(now, traffic)) }
+  for now in 0..9000 { events.append(world.events_at(net, now, traffic)) }
 
   expect is_about(events.size, 100)
   for (priority, percent) in [
@@ -54,9 +54,9 @@ test "arrivals come at the rate that was asked for, in the mix that NOTES.md giv
 
 test "a phone wanders as NOTES.md says" {
   net = town()
-  var world = world_of(net)
+  var world = new_world()
   start = tower("a")
-  places = List.filled_by(10_000, _ => world.wander(start))
+  places = List.filled_by(10_000, _ => world.wander(net, start))
 
   // The 6% that are anywhere in the area are shared by a, its neighbor b, and c.
   expect is_about(places.count(place => place == start), 75 + 2)
