@@ -2,6 +2,7 @@
 import io
 import tasks
 import ./names { Names }
+import ./network { PhoneId, TowerId }
 import ./pager { Event }
 import ./search { Priority }
 
@@ -20,7 +21,8 @@ pub Problem is Shown {
   fn text(self) -> LogLine {
     match self {
       :not_utf8 => "it isn't UTF-8"
-      :not_an_event => "expected voice PHONE, data PHONE, background PHONE or answer PHONE TOWER"
+      :not_an_event =>
+        "expected voice PHONE, data PHONE, background PHONE, answer PHONE TOWER or detach PHONE"
       :unknown_phone(name) => "no phone is named {name}"
       :unknown_tower(name) => "no tower is named {name}"
       :bad_moment => "expected a moment from 0 to {max_moment} first"
@@ -29,15 +31,21 @@ pub Problem is Shown {
   }
 }
 
+fn known_phone(names: Names, name: Str) -> PhoneId {
+  names.phone(name) else fail Problem.unknown_phone(name)
+}
+
+fn known_tower(names: Names, name: Str) -> TowerId {
+  names.tower(name) else fail Problem.unknown_tower(name)
+}
+
 pub fn parse(names: Names, words: [Str]) -> Event {
   match words {
-    ["answer", phone, tower] => :answer(
-      names.phone(phone) else fail Problem.unknown_phone(phone),
-      names.tower(tower) else fail Problem.unknown_tower(tower),
-    )
+    ["answer", phone, tower] => :answer(known_phone(names, phone), known_tower(names, tower))
+    ["detach", phone] => :detach(known_phone(names, phone))
     [kind, phone] => {
       priority = Priority.from_name(kind) else fail Problem.not_an_event
-      :arrival(names.phone(phone) else fail Problem.unknown_phone(phone), priority)
+      :arrival(known_phone(names, phone), priority)
     }
     else => fail Problem.not_an_event
   }

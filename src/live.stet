@@ -89,7 +89,7 @@ fn work(edit pager: Pager) {
 
   claim before Pager.handle(_, _) { not Pager.stop called }
   claim if succeeds {
-    after Pager.handle(_, _) returned report { is_printed([report]) }
+    after Pager.handle(_, _) returned made { is_printed(made) }
   }
 
   claim if succeeds {
@@ -146,7 +146,9 @@ fn next_event() -> tasks.Next<Event> { queue.try_pop(inbox) }
 
 // Handles the events that are waiting. Returns false once there will be no more.
 fn take_events(edit pager: Pager, edit told: List<Report>) -> Bool {
-  claim every Pager.handle(_, _) returned report { told.has(report) }
+  claim every Pager.handle(_, _) returned made {
+    every report in made { told.has(report) }
+  }
 
   // It empties the inbox, and the pager gets each event that was there.
   claim if result { last next_event returned :not_yet } else { last next_event returned :done }
@@ -154,7 +156,7 @@ fn take_events(edit pager: Pager, edit told: List<Report>) -> Bool {
 
   loop {
     match next_event() {
-      :ok(event) => told.push(pager.handle(event))
+      :ok(event) => told.append(pager.handle(event))
       :not_yet => return true
       :done => return false
     }

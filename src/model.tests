@@ -3,11 +3,12 @@
 import json
 import random
 import server/scenarios { run_command }
+import ./events
 import ./main
 import ./names { Names }
 import ./network { Name, Network, Patience, PhonePlan, Plan, Timing, TowerPlan }
 import ./pager { Pager }
-import ./search { Priority }
+import ./reports
 
 const priorities: List<Text> = ["background", "data", "voice"]
 const stages: List<Text> = ["last_tower", "neighbors", "area"]
@@ -26,7 +27,7 @@ data Sought {
 }
 
 // The searches are in the order in which they started.
-data Model { plan: Plan, sought: List<Sought> = [], lines: List<Text> = [] }
+data Model { plan: Plan, sought: List<Sought> = [], off: Set<Text> = Set(), lines: List<Text> = [] }
 
 fn Model.unsent(self, one: Sought) -> List<Text> {
   center = @plan.towers.first_where(tower => tower.name == one.center) else panic("it's a tower")
@@ -59,7 +60,11 @@ fn Model.end(edit self, at: Int, now: Int, outcome: Str) {
 
 fn Model.arrive(edit self, now: Int, index: Int, level: Int) {
   phone = copy @plan.phones[index]
-  if edit @sought.first_where(one => one.phone == phone) is some(one) {
+  if @off.has(phone.name) {
+    @lines.push("{now} start {phone.name} {priorities[level]}")
+    totals = "priority={priorities[level]} arrivals=1 moments=0"
+    @lines.push("{now} give_up {phone.name} detached {totals}")
+  } else if edit @sought.first_where(one => one.phone == phone) is some(one) {
     if level == 2 or level > one.level { one.held_since = none }
     if level == 2 { one.last_call = now }
     one.level = max(one.level, level)
@@ -74,10 +79,21 @@ fn Model.arrive(edit self, now: Int, index: Int, level: Int) {
 fn Model.answer(edit self, now: Int, index: Int, tower: Str) {
   name = copy @plan.phones[index].name
   @plan.phones[index].tower = tower
+  @off.swap_remove(name)
   match @sought.find_where(one => one.phone.name == name) {
     some(at) => @end(at, now, "found {name} {tower}")
     none => @lines.push("{now} seen {name} {tower}")
   }
+}
+
+fn Model.detach(edit self, now: Int, index: Int) {
+  name = copy @plan.phones[index].name
+  @off.add(name)
+  if @sought.find_where(one => one.phone.name == name) is some(at) {
+    @end(at, now, "give_up {name} detached")
+  }
+
+  @lines.push("{now} detached {name}")
 }
 
 fn Model.run_timers(edit self, now: Int) {
@@ -159,32 +175,37 @@ fn random_plan(edit rng: random.Rng) -> Plan {
   Plan { timing: Timing { answer_timeout: rng.between(1, 6), patience }, towers, phones }
 }
 
-// Gives the same random event to both, and returns the pager's line.
-fn random_event(edit rng: random.Rng, edit pager: Pager, edit model: Model, now: Int) -> Text {
-  index = rng.below(model.plan.phones.size)
-  phone = Names.of(pager.net).phone("p{index}") else panic("it's a phone")
-  pager.skip_to(now)
-  if rng.chance(0.8) {
-    level = rng.below(3)
-    model.arrive(now, index, level)
-    return pager.handle(:arrival(phone, Priority.all[level])).line(pager.net)
+// Gives the model a random event, and returns its line of input, without the moment. Only the
+// arrivals and answers are drawn unless `has_changes` is set.
+fn Model.random_event(edit self, edit rng: random.Rng, now: Int, has_changes: Bool) -> Text {
+  index = rng.below(@plan.phones.size)
+  tower = "t{rng.below(@plan.towers.size)}"
+  if has_changes and rng.chance(0.1) {
+    @detach(now, index)
+    return "detach p{index}"
   }
 
-  name = copy model.plan.towers[rng.below(model.plan.towers.size)].name
-  model.answer(now, index, name)
-  tower = Names.of(pager.net).tower(name) else panic("it's a tower")
-  pager.handle(:answer(phone, tower)).line(pager.net)
+  if rng.chance(0.8) {
+    level = rng.below(3)
+    @arrive(now, index, level)
+    return "{priorities[level]} p{index}"
+  }
+
+  @answer(now, index, tower)
+  "answer p{index} {tower}"
 }
 
-fn compare(seed: i128) {
+fn compare(seed: i128, has_changes: Bool) {
   var rng = random.new(seed)
   plan = random_plan(edit rng)
-  net = Network.new(plan)
-  var pager = Pager.new(net), model = Model { plan }
+  var pager = Pager.new(Network.new(plan)), model = Model { plan }
   for now in 0..200 {
-    var lines = List<Text>()
+    var printed = ""
+    pager.skip_to(now)
     while now < 50 and rng.chance(0.5) {
-      lines.push(random_event(edit rng, edit pager, edit model, now))
+      line = model.random_event(edit rng, now, has_changes)
+      told = pager.handle(events.parse(Names.of(pager.net), line.words().list()))
+      printed.add(reports.lines(pager.net, told))
     }
 
     // Now and then a moment is missed, as when the worker is held up.
@@ -193,35 +214,26 @@ fn compare(seed: i128) {
       model.fill_slots(now)
 
       // The pager runs only the moments that it asks for.
-      pager.skip_to(now)
-      if pager.next_due() == now { lines.append(pager.run_moment().map(each => each.line(net))) }
+      if pager.next_due() == now {
+        told = pager.run_moment()
+        printed.add(reports.lines(pager.net, told))
+      }
     }
 
-    expect lines.sorted() == model.lines.map(line => "{line}\n").sorted()
+    expect printed.lines().map(line => copy line).sorted() == model.lines.sorted()
     model.lines.clear()
   }
 
   expect pager.searches.is_empty() and pager.next_due() is none
 }
 
-test "the pager agrees with the model, and every search ends" (seed: u32) { compare(seed) }
-
-test "the same, for 500 fixed networks" {
-  for seed in 0..500 { compare(seed) }
+test "the pager agrees with the model, and every search ends" (seed: u32) {
+  compare(seed, has_changes: each(false, true))
 }
 
-// Gives the model a random event, and returns its line of input.
-fn Model.random_line(edit self, edit rng: random.Rng, now: Int) -> Text {
-  index = rng.below(@plan.phones.size)
-  if rng.chance(0.8) {
-    level = rng.below(3)
-    @arrive(now, index, level)
-    return "{now} {priorities[level]} p{index}\n"
-  }
-
-  tower = "t{rng.below(@plan.towers.size)}"
-  @answer(now, index, tower)
-  "{now} answer p{index} {tower}\n"
+test "the same, for 500 fixed networks" {
+  has_changes = each(false, true)
+  for seed in 0..500 { compare(seed, has_changes) }
 }
 
 // This covers what the proofs don't: the network's file, the lines of input and the printing.
@@ -229,8 +241,12 @@ test "the whole replay command agrees with the model" (seed: u32) with scenarios
   var rng = random.new(seed)
   plan = random_plan(edit rng)
   var model = Model { plan }, input = ""
+  has_changes = each(false, true)
   for now in 0..200 {
-    while now < 50 and rng.chance(0.6) { input.add(model.random_line(edit rng, now)) }
+    while now < 50 and rng.chance(0.6) {
+      input.add("{now} {model.random_event(edit rng, now, has_changes)}\n")
+    }
+
     model.run_timers(now)
     model.fill_slots(now)
   }

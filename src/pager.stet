@@ -4,15 +4,15 @@ import ./agenda { Agenda }
 import ./deadline { ends_by, is_current }
 import ./network { Network, PhoneId, TowerId }
 import ./passes { Searches, comes_first, is_timer_news }
-import ./reports { Report, ends_in, pages_at, pages_in, attempts_in }
+import ./reports { Cause, Ending, News, Report, ends_in, pages_at, pages_in, attempts_in }
 import ./search { Priority, Search, can_ask, waits_for_a_working_tower }
 import ./slots { capacity, is_listening }
 
-pub type Event = arrival(PhoneId, Priority) | answer(PhoneId, TowerId)
+pub type Event = arrival(PhoneId, Priority) | answer(PhoneId, TowerId) | detach(PhoneId)
 
 spec fn Event.phone(self) -> PhoneId {
   match self {
-    :arrival(phone, _) | :answer(phone, _) => phone
+    :arrival(phone, _) | :answer(phone, _) | :detach(phone) => phone
   }
 }
 
@@ -20,17 +20,29 @@ spec fn is_owed_a_turn(searches: Searches, phone: PhoneId, priority: Priority) -
   priority is :voice or priority.rank > (searches.get(phone)?.priority.rank else 0)
 }
 
+// The reports are of the end of the phone's search, if it had one, and then of this news.
+spec fn is_end_and_then(told: [Report], was: Search?, cause: Cause, news: News, now: Int) -> Bool {
+  match was {
+    some(search) =>
+      told is [end, last] and end.news.is_end_of(search, cause, now) and last.news == news
+    none => told is [only] and only.news == news
+  }
+}
+
 pub type Pager {
   pub readonly net: Network,
   pub readonly now: Int = 0,  // the first moment whose slots are still open
   pub readonly searches: Searches = Map(),
   pub readonly last_answers: Map<PhoneId, TowerId> = Map(),
+  pub readonly detached: Set<PhoneId> = Set(),
   searches_started: Int = 0,
   agenda: Agenda,
 }
   claim every phone, search in @searches {
     search.phone == phone and search.serial < @searches_started
   }
+  // A detached phone is never sought.
+  claim every phone, _ in @searches { not @detached.has(phone) }
   // No search's timers were set in the future, which is what limits its deadline.
   claim @now >= 0 and every _, search in @searches { is_current(search, @net, @now) }
   // No search waits for a tower that's out of service, or passes over one that works.
@@ -46,31 +58,46 @@ pub type Pager {
   claim every method { identical(@net, old @net) }
   // Only these three change a search, and each has claims about what it reports.
   claim every pub method except [handle, run_moment, stop] { @searches == old @searches }
-  // Only an answer changes where a phone was last heard from.
+  // Only an event changes where a phone was last heard from, or whether it's on.
   claim every pub method except [handle] { @last_answers == old @last_answers }
+  claim every pub method except [handle] { @detached == old @detached }
 
 pub fn Pager.new(take net: Network) -> Pager {
   claim result.now == 0 and result.searches.is_empty() and result.last_answers.is_empty()
+  claim result.detached.is_empty()
 
   Pager { net, agenda: Agenda.new() }
 }
 
 // An event counts before the timers and the pages of the present moment.
-pub fn Pager.handle(edit self, event: Event) -> Report {
-  claim result.phone == event.phone() and result.moment == @now and @now == old @now
+pub fn Pager.handle(edit self, event: Event) -> List<Report> {
+  claim @now == old @now
+  claim every report in result { report.phone == event.phone() and report.moment == @now }
+
+  // An arrival for a detached phone ends as it starts, and nothing is kept of it.
+  claim if event is :arrival(phone, priority) and (old @detached).has(phone) {
+    not @searches.has(phone)
+      and result is [start, end]
+      and start.news == :started(priority)
+      and end.news == :ended(Ending { cause: :detached, priority, arrivals: 1, duration: 0 })
+  }
 
   // An arrival shares the phone's search if there is one, and reports that search's priority.
   claim if event is :arrival(phone, priority) and (old @searches).get(phone) is some(was) {
     @searches.get(phone) is some(search)
       and search.is_joined(was, priority)
-      and result.news == :joined(search.priority)
+      and result is [report]
+      and report.news == :joined(search.priority)
   }
 
   // Otherwise it starts the newest search, which asks just the tower that last heard the phone.
   // If that's out of service, it asks none, and its timeout starts.
-  claim if event is :arrival(phone, priority) and not (old @searches).has(phone) {
+  claim if event is :arrival(phone, priority)
+      and not (old @searches).has(phone)
+      and not (old @detached).has(phone) {
     @searches.get(phone) is some(search)
-      and result.news == :started(priority)
+      and result is [report]
+      and report.news == :started(priority)
       and (search.priority, search.arrivals, search.started) == (priority, 1, @now)
       and (every _, other in old @searches { other.serial < search.serial })
       and search.last_tower == (@last_answers.get(phone) else @net.phones[phone].first_tower)
@@ -88,13 +115,14 @@ pub fn Pager.handle(edit self, event: Event) -> Report {
   // A call, or an arrival that starts a search or raises its priority, is never given up on for
   // overload before it has had a turn at the slots, however long the phone sleeps.
   claim if event is :arrival(phone, priority) and is_owed_a_turn(old @searches, phone, priority) {
-    @searches.get(phone) is some(search)
-      and search.is_patient(@net, @net.phones[phone].listening.next(@now))
+    (old @detached).has(phone)
+      or @searches.get(phone) is some(search)
+        and search.is_patient(@net, @net.phones[phone].listening.next(@now))
   }
 
   // A call is owed a page by every working tower of the widest attempt, whenever it comes, and no
   // later arrival takes one away. run_moment says what becomes of them.
-  claim if event is :arrival(phone, priority) {
+  claim if event is :arrival(phone, priority) and not (old @detached).has(phone) {
     @searches.get(phone) is some(search) and every tower: TowerId {
       is_for_call = priority is :voice and can_ask(@net, search.last_tower, :area, tower)
       was_owed = (old @searches).get(phone) is some(was) and was.owes_page(@net, tower)
@@ -104,9 +132,23 @@ pub fn Pager.handle(edit self, event: Event) -> Report {
 
   // An answer ends the search, and says so. If there was none, it reports no end.
   claim if event is :answer(phone, tower) {
-    not @searches.has(phone) and match (old @searches).get(phone) {
-      some(was) => result.news.is_end_of(was, :found(tower), @now)
-      none => result.news == :seen(tower)
+    not @searches.has(phone) and result is [report] and match (old @searches).get(phone) {
+      some(was) => report.news.is_end_of(was, :found(tower), @now)
+      none => report.news == :seen(tower)
+    }
+  }
+
+  // A detach ends the search too, and is then reported itself.
+  claim if event is :detach(phone) {
+    not @searches.has(phone)
+      and is_end_and_then(result, (old @searches).get(phone), :detached, :detached, @now)
+  }
+
+  claim every phone: PhoneId {
+    @detached.has(phone) == match event {
+      :detach(it) if it == phone => true
+      :answer(it, _) if it == phone => false
+      else => (old @detached).has(phone)
     }
   }
 
@@ -122,12 +164,29 @@ pub fn Pager.handle(edit self, event: Event) -> Report {
   }
 
   match event {
-    :arrival(phone, priority) => @arrive(phone, priority)
-    :answer(phone, tower) => @answer(phone, tower)
+    :arrival(phone, priority) if @detached.has(phone) => {
+      ending = Ending { cause: :detached, priority, arrivals: 1, duration: 0 }
+      [@report(phone, :started(priority)), @report(phone, :ended(ending))]
+    }
+    :arrival(phone, priority) => [@arrive(phone, priority)]
+    :answer(phone, tower) => [@hear(phone, tower) else @report(phone, :seen(tower))]
+    :detach(phone) => {
+      ended = @end_search(phone, :detached)
+      @detached.add(phone)
+      after_end(ended, @report(phone, :detached))
+    }
   }
 }
 
+fn Pager.report(self, phone: PhoneId, news: News) -> Report { Report { moment: @now, phone, news } }
+
+fn after_end(ended: Report?, report: Report) -> List<Report> {
+  if ended is some(end) { [end, report] } else { [report] }
+}
+
 fn Pager.arrive(edit self, phone: PhoneId, priority: Priority) -> Report {
+  proved require not @detached.has(phone)
+
   if edit @searches.get(phone) is some(search) {
     search.join(priority)
     @agenda.set(phone, search.next_due(@net, @now))
@@ -143,13 +202,16 @@ fn Pager.arrive(edit self, phone: PhoneId, priority: Priority) -> Report {
   Report { moment: @now, phone, news: :started(priority) }
 }
 
-fn Pager.answer(edit self, phone: PhoneId, tower: TowerId) -> Report {
+// Notes that the phone is on, and at this tower. Returns the end of its search, if it had one.
+fn Pager.hear(edit self, phone: PhoneId, tower: TowerId) -> Report? {
   @last_answers[phone] = tower
+  @detached.swap_remove(phone)
+  @end_search(phone, :found(tower))
+}
+
+fn Pager.end_search(edit self, phone: PhoneId, cause: Cause) -> Report? {
   @agenda.cancel(phone)
-  match @searches.swap_remove(phone) {
-    some(search) => reports.ended(search, :found(tower), @now)
-    none => Report { moment: @now, phone, news: :seen(tower) }
-  }
+  reports.ended(try @searches.swap_remove(phone), cause, @now)
 }
 
 // Returns the next moment that has work in it, or none if there are no searches.
@@ -213,6 +275,9 @@ pub fn Pager.run_moment(edit self) -> List<Report> {
       @searches.has(report.phone) and is_listening(@net, report.phone, report.moment)
     }
   }
+
+  // A detached phone is never paged.
+  claim every report in result { not @detached.has(report.phone) }
 
   // No tower's slot is overfilled.
   claim every tower: TowerId {

@@ -35,7 +35,8 @@ fn play(edit pager: Pager, edit input: io.Reader, print: fn([u8]) fails io.Error
     (moment, event) = events.parse_timed(names, words)
     if moment < pager.now { fail Problem.out_of_order }
     run_until(edit pager, moment, print)
-    print(pager.handle(event).line(pager.net))
+    told = pager.handle(event)
+    print(reports.lines(pager.net, told))
   })
 
   finish(edit pager, print)

@@ -248,3 +248,33 @@ test "a search with no working tower in reach ends in overload" with scenarios {
     "140 give_up ann overload priority=voice arrivals=1 moments=140",
   ])
 }
+
+test "a detached phone's arrivals end at once, until it answers" with scenarios {
+  input = """
+    0 data ann
+    1 voice ann
+    4 detach ann
+    6 voice ann
+    6 background ann
+    7 detach ann
+    10 answer ann market
+    11 data ann
+    21 detach ann
+    """
+  expect_replay(west([1, 1, 1], [ann()]), input, [
+    "0 start ann data",
+    "1 join ann voice",
+    "4 give_up ann detached priority=voice arrivals=2 moments=4",
+    "4 detached ann",
+    "6 start ann voice",
+    "6 give_up ann detached priority=voice arrivals=1 moments=0",
+    "6 start ann background",
+    "6 give_up ann detached priority=background arrivals=1 moments=0",
+    "7 detached ann",
+    "10 seen ann market",
+    "11 start ann data",
+    "20 page ann market",
+    "21 give_up ann detached priority=data arrivals=1 moments=10",
+    "21 detached ann",
+  ])
+}

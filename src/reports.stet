@@ -12,9 +12,10 @@ pub type News =
   | repeated  // the area's attempt is made again, for a call that came after its first page
   | ended(Ending)
   | seen(TowerId)  // an answer from a phone that had no search
+  | detached
 
 pub data Ending { cause: Cause, priority: Priority, arrivals: Int, duration: Int }
-pub type Cause = found(TowerId) | gave_up(GiveUp) | stopped
+pub type Cause = found(TowerId) | gave_up(GiveUp) | stopped | detached
 
 // The news is of this search's end, and has its priority, its arrivals and how long it took.
 pub spec fn News.is_end_of(self, search: Search, cause: Cause, now: Int) -> Bool {
@@ -78,11 +79,13 @@ pub fn Report.line(self, net: Network) -> Text {
     :widened(stage) => "{@moment} widen {phone} {stage.name}\n"
     :repeated => "{@moment} repeat {phone} area\n"
     :seen(tower) => "{@moment} seen {phone} {net.towers[tower].name}\n"
+    :detached => "{@moment} detached {phone}\n"
     :ended(Ending { cause, priority, arrivals, duration }) => {
       outcome = match cause {
         :found(tower) => "found {phone} {net.towers[tower].name}"
         :gave_up(reason) => "give_up {phone} {reason.name}"
         :stopped => "give_up {phone} stopped"
+        :detached => "give_up {phone} detached"
       }
 
       "{@moment} {outcome} priority={priority.name} arrivals={arrivals} moments={duration}\n"

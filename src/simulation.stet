@@ -48,7 +48,7 @@ fn World.observe(edit self, pager: Pager, report: Report) {
       @answers.set(phone, report.moment + @rng.between(1, pager.net.timing.answer_timeout))
     }
     :ended(_) => _ = @places.swap_remove(phone)
-    :joined(_) | :widened(_) | :repeated | :seen(_) => {}
+    :joined(_) | :widened(_) | :repeated | :seen(_) | :detached => {}
   }
 }
 
@@ -77,9 +77,10 @@ pub fn run<E>(take net: Network, traffic: Traffic, tell: fn(Network, Report) fai
   var world = World { rng: random.new(traffic.seed), answers: Agenda.new() }
   loop {
     for event in world.events_at(pager.net, pager.now, traffic) {
-      report = pager.handle(event)
-      world.observe(pager, report)
-      tell(pager.net, report)
+      for report in pager.handle(event) {
+        world.observe(pager, report)
+        tell(pager.net, report)
+      }
     }
 
     for report in pager.run_moment() {

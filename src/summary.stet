@@ -28,7 +28,7 @@ pub fn Summary.add(edit self, ending: Ending) {
     }
     :gave_up(:no_answer) => counts.no_answer += 1
     :gave_up(:overload) => counts.overload += 1
-    :stopped => {}
+    :stopped | :detached => {}
   }
 }
 
