@@ -1,19 +1,25 @@
 // Reads events, which come one to a line, as in "voice ann" or "answer ann mill".
 import io
 import tasks
-import ./names { Names }
-import ./network { PhoneId, TowerId }
+import ./names { Roster }
+import ./network { Listening, Name, Phone, PhoneId, Span, TowerId }
 import ./pager { Event }
 import ./search { Priority }
 
 // The limit only keeps later moments far from overflowing.
 const max_moment = 1_000_000_000_000_000
 
+const forms = "voice PHONE, data PHONE, background PHONE, answer PHONE TOWER, "
+  + "attach PHONE TOWER CYCLE OFFSET or detach PHONE"
+
 pub type Problem =
   | not_utf8
   | not_an_event
   | unknown_phone(Text)
   | unknown_tower(Text)
+  | bad_name
+  | bad_cycle
+  | bad_offset
   | bad_moment
   | out_of_order
 
@@ -21,41 +27,64 @@ pub Problem is Shown {
   fn text(self) -> LogLine {
     match self {
       :not_utf8 => "it isn't UTF-8"
-      :not_an_event =>
-        "expected voice PHONE, data PHONE, background PHONE, answer PHONE TOWER or detach PHONE"
+      :not_an_event => "expected {forms}"
       :unknown_phone(name) => "no phone is named {name}"
       :unknown_tower(name) => "no tower is named {name}"
+      :bad_name => "a phone's name must be one word"
+      :bad_cycle => "expected a cycle from 1 to 1000000000"
+      :bad_offset => "expected an offset from 0 to less than the cycle"
       :bad_moment => "expected a moment from 0 to {max_moment} first"
       :out_of_order => "its moment is before that of an earlier line"
     }
   }
 }
 
-fn known_phone(names: Names, name: Str) -> PhoneId {
-  names.phone(name) else fail Problem.unknown_phone(name)
+fn known_phone(roster: Roster, name: Str) -> PhoneId {
+  roster.phone(name) else fail Problem.unknown_phone(name)
 }
 
-fn known_tower(names: Names, name: Str) -> TowerId {
-  names.tower(name) else fail Problem.unknown_tower(name)
+fn known_tower(roster: Roster, name: Str) -> TowerId {
+  roster.tower(name) else fail Problem.unknown_tower(name)
 }
 
-pub fn parse(names: Names, words: [Str]) -> Event {
+fn parse_listening(cycle_word: Str, offset_word: Str) -> Listening {
+  digits = cycle_word.parse_digits(10) else fail Problem.bad_cycle
+  cycle = Span.of(digits) else fail Problem.bad_cycle
+  offset = offset_word.parse_digits(10) else fail Problem.bad_offset
+  if offset >= cycle { fail Problem.bad_offset }
+  Listening { cycle, offset }
+}
+
+pub fn parse(roster: Roster, words: [Str]) -> Event {
   match words {
-    ["answer", phone, tower] => :answer(known_phone(names, phone), known_tower(names, tower))
-    ["detach", phone] => :detach(known_phone(names, phone))
+    ["answer", phone, tower] => :answer(known_phone(roster, phone), known_tower(roster, tower))
+    ["attach", phone, tower, cycle, offset] => :attach(
+      roster.phone(phone) else roster.next_phone(),
+      Phone {
+        name: Name.of(phone) else fail Problem.bad_name,
+        first_tower: known_tower(roster, tower),
+        listening: parse_listening(cycle, offset),
+      },
+    )
+    ["detach", phone] => :detach(known_phone(roster, phone))
     [kind, phone] => {
       priority = Priority.from_name(kind) else fail Problem.not_an_event
-      :arrival(known_phone(names, phone), priority)
+      :arrival(known_phone(roster, phone), priority)
     }
     else => fail Problem.not_an_event
   }
 }
 
 // Reads an event that has its moment in front, as in "12 voice ann".
-pub fn parse_timed(names: Names, words: [Str]) -> (Int, Event) {
+pub fn parse_timed(roster: Roster, words: [Str]) -> (Int, Event) {
   moment = words.first()?.parse_digits(10) else fail Problem.bad_moment
   if moment > max_moment { fail Problem.bad_moment }
-  (moment, parse(names, words[1..]))
+  (moment, parse(roster, words[1..]))
+}
+
+// Call this once the pager is sure to get the event, so that a skipped line names no new phone.
+pub fn learn_name(edit roster: Roster, event: Event) {
+  if event is :attach(_, phone) { roster.add_phone(phone.name) }
 }
 
 fn words_in(line: [u8]) -> List<Str> { (line.utf8() else fail Problem.not_utf8).words().list() }

@@ -1,6 +1,10 @@
+import ./names { Names }
 import ./samples { phone, tower, town }
 
-fn timed(line: Str) -> (Int, Event) { parse_timed(Names.of(town()), line.words().list()) }
+fn timed(line: Str) -> (Int, Event) {
+  names = Names.of(town())
+  parse_timed(Roster.new(names), line.words().list())
+}
 
 expect timed("0 voice ann") == (0, :arrival(phone("ann"), :voice))
 expect timed(" 7\tbackground  bob ") == (7, :arrival(phone("bob"), :background))
@@ -18,4 +22,24 @@ test "a bad line says what's wrong with it" {
   expect timed("1 answer ann bob") fails :unknown_tower("bob")
   expect timed(each("voice ann", "-1 voice ann", "1000000000000001 data ann")) fails :bad_moment
   expect timed("99999999999999999999999 data ann") fails :bad_moment
+}
+
+test "an attach keeps a known phone's id, and gives a new one the next" {
+  names = Names.of(town())
+  var roster = Roster.new(names)
+  listening = Listening { cycle: 1_000_000_000, offset: 999_999_999 }
+  for (name, id) in [("zoë", 5), ("bob", 1), ("a", 6), ("zoë", 5)] {
+    event = parse(roster, ["attach", name, "d", "1000000000", "999999999"])
+    expect event == :attach(PhoneId(id), Phone { name, first_tower: tower("d"), listening })
+    learn_name(edit roster, event)
+    expect parse(roster, ["voice", name]) == :arrival(PhoneId(id), :voice)
+  }
+}
+
+test "an attach has the limits of the network's file" {
+  expect timed(each("1 attach zed", "1 attach zed a 8", "1 attach zed a 8 0 0")) fails :not_an_event
+  expect timed("1 attach z{each("\u{1b}", "\u{a0}", "\u{2028}")}d a 8 0") fails :bad_name
+  expect timed("1 attach zed ann 8 0") fails :unknown_tower("ann")
+  expect timed("1 attach zed a {each("0", "-1", "1000000001", "8.0", "x")} 0") fails :bad_cycle
+  expect timed("1 attach zed a 8 {each("8", "-1", "99999999999999999999", "x")}") fails :bad_offset
 }

@@ -5,7 +5,7 @@ import queue { Queue, Request, Response }
 import sockets
 import tasks
 import ./events
-import ./names { Names }
+import ./names { Names, Roster }
 import ./network { Network }
 import ./pager { Event, Pager }
 import ./reports { Report }
@@ -50,10 +50,12 @@ fn read_and_work(edit pager: Pager) -> Int {
 }
 
 fn read_events(names: Names) -> Int {
-  var input = io.stdin()
+  var input = io.stdin(), roster = Roster.new(names)
   skipped = events.each_line(edit input, words => {
+    event = events.parse(roster, words)
+
     // This is refused only after a cancel, and then the next read fails and ends the task.
-    _ = queue.put(inbox, events.parse(names, words))
+    if queue.put(inbox, event) { events.learn_name(edit roster, event) }
   })
 
   queue.close(inbox)

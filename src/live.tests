@@ -69,6 +69,15 @@ test "more events than the queue holds all get through" with scenarios {
   })
 }
 
+test "a new phone can be called while its attach is still in the queue" with scenarios {
+  lines = List.filled_by(inbox_size, at => "attach p{at} b 1 0\nvoice p{at}\ndetach p{at}")
+  with_worker(() => {
+    result = run_command("run town", input: lines.join("\n") + "\n")
+    expect result.exit_code == 0 and result.stderr == ""
+    expect result.stdout.count(" detached priority=voice arrivals=1 ") == inbox_size
+  })
+}
+
 test "a signal ends each open search with a report, whether or not the input has ended"
     with scenarios {
   with_worker(() => {

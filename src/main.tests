@@ -67,6 +67,20 @@ test "replay skips a bad line, says why, and exits with 1" with scenarios {
   })
 }
 
+test "an attach that's skipped adds no phone, and uses up no id" with scenarios {
+  input = "5 attach yan a 4 0\n4 attach zed a 4 0\n5 detach zed\n5 attach xu b 4 0\n5 detach xu\n"
+  stderr = """
+    pager: line 2 is skipped: its moment is before that of an earlier line
+    pager: line 3 is skipped: no phone is named zed
+
+    """
+  stdout = "5 attached yan a\n5 attached xu b\n5 detached xu\n"
+  with_tool(() => {
+    expect run_command("replay town -", input: input)
+      == CommandResult { exit_code: 1, stdout, stderr }
+  })
+}
+
 test "simulate repeats for one seed, and refuses a rate that isn't one" with scenarios {
   with_tool(() => {
     first = run_command("simulate town --moments 50 --seed 7")

@@ -5,7 +5,7 @@ import random
 import server/scenarios { run_command }
 import ./events
 import ./main
-import ./names { Names }
+import ./names { Names, Roster }
 import ./network { Name, Network, Patience, PhonePlan, Plan, Timing, TowerPlan }
 import ./pager { Pager }
 import ./reports
@@ -84,6 +84,17 @@ fn Model.answer(edit self, now: Int, index: Int, tower: Str) {
     some(at) => @end(at, now, "found {name} {tower}")
     none => @lines.push("{now} seen {name} {tower}")
   }
+}
+
+// The index is one past the last phone's if this one is new.
+fn Model.attach(edit self, now: Int, index: Int, phone: PhonePlan) {
+  if index == @plan.phones.size { @plan.phones.push(phone) } else { @plan.phones[index] = phone }
+  @off.swap_remove(phone.name)
+  if @sought.find_where(one => one.phone.name == phone.name) is some(at) {
+    @end(at, now, "found {phone.name} {phone.tower}")
+  }
+
+  @lines.push("{now} attached {phone.name} {phone.tower}")
 }
 
 fn Model.detach(edit self, now: Int, index: Int) {
@@ -179,10 +190,18 @@ fn random_plan(edit rng: random.Rng) -> Plan {
 // arrivals and answers are drawn unless `has_changes` is set.
 fn Model.random_event(edit self, edit rng: random.Rng, now: Int, has_changes: Bool) -> Text {
   index = rng.below(@plan.phones.size)
-  tower = "t{rng.below(@plan.towers.size)}"
+  tower = copy @plan.towers[rng.below(@plan.towers.size)].name
   if has_changes and rng.chance(0.1) {
     @detach(now, index)
     return "detach p{index}"
+  }
+
+  if has_changes and rng.chance(0.1) {
+    at = if rng.chance(0.3) { @plan.phones.size } else { index }
+    cycle = rng.between(1, 6)
+    phone = PhonePlan { name: "p{at}", tower, cycle, offset: rng.below(cycle) }
+    @attach(now, at, phone)
+    return "attach p{at} {tower} {cycle} {phone.offset}"
   }
 
   if rng.chance(0.8) {
@@ -204,7 +223,8 @@ fn compare(seed: i128, has_changes: Bool) {
     pager.skip_to(now)
     while now < 50 and rng.chance(0.5) {
       line = model.random_event(edit rng, now, has_changes)
-      told = pager.handle(events.parse(Names.of(pager.net), line.words().list()))
+      names = Names.of(pager.net)
+      told = pager.handle(events.parse(Roster.new(names), line.words().list()))
       printed.add(reports.lines(pager.net, told))
     }
 

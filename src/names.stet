@@ -26,3 +26,20 @@ pub fn Names.of(net: Network) -> Names {
 
 pub fn Names.tower(self, name: Str) -> TowerId? { try @towers.get(name) }
 pub fn Names.phone(self, name: Str) -> PhoneId? { try @phones.get(name) }
+
+// The names that the network began with, and those of the phones that have been added since. It
+// borrows the first, so that the task that reads events can have a roster without copying them.
+pub type Roster { first: read Names, added: Map<Text, PhoneId> = Map() }
+
+pub fn Roster.new(first: Names) -> Roster { Roster { first } }
+
+pub fn Roster.tower(self, name: Str) -> TowerId? { @first.tower(name) }
+pub fn Roster.phone(self, name: Str) -> PhoneId? { @first.phone(name) else try @added.get(name) }
+
+// Returns the id that the next new phone gets.
+pub fn Roster.next_phone(self) -> PhoneId { PhoneId(@first.phones.size + @added.size) }
+
+// Gives the name the next id, unless it has one.
+pub fn Roster.add_phone(edit self, name: Str) {
+  if @phone(name) is none { @added.set(name, @next_phone()) }
+}

@@ -1,4 +1,4 @@
-// The towers, the phones and the timings, which don't change while the worker runs.
+// The towers, the phones and the timings. Phones may attach while the worker runs.
 //
 // Time is counted in moments, from 0. Each tower has one broadcast slot in each moment.
 import json { Json }
@@ -86,6 +86,13 @@ pub fn Network.area_of(self, tower: TowerId) -> [TowerId] {
   claim result.all_distinct(each => each)
 
   @areas[@towers[tower].area]
+}
+
+// Replaces a phone, or adds one under the next id.
+pub fn Network.put_phone(edit self, id: PhoneId, take phone: Phone) {
+  require Int(id) <= @phones.size
+
+  if Int(id) < @phones.size { @phones[id] = phone } else { @phones.push(phone) }
 }
 
 // The network as its file describes it.

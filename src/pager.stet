@@ -2,17 +2,21 @@
 // each event, and says when a moment has come.
 import ./agenda { Agenda }
 import ./deadline { ends_by, is_current }
-import ./network { Network, PhoneId, TowerId }
+import ./network { Network, Phone, PhoneId, TowerId }
 import ./passes { Searches, comes_first, is_timer_news }
 import ./reports { Cause, Ending, News, Report, ends_in, pages_at, pages_in, attempts_in }
 import ./search { Priority, Search, can_ask, waits_for_a_working_tower }
 import ./slots { capacity, is_listening }
 
-pub type Event = arrival(PhoneId, Priority) | answer(PhoneId, TowerId) | detach(PhoneId)
+pub type Event =
+  | arrival(PhoneId, Priority)
+  | answer(PhoneId, TowerId)
+  | attach(PhoneId, Phone)  // a new phone has the network's next id
+  | detach(PhoneId)
 
 spec fn Event.phone(self) -> PhoneId {
   match self {
-    :arrival(phone, _) | :answer(phone, _) | :detach(phone) => phone
+    :arrival(phone, _) | :answer(phone, _) | :attach(phone, _) | :detach(phone) => phone
   }
 }
 
@@ -33,7 +37,7 @@ pub type Pager {
   pub readonly net: Network,
   pub readonly now: Int = 0,  // the first moment whose slots are still open
   pub readonly searches: Searches = Map(),
-  pub readonly last_answers: Map<PhoneId, TowerId> = Map(),
+  pub readonly last_answers: Map<PhoneId, TowerId> = Map(),  // an attach counts as an answer
   pub readonly detached: Set<PhoneId> = Set(),
   searches_started: Int = 0,
   agenda: Agenda,
@@ -55,10 +59,10 @@ pub type Pager {
 
   // Time never goes back, so a moment's slots can't be filled twice.
   claim every method { @now >= old @now }
-  claim every method { identical(@net, old @net) }
   // Only these three change a search, and each has claims about what it reports.
   claim every pub method except [handle, run_moment, stop] { @searches == old @searches }
-  // Only an event changes where a phone was last heard from, or whether it's on.
+  // Only an event changes the network, where a phone was last heard from, or whether it's on.
+  claim every pub method except [handle] { identical(@net, old @net) }
   claim every pub method except [handle] { @last_answers == old @last_answers }
   claim every pub method except [handle] { @detached == old @detached }
 
@@ -138,7 +142,12 @@ pub fn Pager.handle(edit self, event: Event) -> List<Report> {
     }
   }
 
-  // A detach ends the search too, and is then reported itself.
+  // An attach or a detach ends the search too, and is then reported itself.
+  claim if event is :attach(phone, Phone { first_tower: tower, .. }) {
+    not @searches.has(phone)
+      and is_end_and_then(result, (old @searches).get(phone), :found(tower), :attached(tower), @now)
+  }
+
   claim if event is :detach(phone) {
     not @searches.has(phone)
       and is_end_and_then(result, (old @searches).get(phone), :detached, :detached, @now)
@@ -147,7 +156,7 @@ pub fn Pager.handle(edit self, event: Event) -> List<Report> {
   claim every phone: PhoneId {
     @detached.has(phone) == match event {
       :detach(it) if it == phone => true
-      :answer(it, _) if it == phone => false
+      :answer(it, _) | :attach(it, _) if it == phone => false
       else => (old @detached).has(phone)
     }
   }
@@ -159,9 +168,20 @@ pub fn Pager.handle(edit self, event: Event) -> List<Report> {
   claim every phone: PhoneId {
     @last_answers.get(phone) == match event {
       :answer(from, tower) if from == phone => tower
+      :attach(from, it) if from == phone => it.first_tower
       else => (old @last_answers).get(phone)
     }
   }
+
+  // A phone listens as its latest attach says. Nothing else in the network changes.
+  claim every phone: PhoneId {
+    @net.phones.get(Int(phone)) == match event {
+      :attach(from, it) if from == phone => it
+      else => (old @net).phones.get(Int(phone))
+    }
+  }
+
+  claim @net.timing == old @net.timing and @net.towers == old @net.towers
 
   match event {
     :arrival(phone, priority) if @detached.has(phone) => {
@@ -170,6 +190,11 @@ pub fn Pager.handle(edit self, event: Event) -> List<Report> {
     }
     :arrival(phone, priority) => [@arrive(phone, priority)]
     :answer(phone, tower) => [@hear(phone, tower) else @report(phone, :seen(tower))]
+    :attach(phone, it) => {
+      ended = @hear(phone, it.first_tower)
+      @net.put_phone(phone, it)
+      after_end(ended, @report(phone, :attached(it.first_tower)))
+    }
     :detach(phone) => {
       ended = @end_search(phone, :detached)
       @detached.add(phone)

@@ -2,7 +2,7 @@
 import io
 import ./deadline { ends_by, longest_attempt }
 import ./events { Problem }
-import ./names { Names }
+import ./names { Names, Roster }
 import ./network { Network }
 import ./pager { Pager }
 import ./reports
@@ -31,9 +31,11 @@ pub fn run(take net: Network, take input: io.Reader) -> Int {
 
 fn play(edit pager: Pager, edit input: io.Reader, print: fn([u8]) fails io.Error) -> Int {
   names = Names.of(pager.net)
+  var roster = Roster.new(names)
   skipped = events.each_line(edit input, words => {
-    (moment, event) = events.parse_timed(names, words)
+    (moment, event) = events.parse_timed(roster, words)
     if moment < pager.now { fail Problem.out_of_order }
+    events.learn_name(edit roster, event)
     run_until(edit pager, moment, print)
     told = pager.handle(event)
     print(reports.lines(pager.net, told))

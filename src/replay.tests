@@ -249,7 +249,7 @@ test "a search with no working tower in reach ends in overload" with scenarios {
   ])
 }
 
-test "a detached phone's arrivals end at once, until it answers" with scenarios {
+test "a detached phone's arrivals end at once, until it answers or attaches" with scenarios {
   input = """
     0 data ann
     1 voice ann
@@ -260,6 +260,9 @@ test "a detached phone's arrivals end at once, until it answers" with scenarios 
     10 answer ann market
     11 data ann
     21 detach ann
+    22 attach ann bridge 16 7
+    22 voice ann
+    24 answer ann bridge
     """
   expect_replay(west([1, 1, 1], [ann()]), input, [
     "0 start ann data",
@@ -276,5 +279,35 @@ test "a detached phone's arrivals end at once, until it answers" with scenarios 
     "20 page ann market",
     "21 give_up ann detached priority=data arrivals=1 moments=10",
     "21 detached ann",
+    "22 attached ann bridge",
+    "22 start ann voice",
+    "23 page ann bridge",
+    "24 found ann bridge priority=voice arrivals=1 moments=2",
+  ])
+}
+
+test "a new phone can be called at once, and a known one that attaches is found" with scenarios {
+  input = """
+    0 attach zed market 8 3
+    0 voice zed
+    0 data ann
+    5 answer zed market
+    10 attach ann bridge 10 2
+    12 voice ann
+    14 answer ann bridge
+    """
+  expect_replay(west([1, 1, 1], [ann()]), input, [
+    "0 attached zed market",
+    "0 start zed voice",
+    "0 start ann data",
+    "3 page zed market",
+    "4 page ann mill",
+    "5 found zed market priority=voice arrivals=1 moments=5",
+    "9 widen ann neighbors",
+    "10 found ann bridge priority=data arrivals=1 moments=10",
+    "10 attached ann bridge",
+    "12 start ann voice",
+    "12 page ann bridge",
+    "14 found ann bridge priority=voice arrivals=1 moments=2",
   ])
 }

@@ -12,6 +12,7 @@ pub type News =
   | repeated  // the area's attempt is made again, for a call that came after its first page
   | ended(Ending)
   | seen(TowerId)  // an answer from a phone that had no search
+  | attached(TowerId)
   | detached
 
 pub data Ending { cause: Cause, priority: Priority, arrivals: Int, duration: Int }
@@ -79,6 +80,7 @@ pub fn Report.line(self, net: Network) -> Text {
     :widened(stage) => "{@moment} widen {phone} {stage.name}\n"
     :repeated => "{@moment} repeat {phone} area\n"
     :seen(tower) => "{@moment} seen {phone} {net.towers[tower].name}\n"
+    :attached(tower) => "{@moment} attached {phone} {net.towers[tower].name}\n"
     :detached => "{@moment} detached {phone}\n"
     :ended(Ending { cause, priority, arrivals, duration }) => {
       outcome = match cause {

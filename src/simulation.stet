@@ -48,7 +48,7 @@ fn World.observe(edit self, pager: Pager, report: Report) {
       @answers.set(phone, report.moment + @rng.between(1, pager.net.timing.answer_timeout))
     }
     :ended(_) => _ = @places.swap_remove(phone)
-    :joined(_) | :widened(_) | :repeated | :seen(_) | :detached => {}
+    :joined(_) | :widened(_) | :repeated | :seen(_) | :attached(_) | :detached => {}
   }
 }
 
