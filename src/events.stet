@@ -10,7 +10,7 @@ import ./search { Priority }
 const max_moment = 1_000_000_000_000_000
 
 const forms = "voice PHONE, data PHONE, background PHONE, answer PHONE TOWER, "
-  + "attach PHONE TOWER CYCLE OFFSET or detach PHONE"
+  + "attach PHONE TOWER CYCLE OFFSET, detach PHONE or capacity TOWER N"
 
 pub type Problem =
   | not_utf8
@@ -20,6 +20,7 @@ pub type Problem =
   | bad_name
   | bad_cycle
   | bad_offset
+  | bad_capacity
   | bad_moment
   | out_of_order
 
@@ -33,6 +34,7 @@ pub Problem is Shown {
       :bad_name => "a phone's name must be one word"
       :bad_cycle => "expected a cycle from 1 to 1000000000"
       :bad_offset => "expected an offset from 0 to less than the cycle"
+      :bad_capacity => "expected a capacity from 0 to {Size.largest()}"
       :bad_moment => "expected a moment from 0 to {max_moment} first"
       :out_of_order => "its moment is before that of an earlier line"
     }
@@ -55,6 +57,11 @@ fn parse_listening(cycle_word: Str, offset_word: Str) -> Listening {
   Listening { cycle, offset }
 }
 
+fn parse_capacity(word: Str) -> Size {
+  digits = word.parse_digits(10) else fail Problem.bad_capacity
+  Size.of(digits) else fail Problem.bad_capacity
+}
+
 pub fn parse(roster: Roster, words: [Str]) -> Event {
   match words {
     ["answer", phone, tower] => :answer(known_phone(roster, phone), known_tower(roster, tower))
@@ -67,6 +74,7 @@ pub fn parse(roster: Roster, words: [Str]) -> Event {
       },
     )
     ["detach", phone] => :detach(known_phone(roster, phone))
+    ["capacity", tower, pages] => :capacity(known_tower(roster, tower), parse_capacity(pages))
     [kind, phone] => {
       priority = Priority.from_name(kind) else fail Problem.not_an_event
       :arrival(known_phone(roster, phone), priority)

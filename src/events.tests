@@ -43,3 +43,11 @@ test "an attach has the limits of the network's file" {
   expect timed("1 attach zed a {each("0", "-1", "1000000001", "8.0", "x")} 0") fails :bad_cycle
   expect timed("1 attach zed a 8 {each("8", "-1", "99999999999999999999", "x")}") fails :bad_offset
 }
+
+test "a capacity has the limits of the network's file" {
+  expect timed("1 capacity d 0") == (1, :capacity(tower("d"), 0))
+  expect timed("1 capacity a {Size.largest()}") == (1, :capacity(tower("a"), Size.largest()))
+  expect timed(each("1 capacity a", "1 capacity a 1 1")) fails :not_an_event
+  expect timed("1 capacity ann 1") fails :unknown_tower("ann")
+  expect timed("1 capacity a {each("-1", "1.5", "x", "{Size.largest() + 1}")}") fails :bad_capacity
+}

@@ -8,7 +8,7 @@ import ./events
 import ./names { Names, Roster }
 import ./network { Network }
 import ./pager { Event, Pager }
-import ./reports { Report }
+import ./reports { Reply, Report }
 
 // The reader waits once this many events are queued, so a flood of them can't hold up the clock.
 const inbox_size = 4096
@@ -63,9 +63,13 @@ fn read_events(names: Names) -> Int {
 }
 
 spec fn is_printed(made: [Report]) -> Bool {
-  any print(_, told) returned _ {
+  any print(_, _, told) returned _ {
     every report in made { told.has(report) }
   }
+}
+
+spec fn is_reply_printed(reply: Reply) -> Bool {
+  any print(_, replies, _) returned _ { replies.has(reply) }
 }
 
 // Each moment that was read from the clock has had its lines printed.
@@ -91,7 +95,7 @@ fn work(edit pager: Pager) {
 
   claim before Pager.handle(_, _) { not Pager.stop called }
   claim if succeeds {
-    after Pager.handle(_, _) returned made { is_printed(made) }
+    after Pager.handle(_, _) returned reply { is_reply_printed(reply) }
   }
 
   claim if succeeds {
@@ -120,10 +124,10 @@ fn work(edit pager: Pager) {
     was_due = pager.next_due()
     now = timetable.present_moment()
     pager.skip_to(now)
-    var told = List<Report>()
-    has_input = take_events(edit pager, edit told)
-    if pager.next_due() == now { told.append(pager.run_moment()) }
-    print(pager.net, told)
+    var replies = List<Reply>()
+    has_input = take_events(edit pager, edit replies)
+    told = if pager.next_due() == now { pager.run_moment() } else { List<Report>() }
+    print(pager.net, replies, told)
     warn_if_behind(was_due, now)
   }
 
@@ -131,10 +135,10 @@ fn work(edit pager: Pager) {
   was_due = pager.next_due()
   now = timetable.present_moment()
   pager.skip_to(now)
-  var last = List<Report>()
+  var last = List<Reply>()
   _ = take_events(edit pager, edit last)
-  last.append(pager.stop())
-  print(pager.net, last)
+  stopped = pager.stop()
+  print(pager.net, last, stopped)
   warn_if_behind(was_due, now)
 }
 
@@ -147,10 +151,8 @@ fn warn_if_behind(was_due: Int?, now: Int) {
 fn next_event() -> tasks.Next<Event> { queue.try_pop(inbox) }
 
 // Handles the events that are waiting. Returns false once there will be no more.
-fn take_events(edit pager: Pager, edit told: List<Report>) -> Bool {
-  claim every Pager.handle(_, _) returned made {
-    every report in made { told.has(report) }
-  }
+fn take_events(edit pager: Pager, edit replies: List<Reply>) -> Bool {
+  claim every Pager.handle(_, _) returned reply { replies.has(reply) }
 
   // It empties the inbox, and the pager gets each event that was there.
   claim if result { last next_event returned :not_yet } else { last next_event returned :done }
@@ -158,16 +160,17 @@ fn take_events(edit pager: Pager, edit told: List<Report>) -> Bool {
 
   loop {
     match next_event() {
-      :ok(event) => told.append(pager.handle(event))
+      :ok(event) => replies.push(pager.handle(event))
       :not_yet => return true
       :done => return false
     }
   }
 }
 
-fn print(net: Network, told: [Report]) {
-  if told.is_empty() { return }
+fn print(net: Network, replies: [Reply], told: [Report]) {
+  if replies.is_empty() and told.is_empty() { return }
+  text = replies.map(reply => reply.lines(net)).join("") + reports.lines(net, told)
 
   // A signal mustn't cut a line in two, or lose the report of a search's end.
-  tasks.uncanceled(forever, () => io.write_stdout(reports.lines(net, told)))
+  tasks.uncanceled(forever, () => io.write_stdout(text))
 }

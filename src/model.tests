@@ -18,7 +18,8 @@ data Sought {
   center: Text,
   started: Int,
   level: Int,
-  began: Int,  // when this attempt did
+  began: Int,           // when this attempt did, or last dropped a page
+  left_out: Set<Text>,  // the towers that have been out of service during this attempt
   arrivals: Int = 1,
   stage: Int = 0,
   paged: Map<Text, Int> = Map(),  // when each tower carried this attempt's page
@@ -35,12 +36,17 @@ fn Model.unsent(self, one: Sought) -> List<Text> {
     is_asked = tower.name == center.name
       or (one.stage >= 1 and center.neighbors.has(tower.name))
       or (one.stage == 2 and tower.area == center.area)
-    if is_asked and tower.capacity > 0 and not one.paged.has(tower.name) {
+    is_left_out = tower.capacity == 0 or one.stage < 2 and one.left_out.has(tower.name)
+    if is_asked and not is_left_out and not one.paged.has(tower.name) {
       copy tower.name
     } else {
       none
     }
   })
+}
+
+fn Model.out_of_service(self) -> Set<Text> {
+  Set.of(@plan.towers.filter(tower => tower.capacity == 0).map(tower => "{tower.name}"))
 }
 
 fn Model.has_no_tower(self, one: Sought) -> Bool {
@@ -71,7 +77,8 @@ fn Model.arrive(edit self, now: Int, index: Int, level: Int) {
     one.arrivals += 1
     @lines.push("{now} join {phone.name} {priorities[one.level]}")
   } else {
-    @sought.push(Sought { phone, center: phone.tower, started: now, began: now, level })
+    left_out = @out_of_service()
+    @sought.push(Sought { phone, center: phone.tower, started: now, began: now, left_out, level })
     @lines.push("{now} start {phone.name} {priorities[level]}")
   }
 }
@@ -107,6 +114,19 @@ fn Model.detach(edit self, now: Int, index: Int) {
   @lines.push("{now} detached {name}")
 }
 
+fn Model.set_capacity(edit self, now: Int, index: Int, capacity: Size) {
+  name = copy @plan.towers[index].name
+  if capacity == 0 {
+    for at in 0..@sought.size {
+      if @unsent(@sought[at]).has(name) { @sought[at].began = now }
+      @sought[at].left_out.add(name)
+    }
+  }
+
+  @plan.towers[index].capacity = capacity
+  @lines.push("{now} capacity {name} {capacity}")
+}
+
 fn Model.run_timers(edit self, now: Int) {
   for at in reverse 0..@sought.size {
     one = copy @sought[at]
@@ -129,6 +149,7 @@ fn Model.run_timers(edit self, now: Int) {
         ..one,
         stage: one.stage + 1,
         began: now,
+        left_out: @out_of_service(),
         paged: Map(),
         held_since: none,
       }
@@ -204,6 +225,13 @@ fn Model.random_event(edit self, edit rng: random.Rng, now: Int, has_changes: Bo
     return "attach p{at} {tower} {cycle} {phone.offset}"
   }
 
+  if has_changes and rng.chance(0.3) {
+    at = rng.below(@plan.towers.size)
+    capacity: Size = [0, 0, 1, 1, 2][rng.below(5)]
+    @set_capacity(now, at, capacity)
+    return "capacity t{at} {capacity}"
+  }
+
   if rng.chance(0.8) {
     level = rng.below(3)
     @arrive(now, index, level)
@@ -224,8 +252,8 @@ fn compare(seed: i128, has_changes: Bool) {
     while now < 50 and rng.chance(0.5) {
       line = model.random_event(edit rng, now, has_changes)
       names = Names.of(pager.net)
-      told = pager.handle(events.parse(Roster.new(names), line.words().list()))
-      printed.add(reports.lines(pager.net, told))
+      reply = pager.handle(events.parse(Roster.new(names), line.words().list()))
+      printed.add(reply.lines(pager.net))
     }
 
     // Now and then a moment is missed, as when the worker is held up.

@@ -1,4 +1,5 @@
-// The towers, the phones and the timings. Phones may attach while the worker runs.
+// The towers, the phones and the timings. While the worker runs, phones may attach and capacities
+// may change.
 //
 // Time is counted in moments, from 0. Each tower has one broadcast slot in each moment.
 import json { Json }
@@ -93,6 +94,10 @@ pub fn Network.put_phone(edit self, id: PhoneId, take phone: Phone) {
   require Int(id) <= @phones.size
 
   if Int(id) < @phones.size { @phones[id] = phone } else { @phones.push(phone) }
+}
+
+pub fn Network.set_capacity(edit self, tower: TowerId, capacity: Size) {
+  @towers[tower].capacity = capacity
 }
 
 // The network as its file describes it.

@@ -2,9 +2,11 @@
 // each event, and says when a moment has come.
 import ./agenda { Agenda }
 import ./deadline { ends_by, is_current }
-import ./network { Network, Phone, PhoneId, TowerId }
+import ./network { Network, Phone, PhoneId, Tower, TowerId }
 import ./passes { Searches, comes_first, is_timer_news }
-import ./reports { Cause, Ending, News, Report, ends_in, pages_at, pages_in, attempts_in }
+import ./reports {
+  Cause, Ending, NewCapacity, News, Reply, Report, ends_in, pages_at, pages_in, attempts_in,
+}
 import ./search { Priority, Search, can_ask, waits_for_a_working_tower }
 import ./slots { capacity, is_listening }
 
@@ -13,10 +15,12 @@ pub type Event =
   | answer(PhoneId, TowerId)
   | attach(PhoneId, Phone)  // a new phone has the network's next id
   | detach(PhoneId)
+  | capacity(TowerId, Size)
 
-spec fn Event.phone(self) -> PhoneId {
+spec fn Event.phone(self) -> PhoneId? {
   match self {
     :arrival(phone, _) | :answer(phone, _) | :attach(phone, _) | :detach(phone) => phone
+    :capacity(_, _) => none
   }
 }
 
@@ -74,14 +78,14 @@ pub fn Pager.new(take net: Network) -> Pager {
 }
 
 // An event counts before the timers and the pages of the present moment.
-pub fn Pager.handle(edit self, event: Event) -> List<Report> {
+pub fn Pager.handle(edit self, event: Event) -> Reply {
   claim @now == old @now
-  claim every report in result { report.phone == event.phone() and report.moment == @now }
+  claim every report in result.reports { event.phone() == report.phone and report.moment == @now }
 
   // An arrival for a detached phone ends as it starts, and nothing is kept of it.
   claim if event is :arrival(phone, priority) and (old @detached).has(phone) {
     not @searches.has(phone)
-      and result is [start, end]
+      and result.reports is [start, end]
       and start.news == :started(priority)
       and end.news == :ended(Ending { cause: :detached, priority, arrivals: 1, duration: 0 })
   }
@@ -90,7 +94,7 @@ pub fn Pager.handle(edit self, event: Event) -> List<Report> {
   claim if event is :arrival(phone, priority) and (old @searches).get(phone) is some(was) {
     @searches.get(phone) is some(search)
       and search.is_joined(was, priority)
-      and result is [report]
+      and result.reports is [report]
       and report.news == :joined(search.priority)
   }
 
@@ -100,7 +104,7 @@ pub fn Pager.handle(edit self, event: Event) -> List<Report> {
       and not (old @searches).has(phone)
       and not (old @detached).has(phone) {
     @searches.get(phone) is some(search)
-      and result is [report]
+      and result.reports is [report]
       and report.news == :started(priority)
       and (search.priority, search.arrivals, search.started) == (priority, 1, @now)
       and (every _, other in old @searches { other.serial < search.serial })
@@ -136,7 +140,7 @@ pub fn Pager.handle(edit self, event: Event) -> List<Report> {
 
   // An answer ends the search, and says so. If there was none, it reports no end.
   claim if event is :answer(phone, tower) {
-    not @searches.has(phone) and result is [report] and match (old @searches).get(phone) {
+    not @searches.has(phone) and result.reports is [report] and match (old @searches).get(phone) {
       some(was) => report.news.is_end_of(was, :found(tower), @now)
       none => report.news == :seen(tower)
     }
@@ -145,12 +149,18 @@ pub fn Pager.handle(edit self, event: Event) -> List<Report> {
   // An attach or a detach ends the search too, and is then reported itself.
   claim if event is :attach(phone, Phone { first_tower: tower, .. }) {
     not @searches.has(phone)
-      and is_end_and_then(result, (old @searches).get(phone), :found(tower), :attached(tower), @now)
+      and is_end_and_then(
+        result.reports,
+        (old @searches).get(phone),
+        :found(tower),
+        :attached(tower),
+        @now,
+      )
   }
 
   claim if event is :detach(phone) {
     not @searches.has(phone)
-      and is_end_and_then(result, (old @searches).get(phone), :detached, :detached, @now)
+      and is_end_and_then(result.reports, (old @searches).get(phone), :detached, :detached, @now)
   }
 
   claim every phone: PhoneId {
@@ -161,8 +171,10 @@ pub fn Pager.handle(edit self, event: Event) -> List<Report> {
     }
   }
 
-  claim every other: PhoneId {
-    other == event.phone() or @searches.get(other) == (old @searches).get(other)
+  claim if event.phone() is some(phone) {
+    every other: PhoneId {
+      other == phone or @searches.get(other) == (old @searches).get(other)
+    }
   }
 
   claim every phone: PhoneId {
@@ -173,7 +185,7 @@ pub fn Pager.handle(edit self, event: Event) -> List<Report> {
     }
   }
 
-  // A phone listens as its latest attach says. Nothing else in the network changes.
+  // A phone listens as its latest attach says.
   claim every phone: PhoneId {
     @net.phones.get(Int(phone)) == match event {
       :attach(from, it) if from == phone => it
@@ -181,9 +193,22 @@ pub fn Pager.handle(edit self, event: Event) -> List<Report> {
     }
   }
 
-  claim @net.timing == old @net.timing and @net.towers == old @net.towers
+  // A tower has the capacity that it was last given. Nothing else in the network changes.
+  claim @net.timing == old @net.timing and @net.towers.size == (old @net).towers.size
+  claim every at, was in (old @net).towers {
+    @net.towers[at] == match event {
+      :capacity(tower, pages) if Int(tower) == at => Tower { ..was, capacity: pages }
+      else => was
+    }
+  }
 
-  match event {
+  claim match event {
+    :capacity(tower, pages) => result.new_capacity
+      == NewCapacity { moment: @now, tower, capacity: pages }
+    else => result.new_capacity is none
+  }
+
+  told: List<Report> = match event {
     :arrival(phone, priority) if @detached.has(phone) => {
       ending = Ending { cause: :detached, priority, arrivals: 1, duration: 0 }
       [@report(phone, :started(priority)), @report(phone, :ended(ending))]
@@ -200,7 +225,13 @@ pub fn Pager.handle(edit self, event: Event) -> List<Report> {
       @detached.add(phone)
       after_end(ended, @report(phone, :detached))
     }
+    :capacity(tower, pages) => {
+      @set_capacity(tower, pages)
+      return Reply { new_capacity: NewCapacity { moment: @now, tower, capacity: pages } }
+    }
   }
+
+  Reply { reports: told }
 }
 
 fn Pager.report(self, phone: PhoneId, news: News) -> Report { Report { moment: @now, phone, news } }
@@ -237,6 +268,15 @@ fn Pager.hear(edit self, phone: PhoneId, tower: TowerId) -> Report? {
 fn Pager.end_search(edit self, phone: PhoneId, cause: Cause) -> Report? {
   @agenda.cancel(phone)
   reports.ended(try @searches.swap_remove(phone), cause, @now)
+}
+
+fn Pager.set_capacity(edit self, tower: TowerId, pages: Size) {
+  was_working = @net.towers[tower].capacity > 0
+  @net.set_capacity(tower, pages)
+  if was_working == (pages > 0) { return }
+
+  moved = passes.change_service(edit @searches, tower, @net, @now)
+  reschedule(edit @agenda, @searches, moved, @net, @now)
 }
 
 // Returns the next moment that has work in it, or none if there are no searches.

@@ -11,7 +11,7 @@ fn story_in(net: Network, events: [(Int, Event)]) -> List<Text> {
   var pager = Pager.new(net), told = List<Report>()
   for now in 0..30 {
     for (moment, event) in events {
-      if moment == now { told.append(pager.handle(event)) }
+      if moment == now { told.append(pager.handle(event).reports) }
     }
 
     told.append(pager.run_moment())

@@ -1,4 +1,5 @@
-// The two passes that a moment makes over the searches that are due: timers, and then pages.
+// The two passes that a moment makes over the searches that are due: timers, and then pages. A
+// third, over every search, follows a tower's going out of service or coming into it.
 import ./network { Network, PhoneId, TowerId }
 import ./reports { News, Report, ends_in, pages_at, pages_in, attempts_in }
 import ./search { Search }
@@ -227,4 +228,23 @@ fn page_reports(pages: [Page], now: Int) -> List<Report> {
   }
 
   pages.map(page => Report { moment: now, phone: page.phone, news: :paged(page.tower) })
+}
+
+// The tower has just gone out of service or come into it, as the network shows. Returns the phones
+// whose searches may now be due at another moment.
+pub fn change_service(
+  edit searches: Searches,
+  tower: TowerId,
+  net: Network,
+  now: Int,
+) -> List<PhoneId> {
+  is_working = net.towers[tower].capacity > 0
+  var moved = List<PhoneId>()
+  for phone, edit search in searches {
+    was_waiting = search.is_waiting_for_room()
+    if is_working { search.gain_tower(tower, net) } else { search.lose_tower(tower, net, now) }
+    if search.is_waiting_for_room() != was_waiting { moved.push(phone) }
+  }
+
+  moved
 }

@@ -37,8 +37,8 @@ fn play(edit pager: Pager, edit input: io.Reader, print: fn([u8]) fails io.Error
     if moment < pager.now { fail Problem.out_of_order }
     events.learn_name(edit roster, event)
     run_until(edit pager, moment, print)
-    told = pager.handle(event)
-    print(reports.lines(pager.net, told))
+    reply = pager.handle(event)
+    print(reply.lines(pager.net))
   })
 
   finish(edit pager, print)

@@ -311,3 +311,163 @@ test "a new phone can be called at once, and a known one that attaches is found"
     "14 found ann bridge priority=voice arrivals=1 moments=2",
   ])
 }
+
+test "a new capacity counts from its own moment" with scenarios {
+  net = west([1, 1, 1], [ann(), phone("bob", "mill", 16, 4), phone("cy", "mill", 16, 4)])
+  input = """
+    0 data ann
+    0 data bob
+    0 voice cy
+    4 capacity mill 2
+    5 answer cy mill
+    5 answer ann mill
+    6 voice cy
+    20 capacity mill 1
+    20 capacity bridge 1
+    21 answer cy mill
+    37 answer bob mill
+    """
+  expect_replay(net, input, [
+    "0 start ann data",
+    "0 start bob data",
+    "0 start cy voice",
+    "4 capacity mill 2",
+    "4 page cy mill",
+    "4 page ann mill",
+    "5 found cy mill priority=voice arrivals=1 moments=5",
+    "5 found ann mill priority=data arrivals=1 moments=5",
+    "6 start cy voice",
+    "20 capacity mill 1",
+    "20 capacity bridge 1",
+    "20 page cy mill",
+    "21 found cy mill priority=voice arrivals=1 moments=15",
+    "36 page bob mill",
+    "37 found bob mill priority=data arrivals=1 moments=37",
+  ])
+}
+
+test "a first attempt that loses its tower times out from then, and doesn't get it back"
+    with scenarios {
+  net = west([1, 1, 1], [ann()])
+  input = """
+    0 voice ann
+    2 capacity mill 0
+    3 capacity mill 1
+    22 answer ann mill
+    """
+  expect_replay(net, input, [
+    "0 start ann voice",
+    "2 capacity mill 0",
+    "3 capacity mill 1",
+    "7 widen ann neighbors",
+    "20 page ann mill",
+    "20 page ann bridge",
+    "22 found ann mill priority=voice arrivals=1 moments=22",
+  ])
+}
+
+test "an attempt that drops its last page times out at once, if its others have" with scenarios {
+  net = west([1, 1, 1], [ann(), phone("bob", "bridge", 16, 4)])
+  input = """
+    0 data ann
+    10 voice bob
+    21 answer bob bridge
+    30 capacity bridge 0
+    """
+  expect_replay(net, input, [
+    "0 start ann data",
+    "4 page ann mill",
+    "9 widen ann neighbors",
+    "10 start bob voice",
+    "20 page bob bridge",
+    "20 page ann mill",
+    "21 found bob bridge priority=voice arrivals=1 moments=11",
+    "30 capacity bridge 0",
+    "30 widen ann area",
+    "36 page ann mill",
+    "36 page ann market",
+    "41 give_up ann no_answer priority=data arrivals=1 moments=41",
+  ])
+}
+
+test "the area's attempt gains a tower that comes into service, unless it has paged there"
+    with scenarios {
+  net = west([1, 1, 0], [ann()])
+  input = """
+    0 voice ann
+    37 capacity mill 0
+    38 capacity mill 1
+    41 capacity market 1
+    """
+  expect_replay(net, input, [
+    "0 start ann voice",
+    "4 page ann mill",
+    "9 widen ann neighbors",
+    "20 page ann mill",
+    "20 page ann bridge",
+    "25 widen ann area",
+    "36 page ann mill",
+    "36 page ann bridge",
+    "37 capacity mill 0",
+    "38 capacity mill 1",
+    "41 capacity market 1",
+    "52 page ann market",
+    "57 give_up ann no_answer priority=voice arrivals=1 moments=57",
+  ])
+}
+
+test "a tower that comes and goes renews no patience" with scenarios {
+  net = west([0, 0, 0], [ann(), phone("bob", "mill", 16, 12)])
+  input = """
+    0 background ann
+    0 data bob
+    26 capacity mill 1
+    27 capacity mill 0
+    40 capacity market 1
+    """
+  expect_replay(net, input, [
+    "0 start ann background",
+    "0 start bob data",
+    "5 widen bob neighbors",
+    "5 widen ann neighbors",
+    "10 widen bob area",
+    "10 widen ann area",
+    "26 capacity mill 1",
+    "27 capacity mill 0",
+    "30 give_up ann overload priority=background arrivals=1 moments=30",
+    "40 capacity market 1",
+    "44 page bob market",
+    "49 give_up bob no_answer priority=data arrivals=1 moments=49",
+  ])
+}
+
+test "a skipped line changes nothing, even one that's only out of order" with scenarios {
+  input = """
+    5 attach zed mill 8 8
+    5 attach zed nowhere 8 0
+    5 attach ann mill 0 0
+    5 attach ann mill 1000000001 0
+    5 detach zed
+    5 detach ann mill
+    5 capacity mill -1
+    5 capacity nowhere 1
+    5 voice ann
+    4 attach zed mill 8 0
+    4 capacity mill 0
+    4 detach ann
+    6 voice zed
+    21 answer ann mill
+    """
+  stdout = """
+    5 start ann voice
+    20 page ann mill
+    21 found ann mill priority=voice arrivals=1 moments=16
+
+    """
+  file = json.encode(west([1, 1, 1], [ann()]))
+  scenarios.run(main.main, autostart: false, files: [("net", file.bytes)], () => {
+    result = run_command("replay net -", input: input)
+    expect result.exit_code == 1 and result.stdout == stdout
+    expect result.stderr.count(" is skipped: ") == 12
+  })
+}

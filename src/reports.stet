@@ -15,6 +15,10 @@ pub type News =
   | attached(TowerId)
   | detached
 
+// What the pager says to one event. A new capacity is the only news that isn't about a phone.
+pub data Reply { reports: List<Report> = [], new_capacity: NewCapacity? = none }
+pub data NewCapacity { moment: Int, tower: TowerId, capacity: Size }
+
 pub data Ending { cause: Cause, priority: Priority, arrivals: Int, duration: Int }
 pub type Cause = found(TowerId) | gave_up(GiveUp) | stopped | detached
 
@@ -97,4 +101,13 @@ pub fn Report.line(self, net: Network) -> Text {
 
 pub fn lines(net: Network, reports: [Report]) -> Text {
   reports.map(report => report.line(net)).join("")
+}
+
+pub fn Reply.lines(self, net: Network) -> Text {
+  var text = lines(net, @reports)
+  if @new_capacity is some(NewCapacity { moment, tower, capacity }) {
+    text.add("{moment} capacity {net.towers[tower].name} {capacity}\n")
+  }
+
+  text
 }

@@ -62,6 +62,13 @@ fn towers_in_reach(net: Network, last_tower: TowerId, stage: Stage) -> List<Towe
   towers
 }
 
+fn area_reaches(net: Network, last_tower: TowerId, tower: TowerId) -> Bool {
+  claim result == reaches(net, last_tower, :area, tower)
+
+  center = net.towers[last_tower]
+  center.area == net.towers[tower].area or center.neighbors.has(tower)
+}
+
 fn towers_to_ask(net: Network, last_tower: TowerId, stage: Stage) -> List<TowerId> {
   claim every tower: TowerId { result.has(tower) == can_ask(net, last_tower, stage, tower) }
   claim result.all_distinct(tower => tower)
@@ -84,6 +91,9 @@ pub type Search {
   pub readonly held_since: Int? = none,  // when this attempt began to wait for a full tower
   pub readonly has_paged: Bool = false,  // this attempt's first page has gone out
   pub readonly has_late_call: Bool = false,  // a call has joined since then
+  // The towers that carried the area's page and then went out of service. Any working tower that
+  // isn't in `unsent` has carried it too, so a search needs no list of them all.
+  pub readonly paged_before_outage: List<TowerId> = [],
 }
   // No tower is asked twice in one attempt.
   claim @unsent.all_distinct(tower => tower)
@@ -142,7 +152,7 @@ pub fn Search.is_out_of_patience(self, net: Network, now: Int) -> Bool {
 }
 
 // The area's attempt has to get a page out, so with no working tower it waits as at a full one.
-fn Search.is_waiting_for_room(self) -> Bool {
+pub fn Search.is_waiting_for_room(self) -> Bool {
   not @unsent.is_empty() or @stage is :area and not @has_paged
 }
 
@@ -296,9 +306,30 @@ fn Search.begin_attempt(edit self, net: Network, now: Int) {
   @held_since = none
   @has_paged = false
   @has_late_call = false
+  @paged_before_outage.clear()
 
   // A narrower attempt with no working tower has no page to time out from.
   if @unsent.is_empty() and @stage is not :area { @answer_by = now + net.timing.answer_timeout }
+}
+
+// The tower has just gone out of service, so the attempt drops any page that it had for it.
+pub fn Search.lose_tower(edit self, tower: TowerId, net: Network, now: Int) {
+  if @stage is :area and not area_reaches(net, @last_tower, tower) { return }
+  if not @unsent.has(tower) {
+    if @stage is :area { @paged_before_outage.push_unique(tower) }
+    return
+  }
+
+  @unsent.retain(each => each != tower)
+  if @unsent.is_empty() and not @has_paged and @stage is not :area {
+    @answer_by = now + net.timing.answer_timeout
+  }
+}
+
+// The tower has just come into service. A narrower attempt leaves it to the next one.
+pub fn Search.gain_tower(edit self, tower: TowerId, net: Network) {
+  if @stage is not :area or not area_reaches(net, @last_tower, tower) { return }
+  if not @paged_before_outage.has(tower) { @unsent.push(tower) }
 }
 
 // This is `was` after a moment's slots, in which this many of its pages were sent. Each page

@@ -77,7 +77,7 @@ pub fn run<E>(take net: Network, traffic: Traffic, tell: fn(Network, Report) fai
   var world = World { rng: random.new(traffic.seed), answers: Agenda.new() }
   loop {
     for event in world.events_at(pager.net, pager.now, traffic) {
-      for report in pager.handle(event) {
+      for report in pager.handle(event).reports {
         world.observe(pager, report)
         tell(pager.net, report)
       }
