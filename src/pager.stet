@@ -7,7 +7,9 @@ import ./passes { Searches, comes_first, is_timer_news }
 import ./reports {
   Cause, Ending, NewCapacity, News, Reply, Report, ends_in, pages_at, pages_in, attempts_in,
 }
-import ./search { Priority, Search, can_ask, waits_for_a_working_tower }
+import ./search {
+  Priority, Search, can_ask, pages_keep_its_towers, reaches, waits_for_a_working_tower,
+}
 import ./slots { capacity, is_listening }
 
 pub type Event =
@@ -53,7 +55,8 @@ pub type Pager {
   claim every phone, _ in @searches { not @detached.has(phone) }
   // No search's timers were set in the future, which is what limits its deadline.
   claim @now >= 0 and every _, search in @searches { is_current(search, @net, @now) }
-  // No search waits for a tower that's out of service, or passes over one that works.
+  // No search waits for a tower that's out of service, and the area's attempt passes over none that
+  // works.
   claim every _, search in @searches { search.has_its_towers(@net) }
   // The agenda has every search and nothing else, and none has work before it's due.
   claim every phone, _ in @agenda.due { @searches.has(phone) }
@@ -128,13 +131,20 @@ pub fn Pager.handle(edit self, event: Event) -> Reply {
         and search.is_patient(@net, @net.phones[phone].listening.next(@now))
   }
 
-  // A call is owed a page by every working tower of the widest attempt, whenever it comes, and no
-  // later arrival takes one away. run_moment says what becomes of them.
+  // A call is owed a page by every tower of the widest attempt, whenever it comes, and no later
+  // event takes one away while the search is open. run_moment says what becomes of them.
   claim if event is :arrival(phone, priority) and not (old @detached).has(phone) {
     @searches.get(phone) is some(search) and every tower: TowerId {
-      is_for_call = priority is :voice and can_ask(@net, search.last_tower, :area, tower)
-      was_owed = (old @searches).get(phone) is some(was) and was.owes_page(@net, tower)
-      if is_for_call or was_owed { search.owes_page(@net, tower) }
+      is_for_call = priority is :voice and reaches(@net, search.last_tower, :area, tower)
+      if is_for_call { search.owes_page(@net, tower) }
+    }
+  }
+
+  claim every phone, search in @searches {
+    if (old @searches).get(phone) is some(was) {
+      every tower: TowerId {
+        if was.owes_page(old @net, tower) { search.owes_page(@net, tower) }
+      }
     }
   }
 
@@ -171,9 +181,37 @@ pub fn Pager.handle(edit self, event: Event) -> Reply {
     }
   }
 
+  // An event for one phone leaves each other's search alone, and its deadline.
   claim if event.phone() is some(phone) {
     every other: PhoneId {
       other == phone or @searches.get(other) == (old @searches).get(other)
+    }
+  }
+
+  claim if event.phone() is some(phone) {
+    every other, search in @searches {
+      other == phone or ends_by(search, @net, @now) == ends_by(search, old @net, @now)
+    }
+  }
+
+  // A new capacity starts and ends no search. It changes them only if the tower goes out of service
+  // or comes into it, and never changes which towers have paged for the area's attempt.
+  claim if event is :capacity(tower, pages) {
+    is_same_service = (capacity(old @net, tower) > 0) == (pages > 0)
+    (every phone, _ in @searches { (old @searches).has(phone) })
+      and every phone, was in old @searches {
+        @searches.get(phone) is some(search)
+          and if is_same_service { search == was } else { search.follows(was, tower, @net, @now) }
+      }
+  }
+
+  claim every phone, search in @searches {
+    if (old @searches).get(phone) is some(was) and search.stage is :area {
+      every tower: TowerId {
+        if reaches(@net, search.last_tower, :area, tower) {
+          search.has_paged_at(@net, tower) == was.has_paged_at(old @net, tower)
+        }
+      }
     }
   }
 
@@ -324,9 +362,14 @@ pub fn Pager.stop(edit self) -> List<Report> {
   prove unsorted.map(search => search.phone) == @searches.keys()
   prove every phone, _ in @searches { unsorted.count(search => search.phone == phone) == 1 }
   prove every phone, _ in @searches { open.count(search => search.phone == phone) == 1 }
+  told = open.map(search => reports.ended(search, :stopped, @now))
+  prove every phone: PhoneId {
+    told.count(report => report.phone == phone) == open.count(search => search.phone == phone)
+  }
+
   @searches.clear()
   @agenda = Agenda.new()
-  open.map(search => reports.ended(search, :stopped, @now))
+  told
 }
 
 // Runs the present moment's timers, fills its slots, and moves on to the next moment.
@@ -376,7 +419,18 @@ pub fn Pager.run_moment(edit self) -> List<Report> {
     }
   }
 
-  // A page is owed until it's reported, and no search that's owed one ends with no answer.
+  // A tower has paged for the area's attempt just if that has been reported since it began.
+  claim every phone, search in @searches {
+    (old @searches).get(phone) is some(was) and every tower: TowerId {
+      had_paged = not was.tries_again(old @now) and was.has_paged_at(@net, tower)
+      if search.stage is :area and reaches(@net, search.last_tower, :area, tower) {
+        search.has_paged_at(@net, tower) == (had_paged or pages_at(result, phone, tower) > 0)
+      }
+    }
+  }
+
+  // A page is owed until it's reported, and no search that a working tower owes one ends with no
+  // answer.
   claim every phone, search in @searches {
     (old @searches).get(phone) is some(was) and every tower: TowerId {
       if was.owes_page(@net, tower) {
@@ -388,7 +442,7 @@ pub fn Pager.run_moment(edit self) -> List<Report> {
   claim every report in result {
     if report.news is :ended(ending) and ending.cause == :gave_up(:no_answer) {
       (old @searches).get(report.phone) is some(was)
-        and every tower: TowerId { not was.owes_page(@net, tower) }
+        and every tower: TowerId { capacity(@net, tower) == 0 or not was.owes_page(@net, tower) }
     }
   }
 
@@ -514,6 +568,15 @@ pub fn Pager.run_moment(edit self) -> List<Report> {
     timed.get(phone) is some(it) and every tower: TowerId {
       pages_at(pages, phone, tower) + Int(search.unsent.has(tower)) == Int(it.unsent.has(tower))
     }
+  }
+
+  prove every _, it in timed { it.has_its_towers(@net) }
+  prove every phone: PhoneId {
+    every tower: TowerId { pages_at(pages, phone, tower) <= pages_in(pages, phone) }
+  }
+
+  prove every phone, search in @searches { search.has_its_towers(@net) } by {
+    pages_keep_its_towers(search, timed[phone], pages_in(pages, phone), @net, @now)
   }
 
   @now += 1

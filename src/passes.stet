@@ -2,7 +2,7 @@
 // third, over every search, follows a tower's going out of service or coming into it.
 import ./network { Network, PhoneId, TowerId }
 import ./reports { News, Report, ends_in, pages_at, pages_in, attempts_in }
-import ./search { Search }
+import ./search { Search, reaches }
 import ./slots { Page, Slots, booked_at, booked_for, capacity, is_listening, load }
 
 pub type Searches = Map<PhoneId, Search>
@@ -238,9 +238,34 @@ pub fn change_service(
   net: Network,
   now: Int,
 ) -> List<PhoneId> {
+  proved require every _, search in searches {
+    if search.unsent.has(tower) {
+      capacity(net, tower) == 0 and reaches(net, search.last_tower, search.stage, tower)
+    }
+  }
+
+  claim every phone, _ in searches { (old searches).has(phone) }
+  claim every phone, was in old searches {
+    searches.get(phone) is some(search)
+      and search.follows(was, tower, net, now)
+      and (result.has(phone) or search.needs_room() == was.needs_room())
+  }
+
+  claim every phone in result { searches.has(phone) }
+
   is_working = net.towers[tower].capacity > 0
   var moved = List<PhoneId>()
   for phone, edit search in searches {
+    invariant every other, was in old searches {
+      searches.get(other) is some(it)
+        and if _rest.has(other) {
+          it == was
+        } else {
+          it.follows(was, tower, net, now)
+            and (moved.has(other) or it.needs_room() == was.needs_room())
+        }
+    }
+
     was_waiting = search.is_waiting_for_room()
     if is_working { search.gain_tower(tower, net) } else { search.lose_tower(tower, net, now) }
     if search.is_waiting_for_room() != was_waiting { moved.push(phone) }

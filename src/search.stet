@@ -125,7 +125,7 @@ pub spec fn Search.is_joined(self, was: Search, priority: Priority) -> Bool {
     and @arrivals == was.arrivals + 1
     and @origin() == was.origin()
     and (@stage, @unsent, @answer_by) == (was.stage, was.unsent, was.answer_by)
-    and @has_paged == was.has_paged
+    and (@has_paged, @paged_before_outage) == (was.has_paged, was.paged_before_outage)
     and @has_late_call == (was.has_late_call or priority is :voice and was.has_paged)
     and @held_since == if is_renewed { none } else { was.held_since }
 }
@@ -156,7 +156,7 @@ pub fn Search.is_waiting_for_room(self) -> Bool {
   not @unsent.is_empty() or @stage is :area and not @has_paged
 }
 
-// Every tower that this attempt reaches is out of service.
+// This attempt has sent no page, and the towers that are out of service have left it with none.
 pub spec fn Search.has_no_tower(self) -> Bool { @unsent.is_empty() and not @has_paged }
 
 pub spec fn Search.needs_room(self) -> Bool {
@@ -231,18 +231,31 @@ pub spec fn Search.may_send(self, net: Network, now: Int) -> Bool {
   is_listening(net, @phone, now) and (@tries_again(now) or @is_patient(net, now))
 }
 
-// This tower has yet to page the phone before the search can end with no answer.
-pub spec fn Search.owes_page(self, net: Network, tower: TowerId) -> Bool {
-  can_ask(net, @last_tower, :area, tower)
-    and (@stage is not :area or @unsent.has(tower) or @has_late_call)
+// This tower, which the area's attempt reaches, has carried that attempt's page.
+pub spec fn Search.has_paged_at(self, net: Network, tower: TowerId) -> Bool {
+  if capacity(net, tower) > 0 { not @unsent.has(tower) } else { @paged_before_outage.has(tower) }
 }
 
-// The attempt asks only the working towers that its stage reaches, and until its first page it has
-// yet to ask them all.
+// While this tower works, it has yet to page the phone before the search can end with no answer.
+pub spec fn Search.owes_page(self, net: Network, tower: TowerId) -> Bool {
+  reaches(net, @last_tower, :area, tower)
+    and (@stage is not :area or not @has_paged_at(net, tower) or @has_late_call)
+}
+
+// The attempt has a page for each working tower that its stage reaches, and for no other.
+pub spec fn Search.asks_every_tower(self, net: Network) -> Bool {
+  every tower: TowerId {
+    @unsent.has(tower) == can_ask(net, @last_tower, @stage, tower)
+  }
+}
+
+// The attempt asks only the working towers that its stage reaches, and none that has paged for it.
+// Until its first page, the area's attempt has yet to ask them all.
 pub spec fn Search.has_its_towers(self, net: Network) -> Bool {
   every tower: TowerId {
     is_asked = can_ask(net, @last_tower, @stage, tower)
-    if @unsent.has(tower) { is_asked } else { @has_paged or not is_asked }
+    (if @unsent.has(tower) { is_asked } else { @has_paged or @stage is not :area or not is_asked })
+      and if @paged_before_outage.has(tower) { @has_paged and not @unsent.has(tower) }
   }
 }
 
@@ -266,7 +279,8 @@ pub spec fn Search.is_next_attempt(self, was: Search, net: Network, now: Int) ->
     and @stage == was.next_stage()
     and not @has_paged
     and not @has_late_call
-    and @has_its_towers(net)
+    and @asks_every_tower(net)
+    and @paged_before_outage.is_empty()
     and @answer_by == (if only_waits { now + net.timing.answer_timeout } else { was.answer_by })
     and @held_since is none
 }
@@ -312,8 +326,54 @@ fn Search.begin_attempt(edit self, net: Network, now: Int) {
   if @unsent.is_empty() and @stage is not :area { @answer_by = now + net.timing.answer_timeout }
 }
 
+// What no change to a tower touches. So none starts or renews the patience.
+pub spec fn Search.is_same_attempt(self, was: Search) -> Bool {
+  @is_same_search(was)
+    and (@stage, @held_since) == (was.stage, was.held_since)
+    and (@has_paged, @has_late_call) == (was.has_paged, was.has_late_call)
+}
+
+// This is `was` without a page for the tower. If that was all that a narrower attempt had, and it
+// has sent none, its timeout starts.
+pub spec fn Search.has_lost(self, was: Search, tower: TowerId, net: Network, now: Int) -> Bool {
+  only_waits = was.unsent.has(tower) and @has_no_tower() and @stage is not :area
+  had_paged =
+    @stage is :area and reaches(net, @last_tower, :area, tower) and not was.unsent.has(tower)
+  @is_same_attempt(was)
+    and @unsent == was.unsent.filter(each => each != tower)
+    and @answer_by == (if only_waits { now + net.timing.answer_timeout } else { was.answer_by })
+    and every each: TowerId {
+      @paged_before_outage.has(each)
+        == (was.paged_before_outage.has(each) or each == tower and had_paged)
+    }
+}
+
+// This is `was` with a last page for the tower, if it's the area's attempt, reaches the tower and
+// hasn't paged there.
+pub spec fn Search.has_gained(self, was: Search, tower: TowerId, net: Network) -> Bool {
+  gains = @stage is :area
+    and reaches(net, @last_tower, :area, tower)
+    and not was.paged_before_outage.has(tower)
+  @is_same_attempt(was)
+    and (@answer_by, @paged_before_outage) == (was.answer_by, was.paged_before_outage)
+    and @unsent == if gains { was.unsent + [tower] } else { was.unsent }
+}
+
+// This is `was` after the tower has gone out of service or come into it, as the network shows.
+pub spec fn Search.follows(self, was: Search, tower: TowerId, net: Network, now: Int) -> Bool {
+  if capacity(net, tower) > 0 {
+    @has_gained(was, tower, net)
+  } else {
+    @has_lost(was, tower, net, now)
+  }
+}
+
 // The tower has just gone out of service, so the attempt drops any page that it had for it.
 pub fn Search.lose_tower(edit self, tower: TowerId, net: Network, now: Int) {
+  proved require if @unsent.has(tower) { reaches(net, @last_tower, @stage, tower) }
+
+  claim @has_lost(old self, tower, net, now)
+
   if @stage is :area and not area_reaches(net, @last_tower, tower) { return }
   if not @unsent.has(tower) {
     if @stage is :area { @paged_before_outage.push_unique(tower) }
@@ -328,6 +388,10 @@ pub fn Search.lose_tower(edit self, tower: TowerId, net: Network, now: Int) {
 
 // The tower has just come into service. A narrower attempt leaves it to the next one.
 pub fn Search.gain_tower(edit self, tower: TowerId, net: Network) {
+  proved require not @unsent.has(tower)
+
+  claim @has_gained(old self, tower, net)
+
   if @stage is not :area or not area_reaches(net, @last_tower, tower) { return }
   if not @paged_before_outage.has(tower) { @unsent.push(tower) }
 }
@@ -340,10 +404,25 @@ pub spec fn Search.is_after_pages(self, was: Search, sent: Int, net: Network, no
     and @stage == was.stage
     and @has_paged == (was.has_paged or sent > 0)
     and @has_late_call == was.has_late_call
+    and @paged_before_outage == was.paged_before_outage
     and @has_no_tower() == was.has_no_tower()
     and (was.wants_slots(net, now) or sent == 0 and self == was)
     and @answer_by == (if sent > 0 { now + net.timing.answer_timeout } else { was.answer_by })
     and @held_since == if is_crowded_out and was.held_since is none { now } else { was.held_since }
+}
+
+// Sending pages keeps the attempt's towers.
+pub proof fn pages_keep_its_towers(search: Search, was: Search, sent: Int, net: Network, now: Int) {
+  require was.has_its_towers(net) and search.is_after_pages(was, sent, net, now)
+  require every tower: TowerId {
+    if search.unsent.has(tower) {
+      was.unsent.has(tower)
+    } else {
+      sent > 0 or not was.unsent.has(tower)
+    }
+  }
+
+  claim search.has_its_towers(net)
 }
 
 // Books the pages that fit, if the phone is listening. The rest wait for its next listening moment.
