@@ -112,11 +112,31 @@ test "a search that's stopped while it waits ends in the present moment" with sc
 }
 
 type Who = ann | bob | cy | di
-type Action = call(Who, Priority) | answer_at_b(Who) | wait_a_moment
+type Where = a | b | c | d
+
+type Action =
+  | call(Who, Priority)
+  | answer_at_b(Who)
+  | attach(Who, Where)
+  | detach(Who)
+  | set_service(Where, Bool)
+  | wait_a_moment
+
 type Actions = List<Action> where it.size <= 24
 
 fn moment_of(line: Str) -> Int {
   line.cut(' ').0.to_int() else panic("a line has its moment first")
+}
+
+// A reply has a second line if an attach or a detach ends a search, or a detached phone is called.
+fn reply_size(action: Action, printed: Str) -> Int {
+  has_two = match action {
+    :attach(_, _) | :detach(_) => printed.lines()[0].contains(" arrivals=")
+    :call(_, _) => printed.contains(" detached ")
+    else => false
+  }
+
+  if has_two { 2 } else { 1 }
 }
 
 // Waits until partway through the next moment, which is `moment`, and expects only its lines.
@@ -137,6 +157,9 @@ test "events at any time go as in a replay, and each page is printed in its mome
       event = match action {
         :call(who, priority) => "{priority.name} {who.name}\n"
         :answer_at_b(who) => "answer {who.name} b\n"
+        :attach(who, tower) => "attach {who.name} {tower.name} 3 2\n"
+        :detach(who) => "detach {who.name}\n"
+        :set_service(tower, is_working) => "capacity {tower.name} {Int(is_working)}\n"
         :wait_a_moment => {
           now += 1
           pass_a_moment(worker, now)
@@ -144,14 +167,14 @@ test "events at any time go as in a replay, and each page is printed in its mome
         }
       }
 
-      // The event gets one line, in this moment or the next, and no later moment is run yet.
+      // The event gets its reply, in this moment or the next, and no later moment is run yet.
       seen = worker.stdout().size
       worker.type_text(event)
       pause(20ms)
       printed = copy worker.stdout()[seen..]
       moment = moment_of(printed)
       expect moment == now or moment == now + 1
-      expect printed.lines()[1..].all(line => moment_of(line) == now)
+      expect printed.lines()[reply_size(action, printed)..].all(line => moment_of(line) == now)
       typed.push("{moment} {event}")
     }
 

@@ -107,3 +107,41 @@ test "a page whose moment was skipped waits for the phone's next one" {
   expect pager.next_due() == 3 and pager.run_moment().is_empty()
   expect pager.next_due() == 5
 }
+
+fn set_capacity(at: Str, pages: Size) -> Event { :capacity(tower(at), pages) }
+
+test "an attempt that's out of patience still widens if its full tower goes out of service" {
+  slow_town = network.parse(town_json.replace(`"answer_timeout": 3`, `"answer_timeout": 7`))
+  expect story_in(slow_town, [
+    (0, call("ann", :background)),
+    (9, call("bob", :voice)),
+    (10, answer("bob", "a")),
+    (15, set_capacity("a", 0)),
+    (18, answer("ann", "c")),
+  ])[3..]
+    == [
+      "9 start bob voice",
+      "9 page bob a",
+      "9 page ann b",
+      "10 found bob a priority=voice arrivals=1 moments=1",
+      "16 widen ann area",
+      "17 page ann b",
+      "17 page ann c",
+      "18 found ann c priority=background arrivals=1 moments=18",
+    ]
+}
+
+test "a page that the area's attempt gains goes after its others" {
+  expect story([
+    (0, call("ann", :voice)),
+    (9, set_capacity("a", 0)),
+    (9, set_capacity("a", 1)),
+  ])[5..]
+    == [
+      "8 widen ann area",
+      "9 page ann b",
+      "9 page ann c",
+      "9 page ann a",
+      "12 give_up ann no_answer priority=voice arrivals=1 moments=12",
+    ]
+}
