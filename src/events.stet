@@ -9,9 +9,6 @@ import ./search { Priority }
 // The limit only keeps later moments far from overflowing.
 const max_moment = 1_000_000_000_000_000
 
-const forms = "voice PHONE, data PHONE, background PHONE, answer PHONE TOWER, "
-  + "attach PHONE TOWER CYCLE OFFSET, detach PHONE or capacity TOWER N"
-
 pub type Problem =
   | not_utf8
   | not_an_event
@@ -28,7 +25,7 @@ pub Problem is Shown {
   fn text(self) -> LogLine {
     match self {
       :not_utf8 => "it isn't UTF-8"
-      :not_an_event => "expected {forms}"
+      :not_an_event => "expected voice PHONE, data PHONE, background PHONE, answer PHONE TOWER, attach PHONE TOWER CYCLE OFFSET, detach PHONE or capacity TOWER N"
       :unknown_phone(name) => "no phone is named {name}"
       :unknown_tower(name) => "no tower is named {name}"
       :bad_name => "a phone's name must be one word"

@@ -51,3 +51,9 @@ test "a capacity has the limits of the network's file" {
   expect timed("1 capacity ann 1") fails :unknown_tower("ann")
   expect timed("1 capacity a {each("-1", "1.5", "x", "{Size.largest() + 1}")}") fails :bad_capacity
 }
+
+test "a line that isn't an event is answered with a list of them all" {
+  expect "{Problem.not_an_event}"
+    == "expected voice PHONE, data PHONE, background PHONE, answer PHONE TOWER, "
+      + "attach PHONE TOWER CYCLE OFFSET, detach PHONE or capacity TOWER N"
+}
