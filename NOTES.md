@@ -1,7 +1,10 @@
 # Notes
 
 ## Open questions about the spec
-None.
+- Should a rest turn away voice calls too? The ticket for `rest` says that an arrival for a resting
+  phone ends at once in `no_answer`. For a call that would break rule 8, which the ticket doesn't
+  name. So a call still starts a search, and only `data` and `background` are turned away. To turn
+  calls away too, rule 8 needs an exception, or such a call needs an end other than `no_answer`.
 
 ## Rules that must always hold
 1. A phone is paged only at its latest listening moments.
@@ -19,6 +22,9 @@ None.
 9. However towers come and go, none that's out of service keeps a search from a working one.
 10. A detached phone is never paged, and each arrival for it is reported as ended in the moment that
     it comes.
+11. A phone rests only after a search has paged it and got no answer, and for `rest` moments at
+    most.
+12. A phone that has answered or attached since then isn't resting.
 
 ## Other rules
 - Within a moment, events count first, then timeouts, then pages. So an answer at the very moment of
@@ -60,8 +66,16 @@ None.
   search starts there. It puts a detached phone back on, with the listening moments that it had.
 - An `attach` ends an open search as `found`, and may name a tower that's out of service.
 - Nothing is kept for a detached phone: an arrival that it missed isn't tried again when it's back.
-- Answers, `attach`, `detach` and `capacity` are forgotten when the program ends. Areas and
-  neighbors never change.
+- A call for a resting phone starts a search even if no tower in reach works just then, since one
+  may come back in time. Any arrival joins that search while it's open (rule 3).
+- That search doesn't end the rest. If it ends in `no_answer` a new rest begins, and if it ends in
+  `overload` the old one runs on.
+- A rest counts from the moment of the `give_up` line, even if `run` missed that of the timeout.
+- Nothing is kept of an arrival that a rest ends, and it neither begins nor lengthens a rest.
+- A change to a tower neither begins nor ends a rest.
+- An arrival for a detached phone ends as `detached`, resting or not.
+- Answers, rests, `attach`, `detach` and `capacity` are forgotten when the program ends, and it
+  doesn't wait for a rest to be over. Areas and neighbors never change.
 - Neighbors are one-way, as listed, and may be in another area. The area's attempt includes them.
 - A bad line of input is reported on standard error and skipped. In a replay, so is one whose moment
   is before an earlier event's. A skipped line changes nothing, so a skipped `attach` adds no phone.
@@ -77,6 +91,7 @@ None.
 - If reading the events fails, `run` and `replay` report each open search as `stopped`.
 - In `simulate`, 20% of arrivals are voice, 30% data and 50% background. When a search starts, the
   phone is at its last tower 75% of the time, at a neighbor 17%, anywhere in the area 6%, and off 2%.
-  No phone attaches or detaches there, and no tower changes.
+  No phone attaches or detaches there, and no tower changes. Its summary counts each arrival that a
+  rest ends as one search with `no_answer`.
 - A line of input may be of any length, and is held in memory until it ends.
 - To rule out overflow, a timing or a cycle is at most 10^9, and an event's moment at most 10^15.
