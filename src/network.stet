@@ -10,6 +10,9 @@ pub type PhoneId = index of Network.phones
 // A number of moments. The limit only keeps sums of them far from overflowing.
 pub type Span = Int where 1 <= it <= 1_000_000_000
 
+// How long a phone rests after a search that it didn't answer, or 0 for no rest.
+pub type Rest = Int where 0 <= it <= 1_000_000_000
+
 // A name is one word in a line of input or output.
 pub type Name = Text where is_word(it), "must be one word"
 
@@ -25,6 +28,7 @@ pub data Timing {
   moment_ms: Span = 10,
   answer_timeout: Span = 20,  // how long an attempt waits after its last page
   patience: Patience = Patience {},
+  rest: Rest = 0,
 }
 
 pub data Listening { cycle: Span, offset: Size } where offset < cycle

@@ -36,10 +36,20 @@ test "numbers are checked, and a misspelled field is refused" {
   expect problem("neighbors", "neighbours").contains("neighbours")
 }
 
+test "a rest is a whole number from 0 to a billion, and a message about any other names it" {
+  for rest in [0, 1, 1_000_000_000] {
+    source = town_json.replace(`"moment_ms"`, "\"rest\": {rest}, \"moment_ms\"")
+    expect parse(source).timing.rest == rest
+  }
+
+  bad = each("-1", "1000000001", "99999999999999999999", "1.5", `"5"`, "null", "true", "[]")
+  expect problem(`"moment_ms"`, "\"rest\": {bad}, \"moment_ms\"").contains("timing.rest")
+}
+
 test "the timings default to those in README.md" {
   patience = Patience { background: 200, data: 500, voice: 1500 }
   expect parse(`{"towers": [], "phones": []}`).timing
-    == Timing { moment_ms: 10, answer_timeout: 20, patience }
+    == Timing { moment_ms: 10, answer_timeout: 20, patience, rest: 0 }
 }
 
 test "the next listening moment may be the present one" {
