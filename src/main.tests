@@ -1,10 +1,16 @@
 // These tests run the real main on a simulated machine.
 import server/scenarios { CommandResult, run_command }
-import ./samples { town_json }
+import ./samples { town_json, town_json_with_rest }
 
 fn with_tool(scene: fn()) {
   twins = town_json.replace("bob", "ann")
-  files = [("town", town_json.bytes), ("twins", twins.bytes)]
+  (restful, restless) = (town_json_with_rest("1000000000"), town_json_with_rest("-1"))
+  files = [
+    ("town", town_json.bytes),
+    ("twins", twins.bytes),
+    ("restful", restful.bytes),
+    ("restless", restless.bytes),
+  ]
   scenarios.run(main, autostart: false, files: files, scene)
 }
 
@@ -13,6 +19,11 @@ test "check counts a good network, and says what's wrong with a bad one" with sc
     expect run_command("check town") == CommandResult { stdout: "4 towers, 5 phones\n" }
     expect run_command("check twins")
       == CommandResult { exit_code: 2, stderr: "pager: twins: two phones are named ann\n" }
+    expect run_command("check restless") == CommandResult {
+      exit_code: 2,
+      stderr: "pager: restless: \"timing.rest\": must be 0 to 1000000000\n",
+    }
+
     expect run_command("check x")
       == CommandResult { exit_code: 2, stderr: "pager: \"x\": no such file or folder\n" }
   })
@@ -100,5 +111,20 @@ test "a summary counts the searches that the same run prints" with scenarios {
     found = voice.count(line => line.contains(" found "))
     printed = run_command("simulate town --summary").stdout
     expect printed.lines()[1].words().list()[..3] == ["voice", "{voice.size}", "{found}"]
+  })
+}
+
+test "a summary counts each arrival that a rest ends as one search with no answer" with scenarios {
+  with_tool(() => {
+    lines = run_command("simulate restful --rate 0.5").stdout.lines().map(line => copy line)
+    rows = run_command("simulate restful --rate 0.5 --summary").stdout.lines().map(row => copy row)
+    for (at, priority) in [(1, "voice"), (2, "data"), (3, "background")] {
+      ends = lines.filter(line => line.contains(" priority={priority} "))
+      unanswered = ends.filter(line => line.contains(" no_answer "))
+      expect unanswered.any(line => line.ends_with(" arrivals=1 moments=0"))
+        == (priority != "voice")
+      [_, searches, _, no_answer, ..] = rows[at].words().list() else panic("a row has six columns")
+      expect searches == "{ends.size}" and no_answer == "{unanswered.size}"
+    }
   })
 }

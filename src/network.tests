@@ -1,5 +1,5 @@
 import ./names { Names }
-import ./samples { phone, tower, town, town_json }
+import ./samples { phone, tower, town, town_json, town_json_with_rest }
 
 // Returns what's wrong with the sample once `from` is replaced by `to`.
 fn problem(from: Str, to: Str) -> Text {
@@ -38,8 +38,7 @@ test "numbers are checked, and a misspelled field is refused" {
 
 test "a rest is a whole number from 0 to a billion, and a message about any other names it" {
   for rest in [0, 1, 1_000_000_000] {
-    source = town_json.replace(`"moment_ms"`, "\"rest\": {rest}, \"moment_ms\"")
-    expect parse(source).timing.rest == rest
+    expect parse(town_json_with_rest("{rest}")).timing.rest == rest
   }
 
   bad = each("-1", "1000000001", "99999999999999999999", "1.5", `"5"`, "null", "true", "[]")

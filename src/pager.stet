@@ -2,7 +2,7 @@
 // each event, and says when a moment has come.
 import ./agenda { Agenda }
 import ./deadline { ends_by, is_current }
-import ./network { Network, Phone, PhoneId, Tower, TowerId }
+import ./network { Network, Phone, PhoneId, Rest, Tower, TowerId }
 import ./passes { Searches, comes_first, is_timer_news }
 import ./reports {
   Cause, Ending, NewCapacity, News, Reply, Report, ends_in, pages_at, pages_in, attempts_in,
@@ -45,6 +45,7 @@ pub type Pager {
   pub readonly searches: Searches = Map(),
   pub readonly last_answers: Map<PhoneId, TowerId> = Map(),  // an attach counts as an answer
   pub readonly detached: Set<PhoneId> = Set(),
+  pub readonly rests_through: Map<PhoneId, Int> = Map(),  // a rest's last moment, which may be past
   searches_started: Int = 0,
   agenda: Agenda,
 }
@@ -247,8 +248,8 @@ pub fn Pager.handle(edit self, event: Event) -> Reply {
   }
 
   told: List<Report> = match event {
-    :arrival(phone, priority) if @detached.has(phone) => {
-      ending = Ending { cause: :detached, priority, arrivals: 1, duration: 0 }
+    :arrival(phone, priority) if @refusal(phone, priority) is some(cause) => {
+      ending = Ending { cause, priority, arrivals: 1, duration: 0 }
       [@report(phone, :started(priority)), @report(phone, :ended(ending))]
     }
     :arrival(phone, priority) => [@arrive(phone, priority)]
@@ -278,6 +279,18 @@ fn after_end(ended: Report?, report: Report) -> List<Report> {
   if ended is some(end) { [end, report] } else { [report] }
 }
 
+// Returns why an arrival ends as it starts, if it does. A rest turns away no call, since that can't
+// end in no_answer without pages of its own, and nothing that can share a call's search.
+fn Pager.refusal(self, phone: PhoneId, priority: Priority) -> Cause? {
+  if @detached.has(phone) { return :detached }
+  is_resting = @rests_through.get(phone) is some(last) and @now <= last
+  if is_resting and priority is not :voice and not @searches.has(phone) {
+    return :gave_up(:no_answer)
+  }
+
+  none
+}
+
 fn Pager.arrive(edit self, phone: PhoneId, priority: Priority) -> Report {
   proved require not @detached.has(phone)
 
@@ -300,6 +313,7 @@ fn Pager.arrive(edit self, phone: PhoneId, priority: Priority) -> Report {
 fn Pager.hear(edit self, phone: PhoneId, tower: TowerId) -> Report? {
   @last_answers[phone] = tower
   @detached.swap_remove(phone)
+  @rests_through.swap_remove(phone)
   @end_search(phone, :found(tower))
 }
 
@@ -579,10 +593,21 @@ pub fn Pager.run_moment(edit self) -> List<Report> {
     pages_keep_its_towers(search, timed[phone], pages_in(pages, phone), @net, @now)
   }
 
+  begin_rests(edit @rests_through, changes, @net.timing.rest, @now)
   @now += 1
   reschedule(edit @agenda, @searches, due, @net, @now)
   proof reports.counts_add_up(changes, pages)
   changes + pages
+}
+
+// Each phone whose search has just ended with no answer rests from the next moment.
+fn begin_rests(edit rests_through: Map<PhoneId, Int>, changes: [Report], rest: Rest, now: Int) {
+  if rest == 0 { return }
+  for report in changes {
+    if report.news is :ended(ending) and ending.cause == :gave_up(:no_answer) {
+      rests_through[report.phone] = now + rest
+    }
+  }
 }
 
 fn reschedule(edit agenda: Agenda, searches: Searches, phones: [PhoneId], net: Network, now: Int) {

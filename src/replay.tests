@@ -2,7 +2,7 @@
 import json
 import server/scenarios { CommandResult, run_command }
 import ./main
-import ./network { Name, Patience, PhonePlan, Plan, Span, Timing, TowerPlan }
+import ./network { Name, Patience, PhonePlan, Plan, Rest, Span, Timing, TowerPlan }
 
 fn west(capacities: [Size; 3], phones: [PhonePlan]) -> Plan {
   patience = Patience { background: 10, data: 40, voice: 120 }
@@ -470,4 +470,245 @@ test "a skipped line changes nothing, even one that's only out of order" with sc
     expect result.exit_code == 1 and result.stdout == stdout
     expect result.stderr.count(" is skipped: ") == 12
   })
+}
+
+fn west_with_rest(rest: Rest, phones: [PhonePlan]) -> Plan {
+  var plan = west([1, 1, 1], phones)
+  plan.timing.rest = rest
+  plan
+}
+
+test "a phone that didn't answer rests through the last moment of its rest, and no longer"
+    with scenarios {
+  net = west_with_rest(30, [ann()])
+  input = """
+    0 background ann
+    42 background ann
+    60 data ann
+    71 data ann
+    72 data ann
+    86 answer ann mill
+    """
+  expect_replay(net, input, [
+    "0 start ann background",
+    "4 page ann mill",
+    "9 widen ann neighbors",
+    "20 page ann mill",
+    "20 page ann bridge",
+    "25 widen ann area",
+    "36 page ann mill",
+    "36 page ann bridge",
+    "36 page ann market",
+    "41 give_up ann no_answer priority=background arrivals=1 moments=41",
+    "42 start ann background",
+    "42 give_up ann no_answer priority=background arrivals=1 moments=0",
+    "60 start ann data",
+    "60 give_up ann no_answer priority=data arrivals=1 moments=0",
+    "71 start ann data",
+    "71 give_up ann no_answer priority=data arrivals=1 moments=0",
+    "72 start ann data",
+    "84 page ann mill",
+    "86 found ann mill priority=data arrivals=1 moments=14",
+  ])
+}
+
+test "a rest begins after the moment of the timeout, and is for that phone alone" with scenarios {
+  net = west_with_rest(100, [ann(), phone("bob", "mill", 16, 4)])
+  input = """
+    0 voice ann
+    41 data ann
+    50 data ann
+    50 background ann
+    50 data bob
+    53 answer bob mill
+    """
+  expect_replay(net, input, [
+    "0 start ann voice",
+    "4 page ann mill",
+    "9 widen ann neighbors",
+    "20 page ann mill",
+    "20 page ann bridge",
+    "25 widen ann area",
+    "36 page ann mill",
+    "36 page ann bridge",
+    "36 page ann market",
+    "41 join ann voice",
+    "41 give_up ann no_answer priority=voice arrivals=2 moments=41",
+    "50 start ann data",
+    "50 give_up ann no_answer priority=data arrivals=1 moments=0",
+    "50 start ann background",
+    "50 give_up ann no_answer priority=background arrivals=1 moments=0",
+    "50 start bob data",
+    "52 page bob mill",
+    "53 found bob mill priority=data arrivals=1 moments=3",
+  ])
+}
+
+test "an answer or an attach ends a rest at once" with scenarios {
+  net = west_with_rest(1000, [ann()])
+  input = """
+    0 data ann
+    50 data ann
+    50 answer ann bridge
+    50 data ann
+    100 background ann
+    101 attach ann market 8 0
+    101 background ann
+    105 answer ann market
+    """
+  expect_replay(net, input, [
+    "0 start ann data",
+    "4 page ann mill",
+    "9 widen ann neighbors",
+    "20 page ann mill",
+    "20 page ann bridge",
+    "25 widen ann area",
+    "36 page ann mill",
+    "36 page ann bridge",
+    "36 page ann market",
+    "41 give_up ann no_answer priority=data arrivals=1 moments=41",
+    "50 start ann data",
+    "50 give_up ann no_answer priority=data arrivals=1 moments=0",
+    "50 seen ann bridge",
+    "50 start ann data",
+    "52 page ann bridge",
+    "57 widen ann neighbors",
+    "68 page ann bridge",
+    "68 page ann mill",
+    "68 page ann market",
+    "73 widen ann area",
+    "84 page ann bridge",
+    "84 page ann mill",
+    "84 page ann market",
+    "89 give_up ann no_answer priority=data arrivals=1 moments=39",
+    "100 start ann background",
+    "100 give_up ann no_answer priority=background arrivals=1 moments=0",
+    "101 attached ann market",
+    "101 start ann background",
+    "104 page ann market",
+    "105 found ann market priority=background arrivals=1 moments=4",
+  ])
+}
+
+test "a change to a tower ends no rest, and a detached phone's arrivals end as detached"
+    with scenarios {
+  net = west_with_rest(100, [ann()])
+  input = """
+    0 data ann
+    45 capacity mill 0
+    46 capacity mill 2
+    47 data ann
+    50 detach ann
+    51 data ann
+    60 answer ann mill
+    61 data ann
+    70 answer ann mill
+    """
+  expect_replay(net, input, [
+    "0 start ann data",
+    "4 page ann mill",
+    "9 widen ann neighbors",
+    "20 page ann mill",
+    "20 page ann bridge",
+    "25 widen ann area",
+    "36 page ann mill",
+    "36 page ann bridge",
+    "36 page ann market",
+    "41 give_up ann no_answer priority=data arrivals=1 moments=41",
+    "45 capacity mill 0",
+    "46 capacity mill 2",
+    "47 start ann data",
+    "47 give_up ann no_answer priority=data arrivals=1 moments=0",
+    "50 detached ann",
+    "51 start ann data",
+    "51 give_up ann detached priority=data arrivals=1 moments=0",
+    "60 seen ann mill",
+    "61 start ann data",
+    "68 page ann mill",
+    "70 found ann mill priority=data arrivals=1 moments=9",
+  ])
+}
+
+test "a search that ends in overload begins no rest" with scenarios {
+  net = west_with_rest(100, [ann(), phone("bob", "mill", 16, 4)])
+  input = """
+    0 data ann
+    0 background bob
+    6 answer ann mill
+    15 background bob
+    22 answer bob mill
+    """
+  expect_replay(net, input, [
+    "0 start ann data",
+    "0 start bob background",
+    "4 page ann mill",
+    "6 found ann mill priority=data arrivals=1 moments=6",
+    "14 give_up bob overload priority=background arrivals=1 moments=14",
+    "15 start bob background",
+    "20 page bob mill",
+    "22 found bob mill priority=background arrivals=1 moments=7",
+  ])
+}
+
+test "a replay doesn't wait for the longest rest to be over" with scenarios {
+  net = west_with_rest(1000000000, [ann()])
+  expect_replay(net, "0 background ann\n500 data ann\n", [
+    "0 start ann background",
+    "4 page ann mill",
+    "9 widen ann neighbors",
+    "20 page ann mill",
+    "20 page ann bridge",
+    "25 widen ann area",
+    "36 page ann mill",
+    "36 page ann bridge",
+    "36 page ann market",
+    "41 give_up ann no_answer priority=background arrivals=1 moments=41",
+    "500 start ann data",
+    "500 give_up ann no_answer priority=data arrivals=1 moments=0",
+  ])
+}
+
+test "a rest of 0 is none" with scenarios {
+  net = west_with_rest(0, [ann()])
+  expect_replay(net, "0 background ann\n42 background ann\n54 answer ann mill\n", [
+    "0 start ann background",
+    "4 page ann mill",
+    "9 widen ann neighbors",
+    "20 page ann mill",
+    "20 page ann bridge",
+    "25 widen ann area",
+    "36 page ann mill",
+    "36 page ann bridge",
+    "36 page ann market",
+    "41 give_up ann no_answer priority=background arrivals=1 moments=41",
+    "42 start ann background",
+    "52 page ann mill",
+    "54 found ann mill priority=background arrivals=1 moments=12",
+  ])
+}
+
+test "a call for a resting phone is paged, and data shares its search" with scenarios {
+  net = west_with_rest(100, [ann()])
+  input = """
+    0 data ann
+    50 voice ann
+    51 background ann
+    54 answer ann mill
+    """
+  expect_replay(net, input, [
+    "0 start ann data",
+    "4 page ann mill",
+    "9 widen ann neighbors",
+    "20 page ann mill",
+    "20 page ann bridge",
+    "25 widen ann area",
+    "36 page ann mill",
+    "36 page ann bridge",
+    "36 page ann market",
+    "41 give_up ann no_answer priority=data arrivals=1 moments=41",
+    "50 start ann voice",
+    "51 join ann voice",
+    "52 page ann mill",
+    "54 found ann mill priority=voice arrivals=2 moments=4",
+  ])
 }

@@ -31,5 +31,9 @@ pub fn town() -> Network {
   network.parse(town_json) catch e { panic("the sample is valid: {e}") }
 }
 
+pub fn town_json_with_rest(rest: Str) -> Text {
+  town_json.replace(`"moment_ms"`, "\"rest\": {rest}, \"moment_ms\"")
+}
+
 pub fn tower(name: Str) -> TowerId { Names.of(town()).tower(name) else panic("no such tower") }
 pub fn phone(name: Str) -> PhoneId { Names.of(town()).phone(name) else panic("no such phone") }

@@ -43,7 +43,10 @@ fn World.wander(edit self, net: Network, last_tower: TowerId) -> TowerId? {
 fn World.observe(edit self, pager: Pager, report: Report) {
   phone = report.phone
   match report.news {
-    :started(_) => @places[phone] = @wander(pager.net, pager.searches[phone].last_tower)
+    // An arrival that a rest ends has no search.
+    :started(_) => if pager.searches.get(phone) is some(search) {
+      @places[phone] = @wander(pager.net, search.last_tower)
+    }
     :paged(tower) => if @places[phone] == tower {
       @answers.set(phone, report.moment + @rng.between(1, pager.net.timing.answer_timeout))
     }
