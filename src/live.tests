@@ -3,11 +3,13 @@ import tasks
 import unix { SignalKind }
 import server/scenarios { CommandResult, HostProcess, run_command, start_command }
 import ./main
-import ./samples { town_json }
+import ./samples { town_json, town_json_with_rest }
 import ./search { Priority }
 
 fn with_worker(scene: fn()) {
-  scenarios.run(main.main, autostart: false, files: [("town", town_json.bytes)], scene)
+  restful = town_json_with_rest("100")
+  files = [("town", town_json.bytes), ("restful", restful.bytes)]
+  scenarios.run(main.main, autostart: false, files: files, scene)
 }
 
 fn pause(time: Duration) { _ = tasks.sleep(time) }
@@ -75,6 +77,33 @@ test "a new phone can be called while its attach is still in the queue" with sce
     result = run_command("run town", input: lines.join("\n") + "\n")
     expect result.exit_code == 0 and result.stderr == ""
     expect result.stdout.count(" detached priority=voice arrivals=1 ") == inbox_size
+  })
+}
+
+test "a rest passes on the clock, and the worker doesn't wait for one to be over" with scenarios {
+  with_worker(() => {
+    worker = start_command("run restful")
+    worker.type_text("data di\n")
+    pause(111.5s)
+    expect worker.stdout()
+      .ends_with("11 give_up di no_answer priority=data arrivals=1 moments=11\n")
+
+    seen = worker.stdout().size
+    worker.type_text("data di\n")
+    pause(1s)
+    worker.type_text("background di\n")
+    worker.close_input()
+    expect worker.wait_for_exit(12s) == 0
+    expect worker.stdout()[seen..].lines() == [
+      "111 start di data",
+      "111 give_up di no_answer priority=data arrivals=1 moments=0",
+      "112 start di background",
+      "115 widen di neighbors",
+      "116 page di c",
+      "119 widen di area",
+      "120 page di c",
+      "123 give_up di no_answer priority=background arrivals=1 moments=11",
+    ]
   })
 }
 

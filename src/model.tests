@@ -28,7 +28,13 @@ data Sought {
 }
 
 // The searches are in the order in which they started.
-data Model { plan: Plan, sought: List<Sought> = [], off: Set<Text> = Set(), lines: List<Text> = [] }
+data Model {
+  plan: Plan,
+  sought: List<Sought> = [],
+  off: Set<Text> = Set(),
+  unanswered: List<(Text, Int)> = [],  // each phone and moment of a no_answer, until it's heard
+  lines: List<Text> = [],
+}
 
 fn Model.unsent(self, one: Sought) -> List<Text> {
   center = @plan.towers.first_where(tower => tower.name == one.center) else panic("it's a tower")
@@ -58,6 +64,10 @@ fn Model.is_fed_up(self, one: Sought, now: Int) -> Bool {
   one.held_since is some(since) and now - since >= [background, data, voice][one.level]
 }
 
+fn Model.is_resting(self, name: Str, now: Int) -> Bool {
+  @unanswered.any(((who, moment)) => who == name and 1 <= now - moment <= @plan.timing.rest)
+}
+
 fn Model.end(edit self, at: Int, now: Int, outcome: Str) {
   one = @sought.remove(at)
   totals = "priority={priorities[one.level]} arrivals={one.arrivals} moments={now - one.started}"
@@ -76,6 +86,10 @@ fn Model.arrive(edit self, now: Int, index: Int, level: Int) {
     one.level = max(one.level, level)
     one.arrivals += 1
     @lines.push("{now} join {phone.name} {priorities[one.level]}")
+  } else if level < 2 and @is_resting(phone.name, now) {
+    @lines.push("{now} start {phone.name} {priorities[level]}")
+    totals = "priority={priorities[level]} arrivals=1 moments=0"
+    @lines.push("{now} give_up {phone.name} no_answer {totals}")
   } else {
     left_out = @out_of_service()
     @sought.push(Sought { phone, center: phone.tower, started: now, began: now, left_out, level })
@@ -87,6 +101,7 @@ fn Model.answer(edit self, now: Int, index: Int, tower: Str) {
   name = copy @plan.phones[index].name
   @plan.phones[index].tower = tower
   @off.swap_remove(name)
+  @unanswered.retain(((who, _)) => who != name)
   match @sought.find_where(one => one.phone.name == name) {
     some(at) => @end(at, now, "found {name} {tower}")
     none => @lines.push("{now} seen {name} {tower}")
@@ -97,6 +112,7 @@ fn Model.answer(edit self, now: Int, index: Int, tower: Str) {
 fn Model.attach(edit self, now: Int, index: Int, phone: PhonePlan) {
   if index == @plan.phones.size { @plan.phones.push(phone) } else { @plan.phones[index] = phone }
   @off.swap_remove(phone.name)
+  @unanswered.retain(((who, _)) => who != phone.name)
   if @sought.find_where(one => one.phone.name == phone.name) is some(at) {
     @end(at, now, "found {phone.name} {phone.tower}")
   }
@@ -144,6 +160,7 @@ fn Model.run_timers(edit self, now: Int) {
       @lines.push("{now} repeat {one.phone.name} area")
     } else if one.stage == 2 {
       @end(at, now, "give_up {one.phone.name} no_answer")
+      @unanswered.push((one.phone.name, now))
     } else {
       @sought[at] = Sought {
         ..one,
@@ -186,7 +203,7 @@ fn Model.fill_slots(edit self, now: Int) {
   }
 }
 
-fn random_plan(edit rng: random.Rng) -> Plan {
+fn random_plan(edit rng: random.Rng, has_rest: Bool) -> Plan {
   names: List<Name> = List.filled_by(rng.between(1, 5), index => "t{index}")
   towers = names.map(name => TowerPlan {
     name,
@@ -204,7 +221,14 @@ fn random_plan(edit rng: random.Rng) -> Plan {
   background = rng.between(1, 5)
   data = background + rng.between(1, 5)
   patience = Patience { background, data, voice: data + rng.between(1, 5) }
-  Plan { timing: Timing { answer_timeout: rng.between(1, 6), patience }, towers, phones }
+  var timing = Timing { answer_timeout: rng.between(1, 6), patience }
+  if has_rest { timing.rest = [1, 2, 5, 10, 30, 1_000_000_000][rng.below(6)] }
+  Plan { timing, towers, phones }
+}
+
+// A rest comes only after a whole search, so the events go on for longer if there may be one.
+fn events_end(has_rest: Bool) -> Int {
+  if has_rest { 100 } else { 50 }
 }
 
 // Gives the model a random event, and returns its line of input, without the moment. Only the
@@ -242,14 +266,15 @@ fn Model.random_event(edit self, edit rng: random.Rng, now: Int, has_changes: Bo
   "answer p{index} {tower}"
 }
 
-fn compare(seed: i128, has_changes: Bool) {
+fn compare(seed: i128, has_changes: Bool, has_rest: Bool) {
   var rng = random.new(seed)
-  plan = random_plan(edit rng)
+  plan = random_plan(edit rng, has_rest)
+  end = events_end(has_rest)
   var pager = Pager.new(Network.new(plan)), model = Model { plan }
-  for now in 0..200 {
+  for now in 0..end + 150 {
     var printed = ""
     pager.skip_to(now)
-    while now < 50 and rng.chance(0.5) {
+    while now < end and rng.chance(0.5) {
       line = model.random_event(edit rng, now, has_changes)
       names = Names.of(pager.net)
       reply = pager.handle(events.parse(Roster.new(names), line.words().list()))
@@ -257,7 +282,7 @@ fn compare(seed: i128, has_changes: Bool) {
     }
 
     // Now and then a moment is missed, as when the worker is held up.
-    if now >= 50 or rng.chance(0.95) {
+    if now >= end or rng.chance(0.95) {
       model.run_timers(now)
       model.fill_slots(now)
 
@@ -276,22 +301,25 @@ fn compare(seed: i128, has_changes: Bool) {
 }
 
 test "the pager agrees with the model, and every search ends" (seed: u32) {
-  compare(seed, has_changes: each(false, true))
+  compare(seed, has_changes: each(false, true), has_rest: each(false, true))
 }
 
 test "the same, for 500 fixed networks" {
   has_changes = each(false, true)
-  for seed in 0..500 { compare(seed, has_changes) }
+  has_rest = each(false, true)
+  for seed in 0..500 { compare(seed, has_changes, has_rest) }
 }
 
 // This covers what the proofs don't: the network's file, the lines of input and the printing.
 test "the whole replay command agrees with the model" (seed: u32) with scenarios {
   var rng = random.new(seed)
-  plan = random_plan(edit rng)
+  has_rest = each(false, true)
+  plan = random_plan(edit rng, has_rest)
+  end = events_end(has_rest)
   var model = Model { plan }, input = ""
   has_changes = each(false, true)
-  for now in 0..200 {
-    while now < 50 and rng.chance(0.6) {
+  for now in 0..end + 150 {
+    while now < end and rng.chance(0.6) {
       input.add("{now} {model.random_event(edit rng, now, has_changes)}\n")
     }
 

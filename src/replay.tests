@@ -712,3 +712,30 @@ test "a call for a resting phone is paged, and data shares its search" with scen
     "54 found ann mill priority=voice arrivals=2 moments=4",
   ])
 }
+
+test "a call that goes unanswered during a rest begins a new one" with scenarios {
+  var net = west_with_rest(30, [phone("ann", "mill", 1, 0)])
+  net.towers.truncate(1)
+  net.towers[0].neighbors.clear()
+  expect_replay(net, "0 data ann\n20 voice ann\n65 data ann\n66 data ann\n67 answer ann mill\n", [
+    "0 start ann data",
+    "0 page ann mill",
+    "5 widen ann neighbors",
+    "5 page ann mill",
+    "10 widen ann area",
+    "10 page ann mill",
+    "15 give_up ann no_answer priority=data arrivals=1 moments=15",
+    "20 start ann voice",
+    "20 page ann mill",
+    "25 widen ann neighbors",
+    "25 page ann mill",
+    "30 widen ann area",
+    "30 page ann mill",
+    "35 give_up ann no_answer priority=voice arrivals=1 moments=15",
+    "65 start ann data",
+    "65 give_up ann no_answer priority=data arrivals=1 moments=0",
+    "66 start ann data",
+    "66 page ann mill",
+    "67 found ann mill priority=data arrivals=1 moments=1",
+  ])
+}
