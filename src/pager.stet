@@ -54,6 +54,8 @@ pub type Pager {
   }
   // A detached phone is never sought.
   claim every phone, _ in @searches { not @detached.has(phone) }
+  // No phone has more than `rest` moments of its rest left, and with a `rest` of 0 none ever rests.
+  claim every _, last in @rests_through { @net.timing.rest > 0 and last < @now + @net.timing.rest }
   // No search's timers were set in the future, which is what limits its deadline.
   claim @now >= 0 and every _, search in @searches { is_current(search, @net, @now) }
   // No search waits for a tower that's out of service, and the area's attempt passes over none that
@@ -73,10 +75,28 @@ pub type Pager {
   claim every pub method except [handle] { identical(@net, old @net) }
   claim every pub method except [handle] { @last_answers == old @last_answers }
   claim every pub method except [handle] { @detached == old @detached }
+  // Only a moment begins a rest, and only an event cuts one short.
+  claim every pub method except [handle, run_moment] { @rests_through == old @rests_through }
+
+spec fn Pager.is_resting(self, phone: PhoneId) -> Bool {
+  @rests_through.get(phone) is some(last) and last >= @now
+}
+
+// The phone is on, but its rest leaves this arrival with no search.
+spec fn Pager.is_ended_by_rest(self, phone: PhoneId, priority: Priority) -> Bool {
+  @is_resting(phone)
+    and priority is :data | :background
+    and not @searches.has(phone)
+    and not @detached.has(phone)
+}
+
+spec fn Pager.gets_a_search(self, phone: PhoneId, priority: Priority) -> Bool {
+  not @detached.has(phone) and not @is_ended_by_rest(phone, priority)
+}
 
 pub fn Pager.new(take net: Network) -> Pager {
   claim result.now == 0 and result.searches.is_empty() and result.last_answers.is_empty()
-  claim result.detached.is_empty()
+  claim result.detached.is_empty() and result.rests_through.is_empty()
 
   Pager { net, agenda: Agenda.new() }
 }
@@ -94,6 +114,23 @@ pub fn Pager.handle(edit self, event: Event) -> Reply {
       and end.news == :ended(Ending { cause: :detached, priority, arrivals: 1, duration: 0 })
   }
 
+  // So does data or background data for a resting phone that has no search.
+  claim if event is :arrival(phone, priority) and (old self).is_ended_by_rest(phone, priority) {
+    not @searches.has(phone)
+      and result.reports is [start, end]
+      and start.news == :started(priority)
+      and end.news
+        == :ended(Ending { cause: :gave_up(:no_answer), priority, arrivals: 1, duration: 0 })
+  }
+
+  // No caller is told that there was no answer before the phone has been paged, and nor is anyone
+  // whose phone isn't resting.
+  claim every report in result.reports {
+    if report.news is :ended(ending) and ending.cause == :gave_up(:no_answer) {
+      ending.priority is not :voice and (old self).is_resting(report.phone)
+    }
+  }
+
   // An arrival shares the phone's search if there is one, and reports that search's priority.
   claim if event is :arrival(phone, priority) and (old @searches).get(phone) is some(was) {
     @searches.get(phone) is some(search)
@@ -106,7 +143,7 @@ pub fn Pager.handle(edit self, event: Event) -> Reply {
   // If that's out of service, it asks none, and its timeout starts.
   claim if event is :arrival(phone, priority)
       and not (old @searches).has(phone)
-      and not (old @detached).has(phone) {
+      and (old self).gets_a_search(phone, priority) {
     @searches.get(phone) is some(search)
       and result.reports is [report]
       and report.news == :started(priority)
@@ -127,14 +164,14 @@ pub fn Pager.handle(edit self, event: Event) -> Reply {
   // A call, or an arrival that starts a search or raises its priority, is never given up on for
   // overload before it has had a turn at the slots, however long the phone sleeps.
   claim if event is :arrival(phone, priority) and is_owed_a_turn(old @searches, phone, priority) {
-    (old @detached).has(phone)
+    not (old self).gets_a_search(phone, priority)
       or @searches.get(phone) is some(search)
         and search.is_patient(@net, @net.phones[phone].listening.next(@now))
   }
 
   // A call is owed a page by every tower of the widest attempt, whenever it comes, and no later
   // event takes one away while the search is open. run_moment says what becomes of them.
-  claim if event is :arrival(phone, priority) and not (old @detached).has(phone) {
+  claim if event is :arrival(phone, priority) and (old self).gets_a_search(phone, priority) {
     @searches.get(phone) is some(search) and every tower: TowerId {
       is_for_call = priority is :voice and reaches(@net, search.last_tower, :area, tower)
       if is_for_call { search.owes_page(@net, tower) }
@@ -179,6 +216,14 @@ pub fn Pager.handle(edit self, event: Event) -> Reply {
       :detach(it) if it == phone => true
       :answer(it, _) | :attach(it, _) if it == phone => false
       else => (old @detached).has(phone)
+    }
+  }
+
+  // An answer or an attach ends the phone's rest. No event begins, lengthens or ends any other.
+  claim every phone: PhoneId {
+    @rests_through.get(phone) == match event {
+      :answer(it, _) | :attach(it, _) if it == phone => none
+      else => (old @rests_through).get(phone)
     }
   }
 
@@ -279,8 +324,8 @@ fn after_end(ended: Report?, report: Report) -> List<Report> {
   if ended is some(end) { [end, report] } else { [report] }
 }
 
-// Returns why an arrival ends as it starts, if it does. A rest turns away no call, since that can't
-// end in no_answer without pages of its own, and nothing that can share a call's search.
+// Returns why an arrival ends as it starts, if it does. A rest ends no call, since a call can't end
+// in no_answer without pages of its own, and nothing that can share a call's search.
 fn Pager.refusal(self, phone: PhoneId, priority: Priority) -> Cause? {
   if @detached.has(phone) { return :detached }
   is_resting = @rests_through.get(phone) is some(last) and @now <= last
@@ -414,6 +459,24 @@ pub fn Pager.run_moment(edit self) -> List<Report> {
 
   claim every phone: PhoneId {
     ends_in(result, phone) == Int((old @searches).has(phone) and not @searches.has(phone))
+  }
+
+  // A rest begins just when a search ends with no answer, and is for the next `rest` moments.
+  claim every phone: PhoneId {
+    begins = @net.timing.rest > 0
+      and (old @searches).get(phone) is some(was)
+      and was.gives_up(@net, old @now) == :no_answer
+    if begins {
+      @rests_through.get(phone) is some(last) and last == old @now + @net.timing.rest
+    } else {
+      @rests_through.get(phone) == (old @rests_through).get(phone)
+    }
+  }
+
+  // No phone is given a rest without having been paged, and having had its time to answer.
+  claim every phone, last in @rests_through {
+    (old @rests_through).get(phone) == last
+      or (old @searches).get(phone) is some(was) and was.has_paged and was.answer_by <= old @now
   }
 
   // A search widens by one stage just when its attempt has timed out, or at the area repeats for a
@@ -600,10 +663,32 @@ pub fn Pager.run_moment(edit self) -> List<Report> {
   changes + pages
 }
 
+spec fn is_unanswered(told: [Report], phone: PhoneId) -> Bool {
+  any report in told {
+    report.phone == phone and report.news is :ended(ending) and ending.cause == :gave_up(:no_answer)
+  }
+}
+
 // Each phone whose search has just ended with no answer rests from the next moment.
 fn begin_rests(edit rests_through: Map<PhoneId, Int>, changes: [Report], rest: Rest, now: Int) {
+  claim every phone: PhoneId {
+    if rest > 0 and is_unanswered(changes, phone) {
+      rests_through.get(phone) is some(last) and last == now + rest
+    } else {
+      rests_through.get(phone) == (old rests_through).get(phone)
+    }
+  }
+
   if rest == 0 { return }
-  for report in changes {
+  for at, report in changes {
+    invariant every phone: PhoneId {
+      if is_unanswered(changes[..at], phone) {
+        rests_through.get(phone) is some(last) and last == now + rest
+      } else {
+        rests_through.get(phone) == (old rests_through).get(phone)
+      }
+    }
+
     if report.news is :ended(ending) and ending.cause == :gave_up(:no_answer) {
       rests_through[report.phone] = now + rest
     }
