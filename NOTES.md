@@ -1,10 +1,10 @@
 # Notes
 
 ## Open questions about the spec
-- Should a rest turn away voice calls too? The ticket for `rest` says that an arrival for a resting
-  phone ends at once in `no_answer`. For a call that would break rule 8, which the ticket doesn't
-  name. So a call still starts a search, and only `data` and `background` are turned away. To turn
-  calls away too, rule 8 needs an exception, or such a call needs an end other than `no_answer`.
+- Should a rest end voice calls too? The ticket for `rest` says that an arrival for a resting phone
+  ends at once in `no_answer`. For a call that would break rule 8, which the ticket doesn't name. So
+  a call still starts a search, and only `data` and `background` end at once. To end calls too, rule
+  8 needs an exception, or such a call needs an end other than `no_answer`.
 
 ## Rules that must always hold
 1. A phone is paged only at its latest listening moments.
