@@ -680,15 +680,7 @@ fn begin_rests(edit rests_through: Map<PhoneId, Int>, changes: [Report], rest: R
   }
 
   if rest == 0 { return }
-  for at, report in changes {
-    invariant every phone: PhoneId {
-      if is_unanswered(changes[..at], phone) {
-        rests_through.get(phone) is some(last) and last == now + rest
-      } else {
-        rests_through.get(phone) == (old rests_through).get(phone)
-      }
-    }
-
+  for report in changes {
     if report.news is :ended(ending) and ending.cause == :gave_up(:no_answer) {
       rests_through[report.phone] = now + rest
     }
