@@ -119,6 +119,7 @@ fn work(edit pager: Pager) {
 
     // When the worker is behind there's no wait above, and the reader still needs its turn.
     if not tasks.yield_now() { break }
+    if has_input and wait <= 0s { let_the_reader_catch_up() }
 
     // A moment that has passed is never run late, since its phones have stopped listening.
     was_due = pager.next_due()
@@ -140,6 +141,15 @@ fn work(edit pager: Pager) {
   stopped = pager.stop()
   print(pager.net, last, stopped)
   warn_if_behind(was_due, now)
+}
+
+// A yield may pass the reader over, or only wake it, and then a search would time out with its
+// answer unread. Once it has queued an event it gets no more turns, which would speed up a flood.
+fn let_the_reader_catch_up() {
+  for _ in 0..2 {
+    if tasks.limit_waits(0s, () => queue.wait_for_item(inbox)) { return }
+    _ = tasks.sleep(0s)
+  }
 }
 
 fn warn_if_behind(was_due: Int?, now: Int) {

@@ -87,6 +87,20 @@ def sends_no_page_late_after_being_held_up():
         assert "fell behind" in worker.process.stderr.read()
 
 
+def reads_an_answer_after_being_held_up_just_after_a_page():
+    cores = os.sched_getaffinity(0)
+    os.sched_setaffinity(0, {min(cores)})
+    with Worker() as worker:
+        # On one core, and with the worker last in line, this stops it before it can begin to wait.
+        os.setpriority(os.PRIO_PROCESS, worker.process.pid, 19)
+        worker.send("voice bob")
+        worker.expect("start bob voice")
+        worker.expect("page bob a")
+        worker.hold_up(32, meanwhile="answer bob a")
+        worker.expect("found bob a")
+    os.sched_setaffinity(0, cores)
+
+
 def sends_no_page_late_when_its_warning_has_to_wait():
     warnings, full_pipe = os.pipe()
     size = os.write(full_pipe, b"x" * fcntl.fcntl(full_pipe, fcntl.F_GETPIPE_SZ))
@@ -118,5 +132,6 @@ def reports_open_searches_at_a_signal():
 signal.alarm(55)
 finds_a_phone_at_a_neighbor()
 sends_no_page_late_after_being_held_up()
+reads_an_answer_after_being_held_up_just_after_a_page()
 sends_no_page_late_when_its_warning_has_to_wait()
 reports_open_searches_at_a_signal()
