@@ -3,6 +3,7 @@ import json
 import os
 import subprocess
 import tempfile
+import threading
 
 
 def network(phones, capacity=1, **timing):
@@ -25,7 +26,12 @@ class Worker(subprocess.Popen):
             [*prefix, os.environ["PROGRAM"], "run", net],
             stdin=stdin, stdout=subprocess.PIPE, stderr=stderr, text=True, errors="surrogateescape")
 
+        # One that's stuck is killed, which ends its output and so fails the test.
+        self.time_limit = threading.Timer(30, self.kill)
+        self.time_limit.start()
+
     def __exit__(self, *failure):
+        self.time_limit.cancel()
         self.kill()
         super().__exit__(*failure)
 
