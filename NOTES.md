@@ -25,6 +25,8 @@
 11. A phone rests only after a search has paged it and got no answer, and for `rest` moments at
     most.
 12. A phone that has answered or attached since then isn't resting.
+13. Unless it's held up or overloaded, `run` misses no moment that has a page or a timeout, however
+    long it has waited. Waiting takes almost no processor time.
 
 ## Other rules
 - Within a moment, events count first, then timeouts, then pages. So an answer at the very moment of

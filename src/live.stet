@@ -29,6 +29,12 @@ fn Timetable.time_until(self, moment: Int) -> Duration {
   @moment_length * moment - (Clock.monotonic() - @start)
 }
 
+// Linux lets a sleep run over by up to 0.5% of its length, which can be many moments. So a long
+// wait is made of sleeps that each take half of the time that's left.
+fn next_sleep(left: Duration) -> Duration {
+  if left > 10ms { left / 2 } else { left }
+}
+
 // Runs until the input and every search have ended, and returns how many lines were skipped. A
 // signal ends the open searches, and then the program.
 pub fn run(take net: Network) -> Int {
@@ -77,7 +83,15 @@ spec fn is_up_to_date() -> Bool {
   after Timetable.present_moment returned _ { print called }
 }
 
+// Even if it takes 1% longer, this sleep is over early in the next moment that has work in it.
+spec fn ends_in_time(sleep: Duration) -> Bool {
+  last Pager.next_due returned none
+    or last Timetable.time_until returned left and sleep + sleep / 100 <= max(left, 0s) + 100us
+}
+
 fn work(edit pager: Pager) {
+  claim before Timer.sleep(sleep) { ends_in_time(sleep) }
+
   // The moment that's run is always the one that the clock last showed.
   claim before Pager.run_moment(running) {
     last Timetable.present_moment returned shown and running.now == shown
@@ -110,11 +124,17 @@ fn work(edit pager: Pager) {
   timetable = Timetable { start: Clock.monotonic(), moment_length }
   var has_input = true
   while has_input or pager.next_due() is not none {
-    wait = pager.next_due().map(due => timetable.time_until(due)) else forever
-    if has_input {
-      _ = tasks.limit_waits(wait, () => queue.wait_for_item(inbox))
+    wait = if pager.next_due() is some(due) {
+      next_sleep(timetable.time_until(due))
     } else {
-      _ = tasks.sleep(wait)
+      forever
+    }
+
+    // The sleeps and time limits in `tasks` may last a millisecond longer, and Timer's don't.
+    if has_input {
+      _ = tasks.race(() => Timer.sleep(wait), () => queue.wait_for_item(inbox))
+    } else {
+      _ = Timer.sleep(wait)
     }
 
     // When the worker is behind there's no wait above, and the reader still needs its turn.
