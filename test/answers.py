@@ -1,7 +1,11 @@
 #!/usr/bin/env python3
 """Holds up the built worker, $PROGRAM, while answers wait in its input, and expects them to count."""
+import concurrent.futures
+import fcntl
 import os
+import random
 import signal
+import subprocess
 import time
 
 from pipes import Worker, network
@@ -49,7 +53,40 @@ def finds_a_phone_after_a_slow_reader():
         assert " found ann " in end, end
 
 
+OTHER_LINES = [
+    b"data bob\n", b"answer bob a\r\n", b"capacity a 1\n", b"attach cy a 9 0\n", b"voice nobody\n",
+    b"x\n", b"\xff\n", b"\n", b"# a comment\n", b"y" * 70_000 + b"\n",
+]
+
+
+def hears_ann_behind_anything(seed):
+    """Draws the size of the pipe, what's ahead in it and how much, and the attempt that's open."""
+    rng = random.Random(seed)
+    size = rng.choice([1 << 16, 1 << 16, 1 << 18, 1 << 20])
+    answer = rng.choice([b"answer ann a\n", b"attach ann a 1 0\n", b"answer ann a"])
+    room = rng.choice([size, size, rng.randrange(100, size)]) - len(answer)
+    kinds, ahead = rng.sample(OTHER_LINES, rng.randint(1, 3)), bytearray()
+    while len(ahead) + len(line := rng.choice(kinds)) <= room:
+        ahead += line
+
+    net = network({"ann": (1, 0), "bob": (1_000_000, 999_999)}, answer_timeout=TIMEOUT)
+    with Worker(net, stderr=subprocess.DEVNULL) as worker:
+        fcntl.fcntl(worker.stdin, fcntl.F_SETPIPE_SZ, size)
+        worker.send("voice ann\n")
+        worker.read_until(" page ann ", rng.randint(1, 3))
+        stop(worker)
+        worker.stdin.buffer.write(ahead.ljust(room, b"\n") + answer)
+        worker.stdin.flush()
+        if not answer.endswith(b"\n"):
+            worker.stdin.close()
+        go_on_after_the_timeout(worker)
+        end = worker.read_until(" ann ")[-1]
+        assert " found ann " in end, (seed, end)
+
+
 signal.alarm(55)
 finds_every_phone_after_a_stop(pages=9000)
 finds_every_phone_after_a_stop(pages=3000)
 finds_a_phone_after_a_slow_reader()
+with concurrent.futures.ThreadPoolExecutor(4) as pool:
+    list(pool.map(hears_ann_behind_anything, range(24)))

@@ -1,0 +1,31 @@
+#!/usr/bin/env python3
+"""Gives the built worker, $PROGRAM, input that never lets up, and expects a call to run its course."""
+import fcntl
+import signal
+import subprocess
+
+from pipes import Worker, network
+
+
+def pages_and_times_out(flood, moment_ms, pipe_size):
+    net = network({"ann": (50, 40), "bob": (1_000_000, 999_999)}, moment_ms=moment_ms)
+    with Worker(net, stderr=subprocess.DEVNULL) as worker:
+        fcntl.fcntl(worker.stdin, fcntl.F_SETPIPE_SZ, pipe_size)
+        worker.send("voice ann\n")
+        with subprocess.Popen(["yes", flood], stdout=worker.stdin) as writer:
+            try:
+                lines = [worker.read_until(" ann ")[-1].split() for _ in range(7)]
+            finally:
+                writer.kill()
+
+    kinds = [line[1] for line in lines]
+    assert kinds == ["start", "page", "widen", "page", "widen", "page", "give_up"], (flood, lines)
+    assert all(int(line[0]) % 50 == 40 for line in lines if line[1] == "page"), (flood, lines)
+
+
+signal.alarm(55)
+for flood in ["data bob", "answer bob a", "x", ""]:
+    pages_and_times_out(flood, moment_ms=5, pipe_size=1 << 16)
+
+# Here it takes longer than Ann's cycle to get through the pipe.
+pages_and_times_out("x", moment_ms=1, pipe_size=1 << 20)
