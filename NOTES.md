@@ -27,6 +27,10 @@
 12. A phone that has answered or attached since then isn't resting.
 13. Unless it's held up or overloaded, `run` misses no moment that has a page or a timeout, however
     long it has waited. Waiting takes almost no processor time.
+14. A phone whose answer reached `run` in time is found before its attempt can time out. An answer
+    has reached `run` once it's in the input's pipe, whatever is ahead of it. README.md gives the
+    limits for other input.
+15. No flood of input stops `run`'s pages or timeouts.
 
 ## Other rules
 - Within a moment, events count first, then timeouts, then pages. So an answer at the very moment of
@@ -86,10 +90,13 @@
 - If `run` is held up, as by a slow reader of its output, it says so on standard error and skips the
   moments that it missed. Their pages wait for the next listening moment, and timers keep running. A
   search whose phone listens only in missed moments stays open for as long as that lasts.
+- Before a moment's pages or timeouts, `run` handles all the input that's waiting. That counts in
+  the moment, so an answer that came too late during a hold-up still finds its phone.
+- While nobody reads its output, `run` takes in 256 KiB more of its input, and then stops reading.
 - `run` always prints a moment that it has begun, even if that moment is over by then.
 - At SIGINT, SIGTERM or SIGHUP, `run` reports each open search as `stopped`, allows 5 seconds for
-  that to be read, and ends by the signal. Events that it had queued are handled first, but input
-  that it hadn't yet queued gets no report.
+  that to be read, and ends by the signal. Whole lines that it had read are handled first, but input
+  that it hadn't yet read gets no report.
 - If reading the events fails, `run` and `replay` report each open search as `stopped`.
 - In `simulate`, 20% of arrivals are voice, 30% data and 50% background. When a search starts, the
   phone is at its last tower 75% of the time, at a neighbor 17%, anywhere in the area 6%, and off 2%.

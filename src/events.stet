@@ -1,6 +1,5 @@
 // Reads events, which come one to a line, as in "voice ann" or "answer ann mill".
 import io
-import tasks
 import ./names { Roster }
 import ./network { Listening, Name, Phone, PhoneId, Span, TowerId }
 import ./pager { Event }
@@ -92,27 +91,26 @@ pub fn learn_name(edit roster: Roster, event: Event) {
   if event is :attach(_, phone) { roster.add_phone(phone.name) }
 }
 
-fn words_in(line: [u8]) -> List<Str> { (line.utf8() else fail Problem.not_utf8).words().list() }
+pub fn is_blank_or_comment(line: [u8]) -> Bool {
+  line.trim().is_empty() or line.trim().starts_with("#")
+}
 
-// A line that isn't an event never waits for room in the worker's inbox, so a flood of them could
-// make it miss its moments. After a cancel, the next read fails.
-fn share_the_core() { _ = tasks.yield_now() }
+pub fn words_in(line: [u8]) -> List<Str> { (line.utf8() else fail Problem.not_utf8).words().list() }
 
-// Passes on the words of each line that isn't blank or a comment. A line with a problem is reported
-// and skipped, so that one mistake doesn't end every search. Returns how many were.
+// A line with a problem is reported and skipped, so that one mistake doesn't end every search.
+pub fn Problem.warning(self, line_number: Int) -> LogLine {
+  "pager: line {line_number} is skipped: {self}"
+}
+
+// Passes on the words of each line that isn't blank or a comment. Returns how many were skipped.
 pub fn each_line(edit input: io.Reader, handle: fn([Str]) fails Problem | io.Error) -> Int {
   var line_number = 0, skipped = 0
   while input.read_line() is some(line) {
     line_number += 1
-    if line.trim().is_empty() or line.trim().starts_with("#") {
-      share_the_core()
-      continue
-    }
-
+    if is_blank_or_comment(line) { continue }
     handle(words_in(line)) catch Problem(problem) {
-      Log.line("pager: line {line_number} is skipped: {problem}")
+      Log.line(problem.warning(line_number))
       skipped += 1
-      share_the_core()
     }
   }
 

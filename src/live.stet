@@ -1,24 +1,17 @@
-// Runs the pager against the real clock. One task reads events as they come, while another owns the
-// pager, keeps its time and prints what it does.
+// Runs the pager against the real clock. One loop waits for the input and for the next moment with
+// work in it, and prints what the pager does.
 import io
-import queue { Queue, Request, Response }
 import sockets
 import tasks
 import ./events
+import ./inbox { Inbox }
 import ./names { Names, Roster }
 import ./network { Network }
 import ./pager { Event, Pager }
 import ./reports { Reply, Report }
 
-// The reader waits once this many events are queued, so a flood of them can't hold up the clock.
-const inbox_size = 4096
-
 // How long the last lines may take to be read, after a signal.
 const grace = 5s
-
-shared port Inbox = Queue<Event> { handle }
-
-fn inbox(take request: Request<Event>) -> Response<Event> { Inbox.handle(request) }
 
 // Says when each moment is, on the monotonic clock.
 data Timetable { start: MonotonicTime, moment_length: Duration }
@@ -39,43 +32,49 @@ fn next_sleep(left: Duration) -> Duration {
 // signal ends the open searches, and then the program.
 pub fn run(take net: Network) -> Int {
   var pager = Pager.new(net)
-  (skipped, received) = sockets.until_signal([:int, :term, :hup], grace, () => {
-    read_and_work(edit pager) catch io.Error { reason: :canceled, .. } { 0 }
+  names = Names.of(pager.net)
+  var feed = Feed { inbox: Inbox.new(), roster: Roster.new(names) }
+  (_, received) = sockets.until_signal([:int, :term, :hup], grace, () => {
+    work(edit pager, edit feed)
+    feed.inbox.fail_if_broken()
   })
 
   if received is some(signal) { Signals.exit_with_signal(signal) }
-  skipped
+  feed.skipped
 }
 
-fn read_and_work(edit pager: Pager) -> Int {
-  names = Names.of(pager.net)
-  with Inbox = Queue<Event>.new(inbox_size) {
-    (_, skipped) = tasks.all(() => work(edit pager), () => read_events(names))
-    skipped
+// Turns the lines of input into events.
+type Feed { inbox: Inbox, roster: Roster, skipped: Int = 0 }
+
+// Returns the next event among the lines that are on offer.
+fn Feed.next_event(edit self) -> Event? {
+  // No line is left behind.
+  claim result is not none or last Inbox.next_line returned false
+
+  while @inbox.next_line() {
+    line = @inbox.line()
+    if events.is_blank_or_comment(line) { continue }
+    event = events.parse(@roster, events.words_in(line)) catch problem {
+      Log.line(problem.warning(@inbox.line_number()))
+      @skipped += 1
+      continue
+    }
+
+    events.learn_name(edit @roster, event)
+    return event
   }
-}
 
-fn read_events(names: Names) -> Int {
-  var input = io.stdin(), roster = Roster.new(names)
-  skipped = events.each_line(edit input, words => {
-    event = events.parse(roster, words)
-
-    // This is refused only after a cancel, and then the next read fails and ends the task.
-    if queue.put(inbox, event) { events.learn_name(edit roster, event) }
-  })
-
-  queue.close(inbox)
-  skipped
+  none
 }
 
 spec fn is_printed(made: [Report]) -> Bool {
-  any print(_, _, told) returned _ {
+  any print(_, _, told, _) returned _ {
     every report in made { told.has(report) }
   }
 }
 
 spec fn is_reply_printed(reply: Reply) -> Bool {
-  any print(_, replies, _) returned _ { replies.has(reply) }
+  any print(_, replies, _, _) returned _ { replies.has(reply) }
 }
 
 // Each moment that was read from the clock has had its lines printed.
@@ -89,7 +88,8 @@ spec fn ends_in_time(sleep: Duration) -> Bool {
     or last Timetable.time_until returned left and sleep + sleep / 100 <= max(left, 0s) + 100us
 }
 
-fn work(edit pager: Pager) {
+fn work(edit pager: Pager, edit feed: Feed) {
+  // No quiet wait costs a moment.
   claim before Timer.sleep(sleep) { ends_in_time(sleep) }
 
   // The moment that's run is always the one that the clock last showed.
@@ -97,9 +97,15 @@ fn work(edit pager: Pager) {
     last Timetable.present_moment returned shown and running.now == shown
   }
 
-  // From then until its pages are printed, the worker doesn't wait for its log or its input.
-  claim before Log.line(_) { is_up_to_date() }
-  claim before queue.wait_for_item(_) { is_up_to_date() }
+  // Between the two, it catches up with its input, and the pager gets every event there.
+  claim before Pager.run_moment(_) {
+    (after Timetable.present_moment returned _ { Inbox.catch_up returned _ })
+      and after Inbox.catch_up returned _ { take_events returned _ }
+  }
+
+  // Until the moment's pages are printed, it doesn't warn that it's behind, or wait for its input.
+  claim before warn_if_behind(_, _) { is_up_to_date() }
+  claim before Inbox.wait(_, _) { is_up_to_date() }
 
   // Unless printing fails, the searches that are left are stopped, and every report is passed on.
   claim if succeeds { Pager.stop called }
@@ -122,54 +128,41 @@ fn work(edit pager: Pager) {
 
   moment_length = Duration.from_ms(pager.net.timing.moment_ms)
   timetable = Timetable { start: Clock.monotonic(), moment_length }
-  var has_input = true
-  while has_input or pager.next_due() is not none {
-    wait = if pager.next_due() is some(due) {
-      next_sleep(timetable.time_until(due))
-    } else {
-      forever
-    }
+  while feed.inbox.may_have_more() or pager.next_due() is not none {
+    left = pager.next_due().map(due => timetable.time_until(due))
+    feed.inbox.wait(left.map(time => next_sleep(time)) else forever)
 
-    // The sleeps and time limits in `tasks` may last a millisecond longer, and Timer's don't.
-    if has_input {
-      _ = tasks.race(() => Timer.sleep(wait), () => queue.wait_for_item(inbox))
-    } else {
-      _ = Timer.sleep(wait)
-    }
-
-    // When the worker is behind there's no wait above, and the reader still needs its turn.
-    if not tasks.yield_now() { break }
-    if has_input and wait <= 0s { let_the_reader_catch_up() }
+    // When the worker is behind there's no wait above, and it still has to notice a signal.
+    if not tasks.yield_now() or feed.inbox.has_failed() { break }
 
     // A moment that has passed is never run late, since its phones have stopped listening.
     was_due = pager.next_due()
     now = timetable.present_moment()
     pager.skip_to(now)
-    var replies = List<Reply>()
-    has_input = take_events(edit pager, edit replies)
-    told = if pager.next_due() == now { pager.run_moment() } else { List<Report>() }
-    print(pager.net, replies, told)
+    var replies = List<Reply>(), told = List<Report>()
+    take_events(edit pager, edit feed, edit replies)
+
+    // An answer may be waiting behind any amount of other input.
+    if pager.next_due() == now {
+      feed.inbox.catch_up()
+      take_events(edit pager, edit feed, edit replies)
+      told = pager.run_moment()
+    }
+
+    print(pager.net, replies, told, edit feed.inbox)
     warn_if_behind(was_due, now)
   }
 
-  // After a cancel, whoever is waiting for a search is told that it's over.
+  // After a signal or a failed read, whoever is waiting for a search is told that it's over.
   was_due = pager.next_due()
   now = timetable.present_moment()
   pager.skip_to(now)
   var last = List<Reply>()
-  _ = take_events(edit pager, edit last)
+  feed.inbox.offer_all_that_was_read()
+  take_events(edit pager, edit feed, edit last)
   stopped = pager.stop()
-  print(pager.net, last, stopped)
+  print(pager.net, last, stopped, edit feed.inbox)
   warn_if_behind(was_due, now)
-}
-
-// A yield may pass the reader over, or only wake it, and then a search would time out with its
-// answer unread. Once it has queued an event it gets no more turns, which would speed up a flood.
-fn let_the_reader_catch_up() {
-  for _ in 0..2 {
-    if tasks.limit_waits(0s, () => queue.wait_for_item(inbox)) { return }
-    _ = tasks.sleep(0s)
-  }
 }
 
 fn warn_if_behind(was_due: Int?, now: Int) {
@@ -178,29 +171,27 @@ fn warn_if_behind(was_due: Int?, now: Int) {
   }
 }
 
-fn next_event() -> tasks.Next<Event> { queue.try_pop(inbox) }
-
-// Handles the events that are waiting. Returns false once there will be no more.
-fn take_events(edit pager: Pager, edit replies: List<Reply>) -> Bool {
+// Handles the events that are on offer.
+fn take_events(edit pager: Pager, edit feed: Feed, edit replies: List<Reply>) {
   claim every Pager.handle(_, _) returned reply { replies.has(reply) }
+  claim every reply in old replies { replies.has(reply) }
 
-  // It empties the inbox, and the pager gets each event that was there.
-  claim if result { last next_event returned :not_yet } else { last next_event returned :done }
-  claim after next_event returned :ok(event) { Pager.handle(event: event) called }
+  // It takes them all, and the pager gets each one.
+  claim last Feed.next_event returned none
+  claim after Feed.next_event returned some(event) { Pager.handle(event: event) called }
 
-  loop {
-    match next_event() {
-      :ok(event) => replies.push(pager.handle(event))
-      :not_yet => return true
-      :done => return false
-    }
-  }
+  while feed.next_event() is some(event) { replies.push(pager.handle(event)) }
 }
 
-fn print(net: Network, replies: [Reply], told: [Report]) {
+fn print(net: Network, replies: [Reply], told: [Report], edit inbox: Inbox) {
   if replies.is_empty() and told.is_empty() { return }
   text = replies.map(reply => reply.lines(net)).join("") + reports.lines(net, told)
+  (_, failure) = tasks.race(() => inbox.read_ahead(), () => write(text))
+  if failure is some(e) { fail e }
+}
 
-  // A signal mustn't cut a line in two, or lose the report of a search's end.
-  tasks.uncanceled(forever, () => io.write_stdout(text))
+// A signal mustn't cut a line in two, or lose the report of a search's end.
+fn write(text: Str) -> io.Error? {
+  tasks.uncanceled(forever, () => io.write_stdout(text)) catch e { return e }
+  none
 }

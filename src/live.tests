@@ -12,6 +12,9 @@ fn with_worker(scene: fn()) {
   scenarios.run(main.main, autostart: false, files: files, scene)
 }
 
+// This many lines take several reads.
+const many = 4096
+
 fn pause(time: Duration) { _ = tasks.sleep(time) }
 
 test "a page waits for its moment, and an answer while the worker waits cancels the rest"
@@ -64,19 +67,31 @@ test "a bad line is skipped, and the searches go on" with scenarios {
   })
 }
 
-test "more events than the queue holds all get through" with scenarios {
+test "lines are split and numbered as in a replay, and the last needs no newline" with scenarios {
+  comment = "#".repeat(3 * many)
   with_worker(() => {
-    result = run_command("run town", input: "data di\n".repeat(inbox_size + 10))
-    expect result.stdout.contains("arrivals={inbox_size + 10} ") and result.exit_code == 0
+    result = run_command("run town", input: "\u{feff}data di\r\n\n{comment}\ndata zed\nvoice ed")
+    expect result.stderr == "pager: line 4 is skipped: no phone is named zed\n"
+    expect result == run_command(
+      "replay town -",
+      input: "\u{feff}0 data di\r\n\n{comment}\n0 data zed\n0 voice ed",
+    )
   })
 }
 
-test "a new phone can be called while its attach is still in the queue" with scenarios {
-  lines = List.filled_by(inbox_size, at => "attach p{at} b 1 0\nvoice p{at}\ndetach p{at}")
+test "more events than one read takes all get through" with scenarios {
+  with_worker(() => {
+    result = run_command("run town", input: "data di\n".repeat(many + 10))
+    expect result.stdout.contains("arrivals={many + 10} ") and result.exit_code == 0
+  })
+}
+
+test "a new phone can be called in the same read as its attach" with scenarios {
+  lines = List.filled_by(many, at => "attach p{at} b 1 0\nvoice p{at}\ndetach p{at}")
   with_worker(() => {
     result = run_command("run town", input: lines.join("\n") + "\n")
     expect result.exit_code == 0 and result.stderr == ""
-    expect result.stdout.count(" detached priority=voice arrivals=1 ") == inbox_size
+    expect result.stdout.count(" detached priority=voice arrivals=1 ") == many
   })
 }
 

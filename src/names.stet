@@ -1,5 +1,4 @@
-// The names that events may use. They're kept apart from the network, because in `run` one task
-// reads the events while another owns the network.
+// The names that events may use. They're kept apart from the network, which the pager owns.
 import ./network { Network, PhoneId, TowerId }
 
 pub type Names { towers: Map<Text, TowerId> = Map(), phones: Map<Text, PhoneId> = Map() }
@@ -27,8 +26,7 @@ pub fn Names.of(net: Network) -> Names {
 pub fn Names.tower(self, name: Str) -> TowerId? { try @towers.get(name) }
 pub fn Names.phone(self, name: Str) -> PhoneId? { try @phones.get(name) }
 
-// The names that the network began with, and those of the phones that have been added since. It
-// borrows the first, so that the task that reads events can have a roster without copying them.
+// The names that the network began with, and those of the phones that have been added since.
 pub type Roster { first: read Names, added: Map<Text, PhoneId> = Map() }
 
 pub fn Roster.new(first: Names) -> Roster { Roster { first } }

@@ -402,6 +402,10 @@ pub fn Pager.skip_to(edit self, moment: Int) {
   }
 
   @now = max(@now, moment)
+
+  // Left overdue, these would have the caller run a moment that has no work in it.
+  missed = @agenda.take_due(@now - 1)
+  reschedule(edit @agenda, @searches, missed, @net, @now)
 }
 
 // Ends every search, oldest first.

@@ -104,7 +104,7 @@ test "a page whose moment was skipped waits for the phone's next one" {
   var pager = Pager.new(net)
   _ = pager.handle(call("ann", :voice))
   pager.skip_to(3)
-  expect pager.next_due() == 3 and pager.run_moment().is_empty()
+  expect pager.next_due() == 5 and pager.run_moment().is_empty()
   expect pager.next_due() == 5
 }
 

@@ -3,8 +3,10 @@
 import concurrent.futures
 import fcntl
 import os
+import pty
 import random
 import signal
+import socket
 import subprocess
 import time
 
@@ -53,6 +55,27 @@ def finds_a_phone_after_a_slow_reader():
         assert " found ann " in end, end
 
 
+def finds_a_phone_on_other_input(ours, theirs, lines_ahead):
+    net = network({"ann": (1, 0), "bob": (1_000_000, 999_999)}, answer_timeout=TIMEOUT)
+    with Worker(net, stdin=theirs) as worker:
+        os.write(ours, b"voice ann\n")
+        worker.read_until(" page ann ")
+        stop(worker)
+        os.write(ours, b"data bob\n" * lines_ahead + b"answer ann a\n")
+        go_on_after_the_timeout(worker)
+        end = worker.read_until(" ann ")[-1]
+        assert " found ann " in end, end
+
+
+def runs_a_last_line_that_came_while_it_could_not_print():
+    with Worker(network({"ann": (1, 0), "bob": (1, 0)}, answer_timeout=1)) as worker:
+        worker.send("answer bob a\n" * 10_000 + "voice ann")
+        worker.stdin.close()
+        time.sleep(0.3)
+        end = worker.read_until(" give_up ann ")[-1]
+        assert " no_answer " in end and worker.wait() == 0, end
+
+
 OTHER_LINES = [
     b"data bob\n", b"answer bob a\r\n", b"capacity a 1\n", b"attach cy a 9 0\n", b"voice nobody\n",
     b"x\n", b"\xff\n", b"\n", b"# a comment\n", b"y" * 70_000 + b"\n",
@@ -88,5 +111,8 @@ signal.alarm(55)
 finds_every_phone_after_a_stop(pages=9000)
 finds_every_phone_after_a_stop(pages=3000)
 finds_a_phone_after_a_slow_reader()
+finds_a_phone_on_other_input(*(end.detach() for end in socket.socketpair()), lines_ahead=10_000)
+finds_a_phone_on_other_input(*pty.openpty(), lines_ahead=400)
+runs_a_last_line_that_came_while_it_could_not_print()
 with concurrent.futures.ThreadPoolExecutor(4) as pool:
     list(pool.map(hears_ann_behind_anything, range(24)))

@@ -1,0 +1,121 @@
+// The worker's input. It comes a little at a time, so that a flood can't hold up the clock, or all
+// at once when the worker has to know of everything that has been sent.
+import io
+import streams { LineReader }
+import system
+import tasks
+
+// This much takes well under a millisecond to handle. It's also all that a terminal holds.
+const piece_size = 4096
+
+// The most that Linux lets a pipe hold, unless its administrator raises that.
+const largest_pipe = 1 << 20
+
+// While the worker can't print, it reads this far ahead, so that its sender can go on for a while.
+const max_read_ahead = 256 << 10
+
+const byte_order_mark = "\u{feff}"
+
+type State =
+  | open
+  | closed
+  | used_up  // it's closed, and its last line has been taken
+  | failed(system.FsError)
+
+pub type Inbox {
+  state: State = :open,
+  buffer: List<u8>,      // each read goes through this, and is no larger
+  ahead: List<u8> = [],  // what has been read, but isn't on offer yet
+  offered: List<u8> = [],
+  lines: LineReader,
+}
+
+pub fn Inbox.new() -> Inbox {
+  // All of a file is always waiting, so the worker would never have done with catching up.
+  size = if Stdin.stat_file() is :stream { largest_pipe } else { piece_size }
+  Inbox { buffer: List.filled(size, u8(0)), lines: LineReader.new(system.no_limit) }
+}
+
+pub fn Inbox.may_have_more(self) -> Bool { @state is not :used_up }
+
+pub fn Inbox.has_failed(self) -> Bool { @state is :failed(_) }
+
+pub fn Inbox.fail_if_broken(self) {
+  if @state is :failed(reason) { fail io.Error { path: "standard input", reason } }
+}
+
+// Waits for input, unless it has ended, and returns how many bytes came.
+fn Inbox.read(edit self, max_bytes: Int) -> Int {
+  if @state is not :open { return 0 }
+  match Stdin.read_into(edit @buffer[..max_bytes]) {
+    :ok(size) => {
+      @ahead.extend(@buffer[..size])
+      return size
+    }
+    :closed => @state = :closed
+    :failed(reason) => @state = :failed(reason)
+    :malformed => @state = :failed(:other)
+    :timed_out | :canceled => {}
+  }
+
+  0
+}
+
+// A time limit of 0 wouldn't try the read at all, and a short one could pass before it does.
+fn Inbox.read_if_waiting(edit self, max_bytes: Int) -> Int {
+  tasks.cancel_when(() => @read(max_bytes), () => _ = tasks.sleep(0s))
+}
+
+fn Inbox.offer(edit self, size: Int) {
+  @offered.extend(@ahead[..size])
+  @ahead.remove_range(0, size)
+}
+
+// Offers the next piece of input, and waits for at most `time` if there's none.
+pub fn Inbox.wait(edit self, time: Duration) {
+  // The sleeps and time limits in `tasks` may last a millisecond longer, and Timer's don't.
+  if not @may_have_more() {
+    _ = Timer.sleep(time)
+  } else if @state is :open and @ahead.is_empty() {
+    _ = tasks.cancel_when(() => @read(piece_size), () => _ = Timer.sleep(time))
+  }
+
+  @offer(min(@ahead.size, piece_size))
+}
+
+// Offers everything that has been sent so far. It never waits, and a flood can't keep it going.
+pub fn Inbox.catch_up(edit self) {
+  tasks.uncanceled(forever, () => {
+    // One read empties a pipe. More find the end of the input, or a terminal's other lines.
+    var size = @read_if_waiting(@buffer.size), more = 0
+    while size > 0 and more < piece_size {
+      size = @read_if_waiting(piece_size - more)
+      more += size
+    }
+  })
+
+  @offer_all_that_was_read()
+}
+
+pub fn Inbox.offer_all_that_was_read(edit self) { @offer(@ahead.size) }
+
+// Reads until it's canceled, or is far enough ahead. A short delay isn't worth a backlog.
+pub fn Inbox.read_ahead(edit self) {
+  if tasks.sleep(10ms) is not :woke { return }
+  while @ahead.size < max_read_ahead and @read(piece_size) > 0 {}
+}
+
+// Moves on to the next whole line that's on offer, and returns false if there's none.
+pub fn Inbox.next_line(edit self) -> Bool {
+  is_all = @state is :closed and @ahead.is_empty()
+  has_line = @lines.next_from_buffer(edit @offered, is_all) catch _ { panic("a line has no limit") }
+  if is_all and not has_line { @state = :used_up }
+  has_line
+}
+
+pub fn Inbox.line_number(self) -> Int { @lines.number }
+
+pub fn Inbox.line(self) -> [u8] {
+  line = @lines.line()
+  if @line_number() == 1 { line.strip_prefix(byte_order_mark) else line } else { line }
+}
