@@ -3,6 +3,7 @@
 import io
 import sockets
 import tasks
+import unix
 import ./events
 import ./inbox { Inbox }
 import ./names { Names, Roster }
@@ -31,6 +32,10 @@ fn next_sleep(left: Duration) -> Duration {
 // Runs until the input and every search have ended, and returns how many lines were skipped. A
 // signal ends the open searches, and then the program.
 pub fn run(take net: Network) -> Int {
+  // These wait until standard error has room, and everything else would wait with them.
+  claim never uses Log
+  claim never uses unix.Stderr
+
   var pager = Pager.new(net)
   names = Names.of(pager.net)
   var feed = Feed { inbox: Inbox.new(), roster: Roster.new(names) }
