@@ -31,6 +31,9 @@
     has reached `run` once it's in the input's pipe, whatever is ahead of it. README.md gives the
     limits for other input.
 15. No flood of input stops `run`'s pages or timeouts.
+16. No warning holds up `run`'s events, pages or timeouts, or delays its exit by more than 5
+    seconds. Those that standard error has no room for may be dropped, and once there's room one line
+    says how many.
 
 ## Other rules
 - Within a moment, events count first, then timeouts, then pages. So an answer at the very moment of
@@ -97,6 +100,8 @@
 - At SIGINT, SIGTERM or SIGHUP, `run` reports each open search as `stopped`, allows 5 seconds for
   that to be read, and ends by the signal. Whole lines that it had read are handled first, but input
   that it hadn't yet read gets no report.
+- `run` waits 2 seconds at most for room for its last warnings. That includes the reason why reading
+  or printing failed. `replay` waits for standard error, and drops nothing.
 - If reading the events fails, `run` and `replay` report each open search as `stopped`.
 - In `simulate`, 20% of arrivals are voice, 30% data and 50% background. When a search starts, the
   phone is at its last tower 75% of the time, at a neighbor 17%, anywhere in the area 6%, and off 2%.

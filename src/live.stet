@@ -10,6 +10,7 @@ import ./names { Names, Roster }
 import ./network { Network }
 import ./pager { Event, Pager }
 import ./reports { Reply, Report }
+import ./warnings { Warnings }
 
 // How long the last lines may take to be read, after a signal.
 const grace = 5s
@@ -29,27 +30,36 @@ fn next_sleep(left: Duration) -> Duration {
   if left > 10ms { left / 2 } else { left }
 }
 
+// Reading or printing failed, and the worker has said why.
+pub type Broken {}
+
 // Runs until the input and every search have ended, and returns how many lines were skipped. A
 // signal ends the open searches, and then the program.
 pub fn run(take net: Network) -> Int {
   // These wait until standard error has room, and everything else would wait with them.
-  claim never uses Log
+  claim never uses Log except [Warnings.add]
   claim never uses unix.Stderr
+  claim never uses Net.write except [Net.write_some]
 
   var pager = Pager.new(net)
   names = Names.of(pager.net)
-  var feed = Feed { inbox: Inbox.new(), roster: Roster.new(names) }
+  var feed = Feed { inbox: Inbox.new(), roster: Roster.new(names), warnings: Warnings.new() }
   (_, received) = sockets.until_signal([:int, :term, :hup], grace, () => {
     work(edit pager, edit feed)
     feed.inbox.fail_if_broken()
-  })
+  }) catch e {
+    feed.warnings.add("pager: {e}")
+    feed.warnings.finish()
+    fail Broken {}
+  }
 
+  feed.warnings.finish()
   if received is some(signal) { Signals.exit_with_signal(signal) }
   feed.skipped
 }
 
-// Turns the lines of input into events.
-type Feed { inbox: Inbox, roster: Roster, skipped: Int = 0 }
+// Turns the lines of input into events, and warns of those that it skips.
+type Feed { inbox: Inbox, roster: Roster, warnings: Warnings, skipped: Int = 0 }
 
 // Returns the next event among the lines that are on offer.
 fn Feed.next_event(edit self) -> Event? {
@@ -60,7 +70,7 @@ fn Feed.next_event(edit self) -> Event? {
     line = @inbox.line()
     if events.is_blank_or_comment(line) { continue }
     event = events.parse(@roster, events.words_in(line)) catch problem {
-      Log.line(problem.warning(@inbox.line_number()))
+      @warnings.add(problem.warning(@inbox.line_number()))
       @skipped += 1
       continue
     }
@@ -109,7 +119,7 @@ fn work(edit pager: Pager, edit feed: Feed) {
   }
 
   // Until the moment's pages are printed, it doesn't warn that it's behind, or wait for its input.
-  claim before warn_if_behind(_, _) { is_up_to_date() }
+  claim before warn_if_behind(_, _, _) { is_up_to_date() }
   claim before Inbox.wait(_, _) { is_up_to_date() }
 
   // Unless printing fails, the searches that are left are stopped, and every report is passed on.
@@ -134,8 +144,10 @@ fn work(edit pager: Pager, edit feed: Feed) {
   moment_length = Duration.from_ms(pager.net.timing.moment_ms)
   timetable = Timetable { start: Clock.monotonic(), moment_length }
   while feed.inbox.may_have_more() or pager.next_due() is not none {
-    left = pager.next_due().map(due => timetable.time_until(due))
-    feed.inbox.wait(left.map(time => next_sleep(time)) else forever)
+    sleep = pager.next_due().map(due => next_sleep(timetable.time_until(due))) else forever
+    feed.inbox.wait(
+      if feed.warnings.are_waiting() { min(sleep, warnings.retry_after) } else { sleep }
+    )
 
     // When the worker is behind there's no wait above, and it still has to notice a signal.
     if not tasks.yield_now() or feed.inbox.has_failed() { break }
@@ -154,8 +166,9 @@ fn work(edit pager: Pager, edit feed: Feed) {
       told = pager.run_moment()
     }
 
+    feed.warnings.flush()
     print(pager.net, replies, told, edit feed.inbox)
-    warn_if_behind(was_due, now)
+    warn_if_behind(edit feed.warnings, was_due, now)
   }
 
   // After a signal or a failed read, whoever is waiting for a search is told that it's over.
@@ -167,12 +180,13 @@ fn work(edit pager: Pager, edit feed: Feed) {
   take_events(edit pager, edit feed, edit last)
   stopped = pager.stop()
   print(pager.net, last, stopped, edit feed.inbox)
-  warn_if_behind(was_due, now)
+  warn_if_behind(edit feed.warnings, was_due, now)
 }
 
-fn warn_if_behind(was_due: Int?, now: Int) {
+fn warn_if_behind(edit log: Warnings, was_due: Int?, now: Int) {
   if was_due is some(due) and due < now {
-    Log.line("pager: fell behind, and went on from moment {due} to {now}")
+    log.add("pager: fell behind, and went on from moment {due} to {now}")
+    log.flush()
   }
 }
 

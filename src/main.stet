@@ -82,6 +82,7 @@ fn main() -> u8 {
     match failure {
       BadNetwork(e) => io.report(2, "pager: {system.unquoted_line(e.message)}")
       io.Error(e) => io.report(2, "pager: {e}")
+      live.Broken(_) => 2
     }
   }
 }
