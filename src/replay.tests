@@ -739,3 +739,27 @@ test "a call that goes unanswered during a rest begins a new one" with scenarios
     "67 found ann mill priority=data arrivals=1 moments=1",
   ])
 }
+
+test "a phone whose own tower was out gets no rest" with scenarios {
+  input = """
+    0 capacity mill 0
+    0 data ann
+    50 capacity mill 1
+    1000 data ann
+    1013 answer ann mill
+    """
+  expect_replay(west_with_rest(1000, [ann()]), input, [
+    "0 capacity mill 0",
+    "0 start ann data",
+    "5 widen ann neighbors",
+    "20 page ann bridge",
+    "25 widen ann area",
+    "36 page ann bridge",
+    "36 page ann market",
+    "41 give_up ann no_answer priority=data arrivals=1 moments=41",
+    "50 capacity mill 1",
+    "1000 start ann data",
+    "1012 page ann mill",
+    "1013 found ann mill priority=data arrivals=1 moments=13",
+  ])
+}
