@@ -32,7 +32,7 @@ data Model {
   plan: Plan,
   sought: List<Sought> = [],
   off: Set<Text> = Set(),
-  unanswered: List<(Text, Int)> = [],  // each phone and moment of a no_answer, until it's heard
+  unanswered: List<(Text, Int)> = [],  // each phone and moment that began a rest, until it's heard
   lines: List<Text> = [],
 }
 
@@ -160,7 +160,7 @@ fn Model.run_timers(edit self, now: Int) {
       @lines.push("{now} repeat {one.phone.name} area")
     } else if one.stage == 2 {
       @end(at, now, "give_up {one.phone.name} no_answer")
-      @unanswered.push((one.phone.name, now))
+      if one.paged.has(one.center) { @unanswered.push((one.phone.name, now)) }
     } else {
       @sought[at] = Sought {
         ..one,

@@ -477,10 +477,15 @@ pub fn Pager.run_moment(edit self) -> List<Report> {
     }
   }
 
-  // No phone is given a rest without having been paged, and having had its time to answer.
+  // No phone is given a rest without having been paged by the tower that last heard it, and having
+  // had its time to answer.
   claim every phone, last in @rests_through {
     (old @rests_through).get(phone) == last
-      or (old @searches).get(phone) is some(was) and was.has_paged and was.answer_by <= old @now
+      or (old @searches).get(phone) is some(was)
+        and was.stage is :area
+        and was.has_paged
+        and was.has_paged_at(@net, was.last_tower)
+        and was.answer_by <= old @now
   }
 
   // A search widens by one stage just when its attempt has timed out, or at the area repeats for a
