@@ -22,8 +22,8 @@
 9. However towers come and go, none that's out of service keeps a search from a working one.
 10. A detached phone is never paged, and each arrival for it is reported as ended in the moment that
     it comes.
-11. A phone rests only after a search has paged it and got no answer, and for `rest` moments at
-    most.
+11. A phone rests only after its own last tower has paged it and got no answer, and for `rest`
+    moments at most.
 12. A phone that has answered or attached since then isn't resting.
 13. Unless it's held up or overloaded, `run` misses no moment that has a page or a timeout, however
     long it has waited. Waiting takes almost no processor time.
@@ -77,8 +77,9 @@
 - Nothing is kept for a detached phone: an arrival that it missed isn't tried again when it's back.
 - A call for a resting phone starts a search even if no tower in reach works just then, since one
   may come back in time. Any arrival joins that search while it's open (rule 3).
-- That search doesn't end the rest. If it ends in `no_answer` a new rest begins, and if it ends in
-  `overload` the old one runs on.
+- That search doesn't end the rest. It may begin a new one, as any search may, and otherwise the old
+  one runs on.
+- For a rest, a repeat is the search's last attempt, so the pages before it don't count.
 - A rest counts from the moment of the `give_up` line, even if `run` missed that of the timeout.
 - Nothing is kept of an arrival that a rest ends, and it neither begins nor lengthens a rest.
 - A change to a tower neither begins nor ends a rest.

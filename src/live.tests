@@ -98,7 +98,7 @@ test "a new phone can be called in the same read as its attach" with scenarios {
 test "a rest passes on the clock, and the worker doesn't wait for one to be over" with scenarios {
   with_worker(() => {
     worker = start_command("run restful")
-    worker.type_text("data di\n")
+    worker.type_text("capacity d 1\ndata di\n")
     pause(111.5s)
     expect worker.stdout()
       .ends_with("11 give_up di no_answer priority=data arrivals=1 moments=11\n")
@@ -113,9 +113,12 @@ test "a rest passes on the clock, and the worker doesn't wait for one to be over
       "111 start di data",
       "111 give_up di no_answer priority=data arrivals=1 moments=0",
       "112 start di background",
+      "112 page di d",
       "115 widen di neighbors",
+      "116 page di d",
       "116 page di c",
       "119 widen di area",
+      "120 page di d",
       "120 page di c",
       "123 give_up di no_answer priority=background arrivals=1 moments=11",
     ]

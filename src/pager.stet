@@ -465,11 +465,12 @@ pub fn Pager.run_moment(edit self) -> List<Report> {
     ends_in(result, phone) == Int((old @searches).has(phone) and not @searches.has(phone))
   }
 
-  // A rest begins just when a search ends with no answer, and is for the next `rest` moments.
+  // A rest begins just when a search ends with no answer to a page from the phone's last tower, and
+  // is for the next `rest` moments.
   claim every phone: PhoneId {
     begins = @net.timing.rest > 0
       and (old @searches).get(phone) is some(was)
-      and was.gives_up(@net, old @now) == :no_answer
+      and was.is_unanswered_at_last_tower(@net, old @now)
     if begins {
       @rests_through.get(phone) is some(last) and last == old @now + @net.timing.rest
     } else {
@@ -622,6 +623,7 @@ pub fn Pager.run_moment(edit self) -> List<Report> {
 
   var due = @agenda.take_due(@now)
   passes.put_in_order(edit due, @searches)
+  begin_rests(edit @rests_through, @searches, due, @net, @now)
   changes = passes.check_timers(edit @searches, due, @net, @now)
   spec sorted = due
   due.retain(phone => @searches.has(phone))
@@ -665,34 +667,35 @@ pub fn Pager.run_moment(edit self) -> List<Report> {
     pages_keep_its_towers(search, timed[phone], pages_in(pages, phone), @net, @now)
   }
 
-  begin_rests(edit @rests_through, changes, @net.timing.rest, @now)
   @now += 1
   reschedule(edit @agenda, @searches, due, @net, @now)
   proof reports.counts_add_up(changes, pages)
   changes + pages
 }
 
-spec fn is_unanswered(told: [Report], phone: PhoneId) -> Bool {
-  any report in told {
-    report.phone == phone and report.news is :ended(ending) and ending.cause == :gave_up(:no_answer)
-  }
-}
-
-// Each phone whose search has just ended with no answer rests from the next moment.
-fn begin_rests(edit rests_through: Map<PhoneId, Int>, changes: [Report], rest: Rest, now: Int) {
+// Each of these phones whose search earns it a rest has one from the next moment.
+fn begin_rests(
+  edit rests_through: Map<PhoneId, Int>,
+  searches: Searches,
+  phones: [PhoneId],
+  net: Network,
+  now: Int,
+) {
   claim every phone: PhoneId {
-    if rest > 0 and is_unanswered(changes, phone) {
-      rests_through.get(phone) is some(last) and last == now + rest
+    begins = net.timing.rest > 0
+      and phones.has(phone)
+      and searches.get(phone) is some(search)
+      and search.is_unanswered_at_last_tower(net, now)
+    if begins {
+      rests_through.get(phone) is some(last) and last == now + net.timing.rest
     } else {
       rests_through.get(phone) == (old rests_through).get(phone)
     }
   }
 
-  if rest == 0 { return }
-  for report in changes {
-    if report.news is :ended(ending) and ending.cause == :gave_up(:no_answer) {
-      rests_through[report.phone] = now + rest
-    }
+  if net.timing.rest == 0 { return }
+  for phone in phones {
+    if searches[phone].earns_a_rest(net, now) { rests_through[phone] = now + net.timing.rest }
   }
 }
 

@@ -763,3 +763,197 @@ test "a phone whose own tower was out gets no rest" with scenarios {
     "1013 found ann mill priority=data arrivals=1 moments=13",
   ])
 }
+
+test "a phone rests if its own tower paged it and then went out" with scenarios {
+  net = west_with_rest(1000, [ann(), phone("bob", "bridge", 16, 5)])
+  input = """
+    0 data ann
+    0 data bob
+    38 capacity mill 0
+    50 data ann
+    50 data bob
+    60 capacity mill 1
+    70 data ann
+    """
+  expect_replay(net, input, [
+    "0 start ann data",
+    "0 start bob data",
+    "4 page ann mill",
+    "5 page bob bridge",
+    "9 widen ann neighbors",
+    "10 widen bob neighbors",
+    "20 page ann mill",
+    "20 page ann bridge",
+    "21 page bob bridge",
+    "21 page bob mill",
+    "21 page bob market",
+    "25 widen ann area",
+    "26 widen bob area",
+    "36 page ann mill",
+    "36 page ann bridge",
+    "36 page ann market",
+    "37 page bob bridge",
+    "37 page bob mill",
+    "37 page bob market",
+    "38 capacity mill 0",
+    "41 give_up ann no_answer priority=data arrivals=1 moments=41",
+    "42 give_up bob no_answer priority=data arrivals=1 moments=42",
+    "50 start ann data",
+    "50 give_up ann no_answer priority=data arrivals=1 moments=0",
+    "50 start bob data",
+    "50 give_up bob no_answer priority=data arrivals=1 moments=0",
+    "60 capacity mill 1",
+    "70 start ann data",
+    "70 give_up ann no_answer priority=data arrivals=1 moments=0",
+  ])
+}
+
+test "only a page of the last attempt earns a rest, even one that the attempt gained"
+    with scenarios {
+  net = west_with_rest(1000, [ann()])
+  input = """
+    0 data ann
+    30 capacity mill 0
+    50 background ann
+    86 capacity mill 1
+    110 data ann
+    """
+  expect_replay(net, input, [
+    "0 start ann data",
+    "4 page ann mill",
+    "9 widen ann neighbors",
+    "20 page ann mill",
+    "20 page ann bridge",
+    "25 widen ann area",
+    "30 capacity mill 0",
+    "36 page ann bridge",
+    "36 page ann market",
+    "41 give_up ann no_answer priority=data arrivals=1 moments=41",
+    "50 start ann background",
+    "55 widen ann neighbors",
+    "68 page ann bridge",
+    "73 widen ann area",
+    "84 page ann bridge",
+    "84 page ann market",
+    "86 capacity mill 1",
+    "100 page ann mill",
+    "105 give_up ann no_answer priority=background arrivals=1 moments=55",
+    "110 start ann data",
+    "110 give_up ann no_answer priority=data arrivals=1 moments=0",
+  ])
+}
+
+test "a call that its own tower paged begins a new rest" with scenarios {
+  net = west_with_rest(100, [ann()])
+  input = """
+    0 data ann
+    50 voice ann
+    60 data ann
+    189 data ann
+    190 data ann
+    197 answer ann mill
+    """
+  expect_replay(net, input, [
+    "0 start ann data",
+    "4 page ann mill",
+    "9 widen ann neighbors",
+    "20 page ann mill",
+    "20 page ann bridge",
+    "25 widen ann area",
+    "36 page ann mill",
+    "36 page ann bridge",
+    "36 page ann market",
+    "41 give_up ann no_answer priority=data arrivals=1 moments=41",
+    "50 start ann voice",
+    "52 page ann mill",
+    "57 widen ann neighbors",
+    "60 join ann voice",
+    "68 page ann mill",
+    "68 page ann bridge",
+    "73 widen ann area",
+    "84 page ann mill",
+    "84 page ann bridge",
+    "84 page ann market",
+    "89 give_up ann no_answer priority=voice arrivals=2 moments=39",
+    "189 start ann data",
+    "189 give_up ann no_answer priority=data arrivals=1 moments=0",
+    "190 start ann data",
+    "196 page ann mill",
+    "197 found ann mill priority=data arrivals=1 moments=7",
+  ])
+}
+
+test "a call that its own tower didn't page leaves the earlier rest to run on" with scenarios {
+  net = west_with_rest(100, [ann()])
+  input = """
+    0 data ann
+    45 capacity mill 0
+    50 voice ann
+    110 capacity mill 1
+    141 data ann
+    142 data ann
+    149 answer ann mill
+    """
+  expect_replay(net, input, [
+    "0 start ann data",
+    "4 page ann mill",
+    "9 widen ann neighbors",
+    "20 page ann mill",
+    "20 page ann bridge",
+    "25 widen ann area",
+    "36 page ann mill",
+    "36 page ann bridge",
+    "36 page ann market",
+    "41 give_up ann no_answer priority=data arrivals=1 moments=41",
+    "45 capacity mill 0",
+    "50 start ann voice",
+    "55 widen ann neighbors",
+    "68 page ann bridge",
+    "73 widen ann area",
+    "84 page ann bridge",
+    "84 page ann market",
+    "89 give_up ann no_answer priority=voice arrivals=1 moments=39",
+    "110 capacity mill 1",
+    "141 start ann data",
+    "141 give_up ann no_answer priority=data arrivals=1 moments=0",
+    "142 start ann data",
+    "148 page ann mill",
+    "149 found ann mill priority=data arrivals=1 moments=7",
+  ])
+}
+
+test "a rest goes by the tower that last heard the phone, and by the repeat's pages"
+    with scenarios {
+  net = west_with_rest(1000, [ann()])
+  input = """
+    0 answer ann market
+    0 voice ann
+    38 voice ann
+    45 capacity market 0
+    60 capacity market 1
+    60 data ann
+    69 answer ann market
+    """
+  expect_replay(net, input, [
+    "0 seen ann market",
+    "0 start ann voice",
+    "4 page ann market",
+    "9 widen ann neighbors",
+    "20 page ann market",
+    "20 page ann bridge",
+    "25 widen ann area",
+    "36 page ann market",
+    "36 page ann bridge",
+    "36 page ann mill",
+    "38 join ann voice",
+    "41 repeat ann area",
+    "45 capacity market 0",
+    "52 page ann bridge",
+    "52 page ann mill",
+    "57 give_up ann no_answer priority=voice arrivals=2 moments=57",
+    "60 capacity market 1",
+    "60 start ann data",
+    "68 page ann market",
+    "69 found ann market priority=data arrivals=1 moments=9",
+  ])
+}

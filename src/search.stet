@@ -236,6 +236,20 @@ pub spec fn Search.has_paged_at(self, net: Network, tower: TowerId) -> Bool {
   if capacity(net, tower) > 0 { not @unsent.has(tower) } else { @paged_before_outage.has(tower) }
 }
 
+// The search ends now with no answer, and its last attempt paged where the phone was last heard.
+pub spec fn Search.is_unanswered_at_last_tower(self, net: Network, now: Int) -> Bool {
+  @gives_up(net, now) == :no_answer and @has_paged_at(net, @last_tower)
+}
+
+// Silence only suggests a flat battery if the tower where the phone should be has called for it.
+pub fn Search.earns_a_rest(self, net: Network, now: Int) -> Bool {
+  claim result == @is_unanswered_at_last_tower(net, now)
+
+  if @stage is not :area or @has_late_call { return false }
+  if @is_waiting_for_room() or now < @answer_by { return false }
+  net.towers[@last_tower].capacity > 0 or @paged_before_outage.has(@last_tower)
+}
+
 // While this tower works, it has yet to page the phone before the search can end with no answer.
 pub spec fn Search.owes_page(self, net: Network, tower: TowerId) -> Bool {
   reaches(net, @last_tower, :area, tower)

@@ -1,4 +1,5 @@
-import ./samples { tower, town }
+import ./reports { Ending }
+import ./samples { phone, tower, town, town_json_with_rest }
 
 fn reports_of(net: Network, traffic: Traffic) -> List<Report> {
   var told = List<Report>()
@@ -24,6 +25,24 @@ test "a phone answers only at a tower that paged it, and never too late" (seed: 
       })
     }
   }
+}
+
+test "a phone gets no rest while its last tower is out, though others do" {
+  net = network.parse(town_json_with_rest("1000000000"))
+  (ann, ed) = (phone("ann"), phone("ed"))
+  refused = Ending { cause: :gave_up(:no_answer), priority: :data, arrivals: 1, duration: 0 }
+  var has_rested = false
+  for seed in 0..20 {
+    var is_ed_heard = false
+    for report in reports_of(net, Traffic { moments: 500, rate: 0.5, seed }) {
+      :ended(ending) = report.news else continue
+      if report.phone == ed and ending.cause is :found(_) { is_ed_heard = true }
+      if report.phone == ed and not is_ed_heard { expect ending != refused }
+      if report.phone == ann and ending == refused { has_rested = true }
+    }
+  }
+
+  expect has_rested
 }
 
 test "a network with no phones has no traffic" {
