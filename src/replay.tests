@@ -957,3 +957,79 @@ test "a rest goes by the tower that last heard the phone, and by the repeat's pa
     "69 found ann market priority=data arrivals=1 moments=9",
   ])
 }
+
+test "a call waits out the longest patience at once, if no tower is working" with scenarios {
+  var net = west(
+    [1, 1, 1],
+    [phone("ann", "mill", 1, 0), phone("bob", "mill", 16, 4), phone("cy", "market", 4, 3)],
+  )
+  net.timing.patience.voice = 1_000_000_000
+  input = """
+    0 capacity mill 0
+    0 capacity bridge 0
+    0 capacity market 0
+    0 voice ann
+    0 voice bob
+    0 voice cy
+    """
+  expect_replay(net, input, [
+    "0 capacity mill 0",
+    "0 capacity bridge 0",
+    "0 capacity market 0",
+    "0 start ann voice",
+    "0 start bob voice",
+    "0 start cy voice",
+    "5 widen ann neighbors",
+    "5 widen bob neighbors",
+    "5 widen cy neighbors",
+    "10 widen ann area",
+    "10 widen bob area",
+    "10 widen cy area",
+    "1000000010 give_up ann overload priority=voice arrivals=1 moments=1000000010",
+    "1000000011 give_up cy overload priority=voice arrivals=1 moments=1000000011",
+    "1000000020 give_up bob overload priority=voice arrivals=1 moments=1000000020",
+  ])
+}
+
+test "a long wait with no tower is renewed by a call, and ended by a tower that comes back"
+    with scenarios {
+  var net = west(
+    [1, 1, 1],
+    [phone("ann", "mill", 1, 0), phone("bob", "mill", 16, 4), phone("cy", "mill", 16, 4)],
+  )
+  net.timing.patience.voice = 1_000_000_000
+  input = """
+    0 capacity mill 0
+    0 capacity bridge 0
+    0 capacity market 0
+    0 voice ann
+    0 voice bob
+    0 voice cy
+    500000000 voice ann
+    500000000 voice bob
+    1400000000 capacity bridge 1
+    1400000002 answer ann bridge
+    """
+  expect_replay(net, input, [
+    "0 capacity mill 0",
+    "0 capacity bridge 0",
+    "0 capacity market 0",
+    "0 start ann voice",
+    "0 start bob voice",
+    "0 start cy voice",
+    "5 widen ann neighbors",
+    "5 widen bob neighbors",
+    "5 widen cy neighbors",
+    "10 widen ann area",
+    "10 widen bob area",
+    "10 widen cy area",
+    "500000000 join ann voice",
+    "500000000 join bob voice",
+    "1000000020 give_up cy overload priority=voice arrivals=1 moments=1000000020",
+    "1400000000 capacity bridge 1",
+    "1400000000 page ann bridge",
+    "1400000002 found ann bridge priority=voice arrivals=2 moments=1400000002",
+    "1400000004 page bob bridge",
+    "1400000009 give_up bob no_answer priority=voice arrivals=2 moments=1400000009",
+  ])
+}
