@@ -212,8 +212,11 @@ pub spec fn Search.wants_slots(self, net: Network, now: Int) -> Bool {
   @needs_room() and is_listening(net, @phone, now) and @is_patient(net, now)
 }
 
+// A timer is due, or the search has a page to try, or it's turned away for the first time.
 pub spec fn Search.has_work(self, net: Network, now: Int) -> Bool {
-  @tries_again(now) or @gives_up(net, now) is not none or @wants_slots(net, now)
+  @tries_again(now)
+    or @gives_up(net, now) is not none
+    or @wants_slots(net, now) and (not @unsent.is_empty() or @held_since is none)
 }
 
 pub spec fn Search.is_idle(self, net: Network, from: Int, until: Int) -> Bool {
