@@ -52,7 +52,7 @@
 - A first or second attempt that has no working tower, and has sent no page, times out
   `answer_timeout` moments after it began or lost its last tower, whatever joins meanwhile.
 - If the area's attempt has none, and has sent no page, it's turned away whenever the phone listens,
-  and ends in `overload` by the usual rules of patience.
+  and ends in `overload` by the usual rules of patience. However long that is, it takes a replay no time.
 - When a tower goes out of service, every open attempt drops its unsent page there. One that has
   sent all its others then times out as usual, or at once if that time has passed, even if its
   patience had run out.

@@ -248,7 +248,7 @@ pub fn change_service(
   claim every phone, was in old searches {
     searches.get(phone) is some(search)
       and search.follows(was, tower, net, now)
-      and (result.has(phone) or search.needs_room() == was.needs_room())
+      and (result.has(phone) or search.unsent.is_empty() == was.unsent.is_empty())
   }
 
   claim every phone in result { searches.has(phone) }
@@ -262,13 +262,13 @@ pub fn change_service(
           it == was
         } else {
           it.follows(was, tower, net, now)
-            and (moved.has(other) or it.needs_room() == was.needs_room())
+            and (moved.has(other) or it.unsent.is_empty() == was.unsent.is_empty())
         }
     }
 
-    was_waiting = search.is_waiting_for_room()
+    had_no_page = search.unsent.is_empty()
     if is_working { search.gain_tower(tower, net) } else { search.lose_tower(tower, net, now) }
-    if search.is_waiting_for_room() != was_waiting { moved.push(phone) }
+    if search.unsent.is_empty() != had_no_page { moved.push(phone) }
   }
 
   moved

@@ -499,6 +499,11 @@ pub fn Search.next_due(self, net: Network, from: Int) -> Int {
 
   if not @is_waiting_for_room() { return max(from, @answer_by) }
   listens = net.phones[@phone].listening.next(from)
-  if @patience_ends(net) is some(end) and end <= listens { return max(from, max(end, @answer_by)) }
+
+  // With no working tower, a listening moment can only start the patience.
+  if @patience_ends(net) is some(end) and (end <= listens or @unsent.is_empty()) {
+    return max(from, max(end, @answer_by))
+  }
+
   listens
 }
