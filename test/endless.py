@@ -23,9 +23,24 @@ def pages_and_times_out(flood, moment_ms, pipe_size):
     assert all(int(line[0]) % 50 == 40 for line in lines if line[1] == "page"), (flood, lines)
 
 
+def pages_ann_just_after_each_of_bobs_moments(offset):
+    """The flood keeps Bob's search going. He's paged at 40, and times out at 60, in every 50."""
+    net = network({"ann": (50, offset), "bob": (50, 40)}, moment_ms=2)
+    with Worker(net, stderr=subprocess.DEVNULL) as worker:
+        worker.send("voice bob\nvoice ann\n")
+        flood = "voice bob\n" + "x\n" * 100
+        with subprocess.Popen(["yes", flood], stdout=worker.stdin) as writer:
+            try:
+                worker.read_until(" give_up ann no_answer ")
+            finally:
+                writer.kill()
+
+
 signal.alarm(55)
 for flood in ["data bob", "answer bob a", "x", ""]:
     pages_and_times_out(flood, moment_ms=5, pipe_size=1 << 16)
 
 # Here it takes longer than Ann's cycle to get through the pipe.
 pages_and_times_out("x", moment_ms=1, pipe_size=1 << 20)
+pages_ann_just_after_each_of_bobs_moments(offset=41)
+pages_ann_just_after_each_of_bobs_moments(offset=11)
