@@ -436,7 +436,11 @@ pub fn Pager.stop(edit self) -> List<Report> {
 }
 
 // Runs the present moment's timers, fills its slots, and moves on to the next moment.
-pub fn Pager.run_moment(edit self) -> List<Report> {
+//
+// A caller that has yet to pass on some events of the last `lag` moments says so. Any timer that
+// ran out in those moments is then held, since an answer may be among them, but the pages go ahead.
+pub fn Pager.run_moment(edit self, lag: Size = 0) -> List<Report> {
+  spec heard = (old @now) - lag
   claim @now == old @now + 1
   claim every report in result { report.moment == old @now }
 
@@ -455,10 +459,16 @@ pub fn Pager.run_moment(edit self) -> List<Report> {
     result.count(report => report.news == :paged(tower)) <= capacity(@net, tower)
   }
 
+  // No attempt is timed out while an answer that came in time may have yet to be passed on.
+  claim every report in result {
+    report.news is :paged(_)
+      or (old @searches).get(report.phone) is some(was) and was.answer_by <= heard
+  }
+
   // No search starts here. One ends just when it's time to give up, and that's reported once.
   claim every phone, _ in @searches { (old @searches).has(phone) }
   claim every phone, was in old @searches {
-    @searches.has(phone) == (was.gives_up(@net, old @now) is none)
+    @searches.has(phone) == (was.gives_up(@net, heard) is none)
   }
 
   claim every phone: PhoneId {
@@ -470,7 +480,7 @@ pub fn Pager.run_moment(edit self) -> List<Report> {
   claim every phone: PhoneId {
     begins = @net.timing.rest > 0
       and (old @searches).get(phone) is some(was)
-      and was.is_unanswered_at_last_tower(@net, old @now)
+      and was.is_unanswered_at_last_tower(@net, heard)
     if begins {
       @rests_through.get(phone) is some(last) and last == old @now + @net.timing.rest
     } else {
@@ -486,7 +496,7 @@ pub fn Pager.run_moment(edit self) -> List<Report> {
         and was.stage is :area
         and was.has_paged
         and was.has_paged_at(@net, was.last_tower)
-        and was.answer_by <= old @now
+        and was.answer_by <= heard
   }
 
   // A search widens by one stage just when its attempt has timed out, or at the area repeats for a
@@ -494,22 +504,22 @@ pub fn Pager.run_moment(edit self) -> List<Report> {
   claim every phone, search in @searches {
     (old @searches).get(phone) is some(was)
       and search.is_same_search(was)
-      and Int(search.stage) == Int(was.stage) + Int(was.widens(old @now))
-      and attempts_in(result, phone) == Int(was.tries_again(old @now))
+      and Int(search.stage) == Int(was.stage) + Int(was.widens(heard))
+      and attempts_in(result, phone) == Int(was.tries_again(heard))
   }
 
   // Each page that an attempt has is either reported, once, or still unsent. No other is reported.
   claim every phone, search in @searches {
     (old @searches).get(phone) is some(was) and every tower: TowerId {
       pages_at(result, phone, tower) + Int(search.unsent.has(tower))
-        == Int(was.has_page_for(@net, old @now, tower))
+        == Int(was.has_page_for(@net, heard, tower))
     }
   }
 
   // A tower has paged for the area's attempt just if that has been reported since it began.
   claim every phone, search in @searches {
     (old @searches).get(phone) is some(was) and every tower: TowerId {
-      had_paged = not was.tries_again(old @now) and was.has_paged_at(@net, tower)
+      had_paged = not was.tries_again(heard) and was.has_paged_at(@net, tower)
       if search.stage is :area and reaches(@net, search.last_tower, :area, tower) {
         search.has_paged_at(@net, tower) == (had_paged or pages_at(result, phone, tower) > 0)
       }
@@ -539,7 +549,7 @@ pub fn Pager.run_moment(edit self) -> List<Report> {
     only_waits = search.has_no_tower() and search.stage is not :area
     (old @searches).get(phone) is some(was)
       and search.answer_by
-        == if pages_in(result, phone) > 0 or only_waits and was.widens(old @now) {
+        == if pages_in(result, phone) > 0 or only_waits and was.widens(heard) {
           old @now + @net.timing.answer_timeout
         } else {
           was.answer_by
@@ -549,7 +559,7 @@ pub fn Pager.run_moment(edit self) -> List<Report> {
   // A new attempt has no late call, and has paged only once a page of its own is reported.
   claim every phone, search in @searches {
     (old @searches).get(phone) is some(was) and {
-      is_same_attempt = not was.tries_again(old @now)
+      is_same_attempt = not was.tries_again(heard)
       search.has_paged == (is_same_attempt and was.has_paged or pages_in(result, phone) > 0)
         and search.has_late_call == (is_same_attempt and was.has_late_call)
     }
@@ -558,8 +568,8 @@ pub fn Pager.run_moment(edit self) -> List<Report> {
   // Patience counts from when an attempt is first turned away. Once it's over, no page is sent.
   claim every phone, search in @searches {
     (old @searches).get(phone) is some(was) and {
-      since = if was.tries_again(old @now) { none } else { was.held_since }
-      if was.may_send(@net, old @now) {
+      since = if was.tries_again(heard) { none } else { was.held_since }
+      if was.may_send(@net, old @now, heard) {
         search.held_since == if since is none and search.needs_room() { old @now } else { since }
       } else {
         search.held_since == since and pages_in(result, phone) == 0
@@ -569,7 +579,7 @@ pub fn Pager.run_moment(edit self) -> List<Report> {
 
   // A page that could be sent is left only if its tower is full, of pages that go before it.
   claim every phone, search in @searches {
-    if (old @searches).get(phone) is some(was) and was.may_send(@net, old @now) {
+    if (old @searches).get(phone) is some(was) and was.may_send(@net, old @now, heard) {
       every tower in search.unsent {
         result.count(report => report.news == :paged(tower)) == capacity(@net, tower)
           and every report in result {
@@ -600,16 +610,16 @@ pub fn Pager.run_moment(edit self) -> List<Report> {
     }
   }
 
-  // No search's deadline is put off.
+  // No search's deadline is put off, unless timers are held.
   claim every phone, search in @searches {
     (old @searches).get(phone) is some(was)
-      and ends_by(search, @net, @now) <= ends_by(was, @net, old @now)
+      and (lag > 0 or ends_by(search, @net, @now) <= ends_by(was, @net, old @now))
   }
 
   // Any other report is of a new attempt or an end, and has its search's stage or totals.
   claim every report in result {
     (old @searches).get(report.phone) is some(was)
-      and (report.news is :paged(_) or is_timer_news(report.news, was, @net, old @now))
+      and (report.news is :paged(_) or is_timer_news(report.news, was, @net, old @now, heard))
   }
 
   prove every _, was in @searches {
@@ -623,8 +633,8 @@ pub fn Pager.run_moment(edit self) -> List<Report> {
 
   var due = @agenda.take_due(@now)
   passes.put_in_order(edit due, @searches)
-  begin_rests(edit @rests_through, @searches, due, @net, @now)
-  changes = passes.check_timers(edit @searches, due, @net, @now)
+  begin_rests(edit @rests_through, @searches, due, @net, @now, lag)
+  changes = passes.check_timers(edit @searches, due, @net, @now, lag)
   spec sorted = due
   due.retain(phone => @searches.has(phone))
   proof passes.order_is_kept(sorted, due, old @searches, @searches)
@@ -633,22 +643,22 @@ pub fn Pager.run_moment(edit self) -> List<Report> {
   prove every phone, search in @searches {
     (old @searches).get(phone) is some(was)
       and timed.get(phone) is some(it)
-      and (not search.needs_room() or was.may_send(@net, @now) == it.wants_slots(@net, @now))
-      and (not search.wants_slots(@net, @now) or was.may_send(@net, @now))
+      and (not search.needs_room() or was.may_send(@net, @now, heard) == it.wants_slots(@net, @now))
+      and (not search.wants_slots(@net, @now) or was.may_send(@net, @now, heard))
   }
 
   prove every phone, search in @searches {
     (old @searches).get(phone) is some(was)
       and is_current(search, @net, @now + 1)
-      and ends_by(search, @net, @now + 1) <= ends_by(was, @net, @now)
+      and (lag > 0 or ends_by(search, @net, @now + 1) <= ends_by(was, @net, @now))
   } by {
-    deadline.a_moment_keeps_it((old @searches)[phone], timed[phone], search, @net, @now)
+    deadline.a_moment_keeps_it((old @searches)[phone], timed[phone], search, @net, @now, heard)
   }
 
   prove every phone, search in @searches {
     (old @searches).get(phone) is some(was)
       and timed.get(phone) is some(it)
-      and (if was.tries_again(@now) { it.is_next_attempt(was, @net, @now) } else { it == was })
+      and (if was.tries_again(heard) { it.is_next_attempt(was, @net, @now) } else { it == was })
       and search.is_after_pages(it, pages_in(pages, phone), @net, @now)
   }
 
@@ -680,12 +690,13 @@ fn begin_rests(
   phones: [PhoneId],
   net: Network,
   now: Int,
+  lag: Size,
 ) {
   claim every phone: PhoneId {
     begins = net.timing.rest > 0
       and phones.has(phone)
       and searches.get(phone) is some(search)
-      and search.is_unanswered_at_last_tower(net, now)
+      and search.is_unanswered_at_last_tower(net, now - lag)
     if begins {
       rests_through.get(phone) is some(last) and last == now + net.timing.rest
     } else {
@@ -695,7 +706,7 @@ fn begin_rests(
 
   if net.timing.rest == 0 { return }
   for phone in phones {
-    if searches[phone].earns_a_rest(net, now) { rests_through[phone] = now + net.timing.rest }
+    if searches[phone].earns_a_rest(net, now - lag) { rests_through[phone] = now + net.timing.rest }
   }
 }
 

@@ -19,20 +19,20 @@ spec fn are_due(phones: [PhoneId], searches: Searches, net: Network, now: Int) -
 }
 
 // The search is what's left of `was` once its timers have run, or none if it gave up.
-spec fn is_after_timers(search: Search?, was: Search, net: Network, now: Int) -> Bool {
+spec fn is_after_timers(search: Search?, was: Search, net: Network, now: Int, heard: Int) -> Bool {
   match search {
-    none => was.gives_up(net, now) is not none
-    some(it) if was.tries_again(now) => it.is_next_attempt(was, net, now)
-    some(it) => was.gives_up(net, now) is none and it == was
+    none => was.gives_up(net, heard) is not none
+    some(it) if was.tries_again(heard) => it.is_next_attempt(was, net, now)
+    some(it) => was.gives_up(net, heard) is none and it == was
   }
 }
 
 // The news is what the search's timers have to say in this moment.
-pub spec fn is_timer_news(news: News, was: Search, net: Network, now: Int) -> Bool {
-  match was.gives_up(net, now) {
+pub spec fn is_timer_news(news: News, was: Search, net: Network, now: Int, heard: Int) -> Bool {
+  match was.gives_up(net, heard) {
     some(reason) => news.is_end_of(was, :gave_up(reason), now)
-    none if was.repeats(now) => news is :repeated
-    none => was.widens(now) and news is :widened(stage) and Int(stage) == Int(was.stage) + 1
+    none if was.repeats(heard) => news is :repeated
+    none => was.widens(heard) and news is :widened(stage) and Int(stage) == Int(was.stage) + 1
   }
 }
 
@@ -41,29 +41,31 @@ pub fn check_timers(
   phones: [PhoneId],
   net: Network,
   now: Int,
+  lag: Size,
 ) -> List<Report> {
   proved require is_filed(searches) and are_due(phones, searches, net, now)
 
+  spec heard = now - lag
   claim every phone, _ in searches { (old searches).has(phone) }
   claim every phone, was in old searches {
-    is_after_timers(searches.get(phone), was, net, now)
-      and ends_in(result, phone) == Int(was.gives_up(net, now) is not none)
-      and attempts_in(result, phone) == Int(was.tries_again(now))
+    is_after_timers(searches.get(phone), was, net, now, heard)
+      and ends_in(result, phone) == Int(was.gives_up(net, heard) is not none)
+      and attempts_in(result, phone) == Int(was.tries_again(heard))
   }
 
   claim every report in result {
     report.moment == now
       and (old searches).get(report.phone) is some(was)
-      and is_timer_news(report.news, was, net, now)
+      and is_timer_news(report.news, was, net, now, heard)
   }
 
   var changes = List<Report>()
   for at, phone in phones {
     invariant every other: PhoneId {
       if (old searches).get(other) is some(was) and phones[..at].has(other) {
-        is_after_timers(searches.get(other), was, net, now)
-          and ends_in(changes, other) == Int(was.gives_up(net, now) is not none)
-          and attempts_in(changes, other) == Int(was.tries_again(now))
+        is_after_timers(searches.get(other), was, net, now, heard)
+          and ends_in(changes, other) == Int(was.gives_up(net, heard) is not none)
+          and attempts_in(changes, other) == Int(was.tries_again(heard))
       } else {
         searches.get(other) == (old searches).get(other)
           and ends_in(changes, other) == 0
@@ -74,10 +76,10 @@ pub fn check_timers(
     invariant every report in changes {
       report.moment == now
         and (old searches).get(report.phone) is some(was)
-        and is_timer_news(report.news, was, net, now)
+        and is_timer_news(report.news, was, net, now, heard)
     }
 
-    match searches[phone].check_timers(net, now) {
+    match searches[phone].check_timers(net, now, lag) {
       :carry_on => {}
       :widened(stage) => changes.push(Report { moment: now, phone, news: :widened(stage) })
       :repeated => changes.push(Report { moment: now, phone, news: :repeated })

@@ -230,8 +230,8 @@ pub spec fn Search.has_page_for(self, net: Network, now: Int, tower: TowerId) ->
 }
 
 // Once this moment's timers have run, the search may send whatever pages it has.
-pub spec fn Search.may_send(self, net: Network, now: Int) -> Bool {
-  is_listening(net, @phone, now) and (@tries_again(now) or @is_patient(net, now))
+pub spec fn Search.may_send(self, net: Network, now: Int, heard: Int) -> Bool {
+  is_listening(net, @phone, now) and (@tries_again(heard) or @is_patient(net, now))
 }
 
 // This tower, which the area's attempt reaches, has carried that attempt's page.
@@ -302,22 +302,24 @@ pub spec fn Search.is_next_attempt(self, was: Search, net: Network, now: Int) ->
     and @held_since is none
 }
 
-// Widens or repeats the attempt if it has timed out, or says that it's time to give up.
-pub fn Search.check_timers(edit self, net: Network, now: Int) -> Step {
+// Widens or repeats the attempt if it has timed out, or says that it's time to give up. The timers
+// go by the moment that was `lag` before this one.
+pub fn Search.check_timers(edit self, net: Network, now: Int, lag: Size = 0) -> Step {
+  spec heard = now - lag
   claim match result {
     :widened(stage) =>
-      (old self).widens(now) and @is_next_attempt(old self, net, now) and @stage == stage
-    :repeated => (old self).repeats(now) and @is_next_attempt(old self, net, now)
-    :gave_up(reason) => @gives_up(net, now) == reason
-    :carry_on => not @tries_again(now) and @gives_up(net, now) is none
+      (old self).widens(heard) and @is_next_attempt(old self, net, now) and @stage == stage
+    :repeated => (old self).repeats(heard) and @is_next_attempt(old self, net, now)
+    :gave_up(reason) => @gives_up(net, heard) == reason
+    :carry_on => not @tries_again(heard) and @gives_up(net, heard) is none
   }
 
   claim result is :widened(_) | :repeated or self == old self
 
   // Even a search that's out of patience waits for an answer to the pages that it got out.
-  if now < @answer_by { return :carry_on }
+  if now - lag < @answer_by { return :carry_on }
   if @is_waiting_for_room() {
-    return if @is_out_of_patience(net, now) { :gave_up(:overload) } else { :carry_on }
+    return if @is_out_of_patience(net, now - lag) { :gave_up(:overload) } else { :carry_on }
   }
 
   step: Step = match @stage {
