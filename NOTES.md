@@ -94,8 +94,11 @@
 - If `run` is held up, as by a slow reader of its output, it says so on standard error and skips the
   moments that it missed. Their pages wait for the next listening moment, and timers keep running. A
   search whose phone listens only in missed moments stays open for as long as that lasts.
-- Before a moment's pages or timeouts, `run` handles all the input that's waiting. That counts in
-  the moment, so an answer that came too late during a hold-up still finds its phone.
+- In `run`, a timeout waits until all the input that was waiting has been handled. So an answer that
+  came too late during a hold-up still finds its phone.
+- Pages wait for that input too, if it's at most 4 KiB for each millisecond of a moment, or if `run`
+  has just been held up. Otherwise they go ahead, so in a flood a phone whose answer is still waiting
+  may get more of its open attempt's pages.
 - While nobody reads its output, `run` takes in 256 KiB more of its input, and then stops reading.
 - `run` always prints a moment that it has begun, even if that moment is over by then.
 - At SIGINT, SIGTERM or SIGHUP, `run` reports each open search as `stopped`, allows 5 seconds for

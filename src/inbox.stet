@@ -1,12 +1,12 @@
-// The worker's input. It comes a little at a time, so that a flood can't hold up the clock, or all
-// at once when the worker has to know of everything that has been sent.
+// The worker's input. It's offered a little at a time, so that a flood can't hold up the clock, and
+// it knows up to which moment everything that was sent has been offered.
 import io
 import streams { LineReader }
 import system
 import tasks
 
 // This much takes well under a millisecond to handle. It's also all that a terminal holds.
-const piece_size = 4096
+pub const piece_size = 4096
 
 // The most that Linux lets a pipe hold, unless its administrator raises that.
 const largest_pipe = 1 << 20
@@ -28,6 +28,9 @@ pub type Inbox {
   ahead: List<u8> = [],  // what has been read, but isn't on offer yet
   offered: List<u8> = [],
   lines: LineReader,
+  heard: Int = 0,    // all that was sent before this moment began has been offered
+  backlog: Int = 0,  // how much more has to be, for that to be true of `backlog_moment`
+  backlog_moment: Int = 0,
 }
 
 pub fn Inbox.new() -> Inbox {
@@ -69,6 +72,8 @@ fn Inbox.read_if_waiting(edit self, max_bytes: Int) -> Int {
 fn Inbox.offer(edit self, size: Int) {
   @offered.extend(@ahead[..size])
   @ahead.remove_range(0, size)
+  @backlog = max(@backlog - size, 0)
+  if @backlog == 0 { @heard = @backlog_moment }
 }
 
 // Offers the next piece of input, and waits for at most `time` if there's none.
@@ -83,19 +88,30 @@ pub fn Inbox.wait(edit self, time: Duration) {
   @offer(min(@ahead.size, piece_size))
 }
 
-// Offers everything that has been sent so far. It never waits, and a flood can't keep it going.
-pub fn Inbox.catch_up(edit self) {
+// Offers all that has been sent by `now`, unless that's more than `max_bytes`. Then it's left as a
+// backlog, for `wait` to work through. No more is taken on until that's nearly done.
+pub fn Inbox.catch_up(edit self, now: Int, max_bytes: Int) {
+  if @backlog > max_bytes { return }
+  @offer(@backlog)
+  @read_all_that_is_waiting()
+  @backlog = @ahead.size
+  @backlog_moment = now
+  if @backlog <= max_bytes { @offer(@backlog) }
+}
+
+// One read empties a pipe, so a flood can't keep this going. A few more find the end of the input,
+// or a terminal's other lines.
+fn Inbox.read_all_that_is_waiting(edit self) {
   tasks.uncanceled(forever, () => {
-    // One read empties a pipe. More find the end of the input, or a terminal's other lines.
     var size = @read_if_waiting(@buffer.size), more = 0
     while size > 0 and more < piece_size {
       size = @read_if_waiting(piece_size - more)
       more += size
     }
   })
-
-  @offer_all_that_was_read()
 }
+
+pub fn Inbox.heard_until(self) -> Int { @heard }
 
 pub fn Inbox.offer_all_that_was_read(edit self) { @offer(@ahead.size) }
 

@@ -2,6 +2,7 @@
 // work in it, and prints what the pager does.
 import io
 import sockets
+import system
 import tasks
 import unix
 import ./events
@@ -108,14 +109,16 @@ fn work(edit pager: Pager, edit feed: Feed) {
   claim before Timer.sleep(sleep) { ends_in_time(sleep) }
 
   // The moment that's run is always the one that the clock last showed.
-  claim before Pager.run_moment(running) {
+  claim before Pager.run_moment(running, _) {
     last Timetable.present_moment returned shown and running.now == shown
   }
 
-  // Between the two, it catches up with its input, and the pager gets every event there.
-  claim before Pager.run_moment(_) {
-    (after Timetable.present_moment returned _ { Inbox.catch_up returned _ })
-      and after Inbox.catch_up returned _ { take_events returned _ }
+  // Its timers go no further than the input has been heard, and the pager has had all of that.
+  claim before Pager.run_moment(running, lag) {
+    (last Inbox.heard_until returned heard and running.now - lag == heard)
+      and (after Timetable.present_moment returned _ { Inbox.catch_up returned _ })
+      and (after Inbox.catch_up returned _ { take_events returned _ })
+      and after Inbox.wait returned _ { take_events returned _ }
   }
 
   // Until the moment's pages are printed, it doesn't warn that it's behind, or wait for its input.
@@ -134,7 +137,7 @@ fn work(edit pager: Pager, edit feed: Feed) {
   }
 
   claim if succeeds {
-    after Pager.run_moment(_) returned made { is_printed(made) }
+    after Pager.run_moment(_, _) returned made { is_printed(made) }
   }
 
   claim if succeeds {
@@ -143,6 +146,8 @@ fn work(edit pager: Pager, edit feed: Feed) {
 
   moment_length = Duration.from_ms(pager.net.timing.moment_ms)
   timetable = Timetable { start: Clock.monotonic(), moment_length }
+  quick_bytes = inbox.piece_size * pager.net.timing.moment_ms  // a small part of a moment's work
+  var waits_for_all = false
   while feed.inbox.may_have_more() or pager.next_due() is not none {
     sleep = pager.next_due().map(due => next_sleep(timetable.time_until(due))) else forever
     feed.inbox.wait(
@@ -159,11 +164,14 @@ fn work(edit pager: Pager, edit feed: Feed) {
     var replies = List<Reply>(), told = List<Report>()
     take_events(edit pager, edit feed, edit replies)
 
-    // An answer may be waiting behind any amount of other input.
+    // An answer may be waiting behind any amount of input. Timeouts wait for all of it, but pages
+    // only for what's quick to handle, or a flood would make them late. After a hold-up they wait
+    // for all of it too, though not twice running, since that can be a hold-up itself.
+    waits_for_all = was_due is some(due) and due < now and not waits_for_all
     if pager.next_due() == now {
-      feed.inbox.catch_up()
+      feed.inbox.catch_up(now, if waits_for_all { system.no_limit } else { quick_bytes })
       take_events(edit pager, edit feed, edit replies)
-      told = pager.run_moment()
+      told = pager.run_moment(lag: now - feed.inbox.heard_until())
     }
 
     feed.warnings.flush()
@@ -202,10 +210,10 @@ fn take_events(edit pager: Pager, edit feed: Feed, edit replies: List<Reply>) {
   while feed.next_event() is some(event) { replies.push(pager.handle(event)) }
 }
 
-fn print(net: Network, replies: [Reply], told: [Report], edit inbox: Inbox) {
+fn print(net: Network, replies: [Reply], told: [Report], edit input: Inbox) {
   if replies.is_empty() and told.is_empty() { return }
   text = replies.map(reply => reply.lines(net)).join("") + reports.lines(net, told)
-  (_, failure) = tasks.race(() => inbox.read_ahead(), () => write(text))
+  (_, failure) = tasks.race(() => input.read_ahead(), () => write(text))
   if failure is some(e) { fail e }
 }
 

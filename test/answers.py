@@ -1,5 +1,5 @@
 #!/usr/bin/env python3
-"""Holds up the built worker, $PROGRAM, while answers wait in its input, and expects them to count."""
+"""Leaves answers waiting in the input of the built worker, $PROGRAM, and expects them to count."""
 import concurrent.futures
 import fcntl
 import os
@@ -53,6 +53,37 @@ def finds_a_phone_after_a_slow_reader():
         time.sleep(TIMEOUT / 100 + 0.1)
         end = worker.read_until(" ann ")[-1]
         assert " found ann " in end, end
+
+
+def sends_no_waiting_page_after_a_stop():
+    names = [f"p{at}" for at in range(100)]
+    with Worker(network(dict.fromkeys(names, (1, 0)), moment_ms=100)) as worker:
+        fcntl.fcntl(worker.stdin, fcntl.F_SETPIPE_SZ, 1 << 20)
+        worker.send("".join(f"voice {name}\n" for name in names))
+        worker.read_until(" page ", 3)
+        stop(worker)
+        worker.send("capacity a 1\n" + "\n" * 1_000_000)
+        worker.send("".join(f"answer {name} a\n" for name in names))
+        worker.stdin.close()
+        go_on_after_the_timeout(worker)
+        worker.read_until(" capacity a 1")
+        assert [line.split()[1] for line in worker.stdout] == ["found"] * 100
+
+
+def finds_a_phone_whose_answer_takes_long_to_reach():
+    """Nothing stops the worker, but what's ahead of the answer takes it longer than the timeout."""
+    with Worker(network({"ann": (1, 0)}, moment_ms=1), stderr=subprocess.DEVNULL) as worker:
+        fcntl.fcntl(worker.stdin, fcntl.F_SETPIPE_SZ, 1 << 20)
+        answers_in_time = 0
+        while answers_in_time < 5:
+            timeout = time.monotonic() + 0.019
+            worker.send("voice ann\n")
+            worker.read_until(" page ann ")
+            worker.send("x\n" * 500_000 + "answer ann a\ncapacity a 1\n")
+            is_in_time = time.monotonic() < timeout
+            lines = worker.read_until(" capacity ")
+            assert " found ann " in lines[0] or not is_in_time, lines
+            answers_in_time += is_in_time
 
 
 def finds_a_phone_on_other_input(ours, theirs, lines_ahead):
@@ -111,6 +142,8 @@ signal.alarm(55)
 finds_every_phone_after_a_stop(pages=9000)
 finds_every_phone_after_a_stop(pages=3000)
 finds_a_phone_after_a_slow_reader()
+sends_no_waiting_page_after_a_stop()
+finds_a_phone_whose_answer_takes_long_to_reach()
 finds_a_phone_on_other_input(*(end.detach() for end in socket.socketpair()), lines_ahead=10_000)
 finds_a_phone_on_other_input(*pty.openpty(), lines_ahead=400)
 runs_a_last_line_that_came_while_it_could_not_print()

@@ -40,7 +40,7 @@ signal.alarm(55)
 for flood in ["data bob", "answer bob a", "x", ""]:
     pages_and_times_out(flood, moment_ms=5, pipe_size=1 << 16)
 
-# Here it takes longer than Ann's cycle to get through the pipe.
+# Here it takes about as long as Ann's cycle to get through the pipe.
 pages_and_times_out("x", moment_ms=1, pipe_size=1 << 20)
 pages_ann_just_after_each_of_bobs_moments(offset=41)
 pages_ann_just_after_each_of_bobs_moments(offset=11)
