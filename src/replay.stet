@@ -14,8 +14,9 @@ pub fn run(take net: Network, take input: io.Reader) -> Int {
   claim finish returned _ or Pager.stop called or Pager.handle never called
   claim before Pager.handle(_, _) { not finish called and not Pager.stop called }
 
-  // No moment that has work in it is missed.
+  // No moment that has work in it is missed, and no timer is held.
   claim before Pager.skip_to(skipping, moment) { skipping.is_idle_until(moment) }
+  claim before Pager.run_moment(_, lag) { lag == 0 }
 
   var pager = Pager.new(net), skipped = 0
   io.with_stdout(print => {

@@ -73,8 +73,9 @@ fn World.events_at(edit self, net: Network, now: Int, traffic: Traffic) -> List<
 // Makes traffic for a while, and goes on until every search has ended. Passes on each report,
 // with the network that it's about.
 pub fn run<E>(take net: Network, traffic: Traffic, tell: fn(Network, Report) fails E) {
-  // No moment that has work in it is missed.
+  // No moment that has work in it is missed, and no timer is held.
   claim before Pager.skip_to(skipping, moment) { skipping.is_idle_until(moment) }
+  claim before Pager.run_moment(_, lag) { lag == 0 }
 
   var pager = Pager.new(net)
   var world = World { rng: random.new(traffic.seed), answers: Agenda.new() }
