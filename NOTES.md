@@ -1,10 +1,7 @@
 # Notes
 
 ## Open questions about the spec
-- Should a rest end voice calls too? The ticket for `rest` says that an arrival for a resting phone
-  ends at once in `no_answer`. For a call that would break rule 8, which the ticket doesn't name. So
-  a call still starts a search, and only `data` and `background` end at once. To end calls too, rule
-  8 needs an exception, or such a call needs an end other than `no_answer`.
+None.
 
 ## Rules that must always hold
 1. A phone is paged only at its latest listening moments.
@@ -25,15 +22,16 @@
 11. A phone rests only after its own last tower has paged it and got no answer, and for `rest`
     moments at most.
 12. A phone that has answered or attached since then isn't resting.
-13. Unless it's held up or overloaded, `run` misses no moment that has a page or a timeout, however
+13. A rest never ends a call.
+14. Unless it's held up or overloaded, `run` misses no moment that has a page or a timeout, however
     long it has waited. Waiting takes almost no processor time.
-14. A phone whose answer reached `run` in time is found before its attempt can time out. An answer
+15. A phone whose answer reached `run` in time is found before its attempt can time out. An answer
     has reached `run` once it's in the input's pipe, whatever is ahead of it. README.md gives the
     limits for other input.
-15. No flood of input stops `run`'s pages or timeouts.
-16. No warning holds up `run`'s events, pages or timeouts, or delays its exit by more than 5
-    seconds. Those that standard error has no room for may be dropped, and once there's room one line
-    says how many.
+16. No flood of input stops `run`'s pages or timeouts.
+17. No warning holds up `run`'s events, pages or timeouts, or delays its exit by more than 5
+    seconds. Those that standard error has no room for may be dropped, and once there's room one
+    line says how many.
 
 ## Other rules
 - Within a moment, events count first, then timeouts, then pages. So an answer at the very moment of
@@ -52,7 +50,7 @@
 - A first or second attempt that has no working tower, and has sent no page, times out
   `answer_timeout` moments after it began or lost its last tower, whatever joins meanwhile.
 - If the area's attempt has none, and has sent no page, it's turned away whenever the phone listens,
-  and ends in `overload` by the usual rules of patience. However long that is, it takes a replay no time.
+  and ends in `overload` by the usual rules of patience. A replay passes over that wait at once.
 - When a tower goes out of service, every open attempt drops its unsent page there. One that has
   sent all its others then times out as usual, or at once if that time has passed, even if its
   patience had run out.
@@ -97,13 +95,13 @@
 - In `run`, a timeout waits until all the input that was waiting has been handled. So an answer that
   came too late during a hold-up still finds its phone.
 - Pages wait for that input too, if it's at most 4 KiB for each millisecond of a moment, or if `run`
-  has just been held up. Otherwise they go ahead, so in a flood a phone whose answer is still waiting
-  may get more of its open attempt's pages.
+  has just been held up. Otherwise they go ahead, so in a flood a phone whose answer is still
+  waiting may get more of its open attempt's pages.
 - While nobody reads its output, `run` takes in 256 KiB more of its input, and then stops reading.
 - `run` always prints a moment that it has begun, even if that moment is over by then.
 - At SIGINT, SIGTERM or SIGHUP, `run` reports each open search as `stopped`, allows 5 seconds for
-  that to be read, and ends by the signal. Whole lines that it had read are handled first, but input
-  that it hadn't yet read gets no report.
+  that to be read, and ends by the signal. Whole lines that it had read are handled first, but
+  input that it hadn't yet read gets no report.
 - `run` waits 2 seconds at most for room for its last warnings. That includes the reason why reading
   or printing failed. `replay` waits for standard error, and drops nothing.
 - If reading the events fails, `run` and `replay` report each open search as `stopped`.

@@ -1,5 +1,5 @@
 #!/usr/bin/env python3
-"""Gives the built worker, $PROGRAM, input that never lets up, and expects a call to run its course."""
+"""Floods the built worker, $PROGRAM, without end, and expects a call to run its course."""
 import fcntl
 import signal
 import subprocess
