@@ -1,12 +1,16 @@
 // The worker's input. It's offered a little at a time, so that a flood can't hold up the clock, and
 // it knows up to which moment everything that was sent has been offered.
+//
+// The whole policy for floods is here. An answer may be waiting behind any amount of input, so a
+// timeout always waits for all of it. Pages wait only as long as `pages_wait_for_backlog` says.
 import io
 import streams { LineReader }
 import system
 import tasks
+import ./network { Span }
 
 // This much takes well under a millisecond to handle. It's also all that a terminal holds.
-pub const piece_size = 4096
+const piece_size = 4096
 
 // The most that Linux lets a pipe hold, unless its administrator raises that.
 const largest_pipe = 1 << 20
@@ -22,6 +26,17 @@ type State =
   | used_up  // it's closed, and its last line has been taken
   | failed(system.FsError)
 
+// How much of the waiting input is handled before a moment's pages.
+type PagesWait = for_quick_input | for_all_input
+
+// Waiting for all of a flood would make the pages late. So they do that only just after a hold-up,
+// and never in two turns running, since the wait can be a hold-up itself.
+table pages_wait_after(previous: PagesWait, is_behind: Bool) -> PagesWait {
+  :for_quick_input | true  => :for_all_input
+  :for_all_input   | true  => :for_quick_input
+  _                | false => :for_quick_input
+}
+
 pub type Inbox {
   state: State = :open,
   buffer: List<u8>,      // each read goes through this, and is no larger
@@ -31,12 +46,18 @@ pub type Inbox {
   heard: Int = 0,    // all that was sent before this moment began has been offered
   backlog: Int = 0,  // how much more has to be, for that to be true of `backlog_moment`
   backlog_moment: Int = 0,
+  quick_bytes: Int,  // handling this much takes a small part of a moment
+  pages_wait: PagesWait = :for_quick_input,
 }
 
-pub fn Inbox.new() -> Inbox {
+pub fn Inbox.new(moment_ms: Span) -> Inbox {
   // All of a file is always waiting, so the worker would never have done with catching up.
   size = if Stdin.stat_file() is :stream { largest_pipe } else { piece_size }
-  Inbox { buffer: List.filled(size, u8(0)), lines: LineReader.new(system.no_limit) }
+  Inbox {
+    buffer: List.filled(size, u8(0)),
+    lines: LineReader.new(system.no_limit),
+    quick_bytes: piece_size * moment_ms,
+  }
 }
 
 pub fn Inbox.may_have_more(self) -> Bool { @state is not :used_up }
@@ -76,7 +97,7 @@ fn Inbox.offer(edit self, size: Int) {
   if @backlog == 0 { @heard = @backlog_moment }
 }
 
-// Offers the next piece of input, and waits for at most `time` if there's none.
+// Waits for at most `time`, until there's input to offer.
 pub fn Inbox.wait(edit self, time: Duration) {
   // The sleeps and time limits in `tasks` may last a millisecond longer, and Timer's don't.
   if not @may_have_more() {
@@ -84,19 +105,28 @@ pub fn Inbox.wait(edit self, time: Duration) {
   } else if @state is :open and @ahead.is_empty() {
     _ = tasks.cancel_when(() => @read(piece_size), () => _ = Timer.sleep(time))
   }
-
-  @offer(min(@ahead.size, piece_size))
 }
 
-// Offers all that has been sent by `now`, unless that's more than `max_bytes`. Then it's left as a
-// backlog, for `wait` to work through. No more is taken on until that's nearly done.
-pub fn Inbox.catch_up(edit self, now: Int, max_bytes: Int) {
-  if @backlog > max_bytes { return }
+pub fn Inbox.offer_next_piece(edit self) { @offer(min(@ahead.size, piece_size)) }
+
+// Each time that the worker wakes, it says whether it has missed a moment that had work in it.
+pub fn Inbox.note_pace(edit self, is_behind: Bool) {
+  @pages_wait = pages_wait_after(@pages_wait, is_behind)
+}
+
+fn Inbox.pages_wait_for_backlog(self) -> Bool {
+  @pages_wait is :for_all_input or @backlog <= @quick_bytes
+}
+
+// Offers all that has been sent by `now`, if this moment's pages can wait for it. Otherwise it's
+// left as a backlog, to be offered piece by piece. No more is taken on until that's nearly done.
+pub fn Inbox.catch_up(edit self, now: Int) {
+  if not @pages_wait_for_backlog() { return }
   @offer(@backlog)
   @read_all_that_is_waiting()
   @backlog = @ahead.size
   @backlog_moment = now
-  if @backlog <= max_bytes { @offer(@backlog) }
+  if @pages_wait_for_backlog() { @offer(@backlog) }
 }
 
 // One read empties a pipe, so a flood can't keep this going. A few more find the end of the input,

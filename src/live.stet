@@ -2,7 +2,6 @@
 // work in it, and prints what the pager does.
 import io
 import sockets
-import system
 import tasks
 import unix
 import ./events
@@ -44,7 +43,8 @@ pub fn run(take net: Network) -> Int {
 
   var pager = Pager.new(net)
   names = Names.of(pager.net)
-  var feed = Feed { inbox: Inbox.new(), roster: Roster.new(names), warnings: Warnings.new() }
+  inbox = Inbox.new(pager.net.timing.moment_ms)
+  var feed = Feed { inbox, roster: Roster.new(names), warnings: Warnings.new() }
   (_, received) = sockets.until_signal([:int, :term, :hup], grace, () => {
     work(edit pager, edit feed)
     feed.inbox.fail_if_broken()
@@ -118,7 +118,8 @@ fn work(edit pager: Pager, edit feed: Feed) {
     (last Inbox.heard_until returned heard and running.now - lag == heard)
       and (after Timetable.present_moment returned _ { Inbox.catch_up returned _ })
       and (after Inbox.catch_up returned _ { take_events returned _ })
-      and after Inbox.wait returned _ { take_events returned _ }
+      and (after Inbox.wait returned _ { take_events returned _ })
+      and after Inbox.offer_next_piece returned _ { take_events returned _ }
   }
 
   // Until the moment's pages are printed, it doesn't warn that it's behind, or wait for its input.
@@ -146,8 +147,6 @@ fn work(edit pager: Pager, edit feed: Feed) {
 
   moment_length = Duration.from_ms(pager.net.timing.moment_ms)
   timetable = Timetable { start: Clock.monotonic(), moment_length }
-  quick_bytes = inbox.piece_size * pager.net.timing.moment_ms  // a small part of a moment's work
-  var waits_for_all = false
   while feed.inbox.may_have_more() or pager.next_due() is not none {
     sleep = pager.next_due().map(due => next_sleep(timetable.time_until(due))) else forever
     feed.inbox.wait(
@@ -156,6 +155,7 @@ fn work(edit pager: Pager, edit feed: Feed) {
 
     // When the worker is behind there's no wait above, and it still has to notice a signal.
     if not tasks.yield_now() or feed.inbox.has_failed() { break }
+    feed.inbox.offer_next_piece()
 
     // A moment that has passed is never run late, since its phones have stopped listening.
     was_due = pager.next_due()
@@ -164,12 +164,9 @@ fn work(edit pager: Pager, edit feed: Feed) {
     var replies = List<Reply>(), told = List<Report>()
     take_events(edit pager, edit feed, edit replies)
 
-    // An answer may be waiting behind any amount of input. Timeouts wait for all of it, but pages
-    // only for what's quick to handle, or a flood would make them late. After a hold-up they wait
-    // for all of it too, though not twice running, since that can be a hold-up itself.
-    waits_for_all = was_due is some(due) and due < now and not waits_for_all
+    feed.inbox.note_pace(is_behind: was_due is some(due) and due < now)
     if pager.next_due() == now {
-      feed.inbox.catch_up(now, if waits_for_all { system.no_limit } else { quick_bytes })
+      feed.inbox.catch_up(now)
       take_events(edit pager, edit feed, edit replies)
       told = pager.run_moment(lag: now - feed.inbox.heard_until())
     }
