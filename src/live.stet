@@ -41,22 +41,33 @@ pub fn run(take net: Network) -> Int {
   claim never uses unix.Stderr
   claim never uses Net.write except [Net.write_some]
 
-  var pager = Pager.new(net)
+  pager = Pager.new(net)
   names = Names.of(pager.net)
   inbox = Inbox.new(pager.net.timing.moment_ms)
-  var feed = Feed { inbox, roster: Roster.new(names), warnings: Warnings.new() }
+  feed = Feed { inbox, roster: Roster.new(names), warnings: Warnings.new() }
+  var worker = Worker { pager, feed }
   (_, received) = sockets.until_signal([:int, :term, :hup], grace, () => {
-    work(edit pager, edit feed)
-    feed.inbox.fail_if_broken()
+    worker.work()
+    worker.feed.inbox.fail_if_broken()
   }) catch e {
-    feed.warnings.add("pager: {e}")
-    feed.warnings.finish()
+    worker.feed.warnings.add("pager: {e}")
+    worker.feed.warnings.finish()
     fail Broken {}
   }
 
-  feed.warnings.finish()
+  worker.feed.warnings.finish()
   if received is some(signal) { Signals.exit_with_signal(signal) }
-  feed.skipped
+  worker.feed.skipped
+}
+
+type Worker { pager: Pager, feed: Feed }
+
+// What the worker does from when it wakes until it has printed.
+type Turn {
+  now: Int,
+  first_missed: Int?,  // the first moment with work in it that has passed without being run
+  replies: List<Reply> = [],
+  told: List<Report> = [],  // these are printed after the replies
 }
 
 // Turns the lines of input into events, and warns of those that it skips.
@@ -84,18 +95,18 @@ fn Feed.next_event(edit self) -> Event? {
 }
 
 spec fn is_printed(made: [Report]) -> Bool {
-  any print(_, _, told, _) returned _ {
+  any print_and_read_ahead(_, _, told, _) returned _ {
     every report in made { told.has(report) }
   }
 }
 
 spec fn is_reply_printed(reply: Reply) -> Bool {
-  any print(_, replies, _, _) returned _ { replies.has(reply) }
+  any print_and_read_ahead(_, replies, _, _) returned _ { replies.has(reply) }
 }
 
 // Each moment that was read from the clock has had its lines printed.
 spec fn is_up_to_date() -> Bool {
-  after Timetable.present_moment returned _ { print called }
+  after Timetable.present_moment returned _ { print_and_read_ahead called }
 }
 
 // Even if it takes 1% longer, this sleep is over early in the next moment that has work in it.
@@ -104,7 +115,7 @@ spec fn ends_in_time(sleep: Duration) -> Bool {
     or last Timetable.time_until returned left and sleep + sleep / 100 <= max(left, 0s) + 100us
 }
 
-fn work(edit pager: Pager, edit feed: Feed) {
+fn Worker.work(edit self) {
   // No quiet wait costs a moment.
   claim before Timer.sleep(sleep) { ends_in_time(sleep) }
 
@@ -117,19 +128,19 @@ fn work(edit pager: Pager, edit feed: Feed) {
   claim before Pager.run_moment(running, lag) {
     (last Inbox.heard_until returned heard and running.now - lag == heard)
       and (after Timetable.present_moment returned _ { Inbox.catch_up returned _ })
-      and (after Inbox.catch_up returned _ { take_events returned _ })
-      and (after Inbox.wait returned _ { take_events returned _ })
-      and after Inbox.offer_next_piece returned _ { take_events returned _ }
+      and (after Inbox.catch_up returned _ { Worker.take_events returned _ })
+      and (after Inbox.wait returned _ { Worker.take_events returned _ })
+      and after Inbox.offer_next_piece returned _ { Worker.take_events returned _ }
   }
 
   // Until the moment's pages are printed, it doesn't warn that it's behind, or wait for its input.
-  claim before warn_if_behind(_, _, _) { is_up_to_date() }
+  claim before Worker.warn_if_behind(_, _) { is_up_to_date() }
   claim before Inbox.wait(_, _) { is_up_to_date() }
 
   // Unless printing fails, the searches that are left are stopped, and every report is passed on.
   claim if succeeds { Pager.stop called }
   claim before Pager.stop(_) {
-    after Timetable.present_moment returned _ { take_events returned _ }
+    after Timetable.present_moment returned _ { Worker.take_events returned _ }
   }
 
   claim before Pager.handle(_, _) { not Pager.stop called }
@@ -145,58 +156,67 @@ fn work(edit pager: Pager, edit feed: Feed) {
     after Pager.stop(_) returned made { is_printed(made) }
   }
 
-  moment_length = Duration.from_ms(pager.net.timing.moment_ms)
+  moment_length = Duration.from_ms(@pager.net.timing.moment_ms)
   timetable = Timetable { start: Clock.monotonic(), moment_length }
-  while feed.inbox.may_have_more() or pager.next_due() is not none {
-    sleep = pager.next_due().map(due => next_sleep(timetable.time_until(due))) else forever
-    feed.inbox.wait(
-      if feed.warnings.are_waiting() { min(sleep, warnings.retry_after) } else { sleep }
-    )
+  while @feed.inbox.may_have_more() or @pager.next_due() is not none {
+    @feed.inbox.wait(@time_to_wait(timetable))
 
     // When the worker is behind there's no wait above, and it still has to notice a signal.
-    if not tasks.yield_now() or feed.inbox.has_failed() { break }
-    feed.inbox.offer_next_piece()
+    if not tasks.yield_now() or @feed.inbox.has_failed() { break }
 
-    // A moment that has passed is never run late, since its phones have stopped listening.
-    was_due = pager.next_due()
-    now = timetable.present_moment()
-    pager.skip_to(now)
-    var replies = List<Reply>(), told = List<Report>()
-    take_events(edit pager, edit feed, edit replies)
-
-    feed.inbox.note_pace(is_behind: was_due is some(due) and due < now)
-    if pager.next_due() == now {
-      feed.inbox.catch_up(now)
-      take_events(edit pager, edit feed, edit replies)
-      told = pager.run_moment(lag: now - feed.inbox.heard_until())
-    }
-
-    feed.warnings.flush()
-    print(pager.net, replies, told, edit feed.inbox)
-    warn_if_behind(edit feed.warnings, was_due, now)
+    @feed.inbox.offer_next_piece()
+    var turn = @begin_turn(timetable)
+    if @pager.next_due() == turn.now { @run_moment(edit turn) }
+    @feed.warnings.flush()
+    @end_turn(turn)
   }
 
   // After a signal or a failed read, whoever is waiting for a search is told that it's over.
-  was_due = pager.next_due()
-  now = timetable.present_moment()
-  pager.skip_to(now)
-  var last = List<Reply>()
-  feed.inbox.offer_all_that_was_read()
-  take_events(edit pager, edit feed, edit last)
-  stopped = pager.stop()
-  print(pager.net, last, stopped, edit feed.inbox)
-  warn_if_behind(edit feed.warnings, was_due, now)
+  @feed.inbox.offer_all_that_was_read()
+  var last = @begin_turn(timetable)
+  last.told = @pager.stop()
+  @end_turn(last)
 }
 
-fn warn_if_behind(edit log: Warnings, was_due: Int?, now: Int) {
-  if was_due is some(due) and due < now {
-    log.add("pager: fell behind, and went on from moment {due} to {now}")
-    log.flush()
+// The worker wakes for the next moment that has work in it, and to try its warnings again.
+fn Worker.time_to_wait(self, timetable: Timetable) -> Duration {
+  sleep = @pager.next_due().map(due => next_sleep(timetable.time_until(due))) else forever
+  if @feed.warnings.are_waiting() { min(sleep, warnings.retry_after) } else { sleep }
+}
+
+// Moves the pager on to the present moment, and handles the events that are on offer. A moment that
+// has passed is never run late, since its phones have stopped listening.
+fn Worker.begin_turn(edit self, timetable: Timetable) -> Turn {
+  was_due = @pager.next_due()
+  now = timetable.present_moment()
+  var turn = Turn { now, first_missed: if was_due is some(due) and due < now { due } else { none } }
+  @feed.inbox.note_pace(is_behind: turn.first_missed is not none)
+  @pager.skip_to(now)
+  @take_events(edit turn.replies)
+  turn
+}
+
+// The input that's waiting goes first, as far as the inbox allows, since it may hold an answer.
+fn Worker.run_moment(edit self, edit turn: Turn) {
+  @feed.inbox.catch_up(turn.now)
+  @take_events(edit turn.replies)
+  turn.told = @pager.run_moment(lag: turn.now - @feed.inbox.heard_until())
+}
+
+fn Worker.end_turn(edit self, turn: Turn) {
+  print_and_read_ahead(@pager.net, turn.replies, turn.told, edit @feed.inbox)
+  @warn_if_behind(turn)
+}
+
+fn Worker.warn_if_behind(edit self, turn: Turn) {
+  if turn.first_missed is some(missed) {
+    @feed.warnings.add("pager: fell behind, and went on from moment {missed} to {turn.now}")
+    @feed.warnings.flush()
   }
 }
 
 // Handles the events that are on offer.
-fn take_events(edit pager: Pager, edit feed: Feed, edit replies: List<Reply>) {
+fn Worker.take_events(edit self, edit replies: List<Reply>) {
   claim every Pager.handle(_, _) returned reply { replies.has(reply) }
   claim every reply in old replies { replies.has(reply) }
 
@@ -204,10 +224,11 @@ fn take_events(edit pager: Pager, edit feed: Feed, edit replies: List<Reply>) {
   claim last Feed.next_event returned none
   claim after Feed.next_event returned some(event) { Pager.handle(event: event) called }
 
-  while feed.next_event() is some(event) { replies.push(pager.handle(event)) }
+  while @feed.next_event() is some(event) { replies.push(@pager.handle(event)) }
 }
 
-fn print(net: Network, replies: [Reply], told: [Report], edit input: Inbox) {
+// If the output is read slowly, the input is read meanwhile, so that its sender can go on.
+fn print_and_read_ahead(net: Network, replies: [Reply], told: [Report], edit input: Inbox) {
   if replies.is_empty() and told.is_empty() { return }
   text = replies.map(reply => reply.lines(net)).join("") + reports.lines(net, told)
   (_, failure) = tasks.race(() => input.read_ahead(), () => write(text))
