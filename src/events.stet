@@ -1,7 +1,6 @@
 // Reads events, which come one to a line, as in "voice ann" or "answer ann mill".
-import io
-import ./names { Roster }
-import ./network { Listening, Name, Phone, PhoneId, Span, TowerId }
+import ./names { Names }
+import ./network { Listening, Name, Network, Phone, PhoneId, Span, TowerId }
 import ./pager { Event }
 import ./search { Priority }
 
@@ -37,12 +36,12 @@ pub Problem is Shown {
   }
 }
 
-fn known_phone(roster: Roster, name: Str) -> PhoneId {
-  roster.phone(name) else fail Problem.unknown_phone(name)
+fn known_phone(names: Names, name: Str) -> PhoneId {
+  names.phone(name) else fail Problem.unknown_phone(name)
 }
 
-fn known_tower(roster: Roster, name: Str) -> TowerId {
-  roster.tower(name) else fail Problem.unknown_tower(name)
+fn known_tower(names: Names, name: Str) -> TowerId {
+  names.tower(name) else fail Problem.unknown_tower(name)
 }
 
 fn parse_listening(cycle_word: Str, offset_word: Str) -> Listening {
@@ -58,61 +57,55 @@ fn parse_capacity(word: Str) -> Size {
   Size.of(digits) else fail Problem.bad_capacity
 }
 
-pub fn parse(roster: Roster, words: [Str]) -> Event {
+pub fn parse(names: Names, words: [Str]) -> Event {
   match words {
-    ["answer", phone, tower] => :answer(known_phone(roster, phone), known_tower(roster, tower))
-    ["attach", phone, tower, cycle, offset] => :attach(
-      roster.phone(phone) else roster.next_phone(),
-      Phone {
-        name: Name.of(phone) else fail Problem.bad_name,
-        first_tower: known_tower(roster, tower),
-        listening: parse_listening(cycle, offset),
-      },
-    )
-    ["detach", phone] => :detach(known_phone(roster, phone))
-    ["capacity", tower, pages] => :capacity(known_tower(roster, tower), parse_capacity(pages))
+    ["answer", phone, tower] => :answer(known_phone(names, phone), known_tower(names, tower))
+    ["attach", phone, tower, cycle, offset] => :attach(names.phone(phone), Phone {
+      name: Name.of(phone) else fail Problem.bad_name,
+      first_tower: known_tower(names, tower),
+      listening: parse_listening(cycle, offset),
+    })
+    ["detach", phone] => :detach(known_phone(names, phone))
+    ["capacity", tower, pages] => :capacity(known_tower(names, tower), parse_capacity(pages))
     [kind, phone] => {
       priority = Priority.from_name(kind) else fail Problem.not_an_event
-      :arrival(known_phone(roster, phone), priority)
+      :arrival(known_phone(names, phone), priority)
     }
     else => fail Problem.not_an_event
   }
 }
 
 // Reads an event that has its moment in front, as in "12 voice ann".
-pub fn parse_timed(roster: Roster, words: [Str]) -> (Int, Event) {
+pub fn parse_timed(names: Names, words: [Str], earliest: Int = 0) -> (Int, Event) {
   moment = words.first()?.parse_digits(10) else fail Problem.bad_moment
   if moment > max_moment { fail Problem.bad_moment }
-  (moment, parse(roster, words[1..]))
+  event = parse(names, words[1..])
+  if moment < earliest { fail Problem.out_of_order }
+  (moment, event)
 }
 
-// Call this once the pager is sure to get the event, so that a skipped line names no new phone.
-pub fn learn_name(edit roster: Roster, event: Event) {
-  if event is :attach(_, phone) { roster.add_phone(phone.name) }
-}
+// Every line of a command's input goes through this, in order.
+pub type Feed { names: Names, line_number: Int = 0, pub readonly skipped: Int = 0 }
 
-pub fn is_blank_or_comment(line: [u8]) -> Bool {
-  line.trim().is_empty() or line.trim().starts_with("#")
-}
+pub fn Feed.new(net: Network) -> Feed { Feed { names: Names.of(net) } }
 
-pub fn words_in(line: [u8]) -> List<Str> { (line.utf8() else fail Problem.not_utf8).words().list() }
-
-// A line with a problem is reported and skipped, so that one mistake doesn't end every search.
-pub fn Problem.warning(self, line_number: Int) -> LogLine {
-  "pager: line {line_number} is skipped: {self}"
-}
-
-// Passes on the words of each line that isn't blank or a comment. Returns how many were skipped.
-pub fn each_line(edit input: io.Reader, handle: fn([Str]) fails Problem | io.Error) -> Int {
-  var line_number = 0, skipped = 0
-  while input.read_line() is some(line) {
-    line_number += 1
-    if is_blank_or_comment(line) { continue }
-    handle(words_in(line)) catch Problem(problem) {
-      Log.line(problem.warning(line_number))
-      skipped += 1
-    }
+// Returns what `parse_words` makes of the line, or none if it's blank, a comment or bad. A bad line
+// is warned of and skipped, so that one mistake doesn't end every search.
+pub fn Feed.read<T: Owned>(
+  edit self,
+  line: [u8],
+  net: Network,
+  parse_words: fn(Names, [Str]) -> T fails Problem,
+  warn: fn(LogLine),
+) -> T? {
+  @line_number += 1
+  if line.trim().is_empty() or line.trim().starts_with("#") { return none }
+  @names.update(net)
+  parse_words(@names, words_in(line)) catch problem {
+    warn("pager: line {@line_number} is skipped: {problem}")
+    @skipped += 1
+    return none
   }
-
-  skipped
 }
+
+fn words_in(line: [u8]) -> List<Str> { (line.utf8() else fail Problem.not_utf8).words().list() }

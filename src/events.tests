@@ -1,10 +1,7 @@
-import ./names { Names }
+import ./pager { Pager }
 import ./samples { phone, tower, town }
 
-fn timed(line: Str) -> (Int, Event) {
-  names = Names.of(town())
-  parse_timed(Roster.new(names), line.words().list())
-}
+fn timed(line: Str) -> (Int, Event) { parse_timed(Names.of(town()), line.words().list()) }
 
 expect timed("0 voice ann") == (0, :arrival(phone("ann"), :voice))
 expect timed(" 7\tbackground  bob ") == (7, :arrival(phone("bob"), :background))
@@ -24,15 +21,24 @@ test "a bad line says what's wrong with it" {
   expect timed("99999999999999999999999 data ann") fails :bad_moment
 }
 
+fn Feed.event_in(edit self, line: Str, net: Network) -> Event {
+  @read(line, net, parse, _ => {}) else panic("the line is good")
+}
+
 test "an attach keeps a known phone's id, and gives a new one the next" {
-  names = Names.of(town())
-  var roster = Roster.new(names)
+  var pager = Pager.new(town()), feed = Feed.new(town())
   listening = Listening { cycle: 1_000_000_000, offset: 999_999_999 }
-  for (name, id) in [("zoë", 5), ("bob", 1), ("a", 6), ("zoë", 5)] {
-    event = parse(roster, ["attach", name, "d", "1000000000", "999999999"])
-    expect event == :attach(PhoneId(id), Phone { name, first_tower: tower("d"), listening })
-    learn_name(edit roster, event)
-    expect parse(roster, ["voice", name]) == :arrival(PhoneId(id), :voice)
+  for (name, id, is_new) in [
+    ("zoë", 5, true),
+    ("bob", 1, false),
+    ("a", 6, true),
+    ("zoë", 5, false),
+  ] {
+    event = feed.event_in("attach {name} d 1000000000 999999999", pager.net)
+    known: PhoneId? = if is_new { none } else { PhoneId(id) }
+    expect event == :attach(known, Phone { name, first_tower: tower("d"), listening })
+    expect pager.handle(event).reports.map(report => report.phone) == [PhoneId(id)]
+    expect feed.event_in("voice {name}", pager.net) == :arrival(PhoneId(id), :voice)
   }
 }
 

@@ -159,9 +159,7 @@ pub fn Inbox.next_line(edit self) -> Bool {
   has_line
 }
 
-pub fn Inbox.line_number(self) -> Int { @lines.number }
-
 pub fn Inbox.line(self) -> [u8] {
   line = @lines.line()
-  if @line_number() == 1 { line.strip_prefix(byte_order_mark) else line } else { line }
+  if @lines.number == 1 { line.strip_prefix(byte_order_mark) else line } else { line }
 }

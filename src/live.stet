@@ -4,9 +4,8 @@ import io
 import sockets
 import tasks
 import unix
-import ./events
+import ./events { Feed }
 import ./inbox { Inbox }
-import ./names { Names, Roster }
 import ./network { Network }
 import ./pager { Event, Pager }
 import ./reports { Reply, Report }
@@ -41,26 +40,24 @@ pub fn run(take net: Network) -> Int {
   claim never uses unix.Stderr
   claim never uses Net.write except [Net.write_some]
 
-  pager = Pager.new(net)
-  names = Names.of(pager.net)
-  inbox = Inbox.new(pager.net.timing.moment_ms)
-  feed = Feed { inbox, roster: Roster.new(names), warnings: Warnings.new() }
-  var worker = Worker { pager, feed }
+  feed = Feed.new(net)
+  inbox = Inbox.new(net.timing.moment_ms)
+  var worker = Worker { pager: Pager.new(net), inbox, feed, warnings: Warnings.new() }
   (_, received) = sockets.until_signal([:int, :term, :hup], grace, () => {
     worker.work()
-    worker.feed.inbox.fail_if_broken()
+    worker.inbox.fail_if_broken()
   }) catch e {
-    worker.feed.warnings.add("pager: {e}")
-    worker.feed.warnings.finish()
+    worker.warnings.add("pager: {e}")
+    worker.warnings.finish()
     fail Broken {}
   }
 
-  worker.feed.warnings.finish()
+  worker.warnings.finish()
   if received is some(signal) { Signals.exit_with_signal(signal) }
   worker.feed.skipped
 }
 
-type Worker { pager: Pager, feed: Feed }
+type Worker { pager: Pager, inbox: Inbox, feed: Feed, warnings: Warnings }
 
 // What the worker does from when it wakes until it has printed.
 type Turn {
@@ -68,30 +65,6 @@ type Turn {
   first_missed: Int?,  // the first moment with work in it that has passed without being run
   replies: List<Reply> = [],
   told: List<Report> = [],  // these are printed after the replies
-}
-
-// Turns the lines of input into events, and warns of those that it skips.
-type Feed { inbox: Inbox, roster: Roster, warnings: Warnings, skipped: Int = 0 }
-
-// Returns the next event among the lines that are on offer.
-fn Feed.next_event(edit self) -> Event? {
-  // No line is left behind.
-  claim result is not none or last Inbox.next_line returned false
-
-  while @inbox.next_line() {
-    line = @inbox.line()
-    if events.is_blank_or_comment(line) { continue }
-    event = events.parse(@roster, events.words_in(line)) catch problem {
-      @warnings.add(problem.warning(@inbox.line_number()))
-      @skipped += 1
-      continue
-    }
-
-    events.learn_name(edit @roster, event)
-    return event
-  }
-
-  none
 }
 
 spec fn is_printed(made: [Report]) -> Bool {
@@ -158,21 +131,21 @@ fn Worker.work(edit self) {
 
   moment_length = Duration.from_ms(@pager.net.timing.moment_ms)
   timetable = Timetable { start: Clock.monotonic(), moment_length }
-  while @feed.inbox.may_have_more() or @pager.next_due() is not none {
-    @feed.inbox.wait(@time_to_wait(timetable))
+  while @inbox.may_have_more() or @pager.next_due() is not none {
+    @inbox.wait(@time_to_wait(timetable))
 
     // When the worker is behind there's no wait above, and it still has to notice a signal.
-    if not tasks.yield_now() or @feed.inbox.has_failed() { break }
+    if not tasks.yield_now() or @inbox.has_failed() { break }
 
-    @feed.inbox.offer_next_piece()
+    @inbox.offer_next_piece()
     var turn = @begin_turn(timetable)
     if @pager.next_due() == turn.now { @run_moment(edit turn) }
-    @feed.warnings.flush()
+    @warnings.flush()
     @end_turn(turn)
   }
 
   // After a signal or a failed read, whoever is waiting for a search is told that it's over.
-  @feed.inbox.offer_all_that_was_read()
+  @inbox.offer_all_that_was_read()
   var last = @begin_turn(timetable)
   last.told = @pager.stop()
   @end_turn(last)
@@ -181,7 +154,7 @@ fn Worker.work(edit self) {
 // The worker wakes for the next moment that has work in it, and to try its warnings again.
 fn Worker.time_to_wait(self, timetable: Timetable) -> Duration {
   sleep = @pager.next_due().map(due => next_sleep(timetable.time_until(due))) else forever
-  if @feed.warnings.are_waiting() { min(sleep, warnings.retry_after) } else { sleep }
+  if @warnings.are_waiting() { min(sleep, warnings.retry_after) } else { sleep }
 }
 
 // Moves the pager on to the present moment, and handles the events that are on offer. A moment that
@@ -190,7 +163,7 @@ fn Worker.begin_turn(edit self, timetable: Timetable) -> Turn {
   was_due = @pager.next_due()
   now = timetable.present_moment()
   var turn = Turn { now, first_missed: if was_due is some(due) and due < now { due } else { none } }
-  @feed.inbox.note_pace(is_behind: turn.first_missed is not none)
+  @inbox.note_pace(is_behind: turn.first_missed is not none)
   @pager.skip_to(now)
   @take_events(edit turn.replies)
   turn
@@ -198,20 +171,20 @@ fn Worker.begin_turn(edit self, timetable: Timetable) -> Turn {
 
 // The input that's waiting goes first, as far as the inbox allows, since it may hold an answer.
 fn Worker.run_moment(edit self, edit turn: Turn) {
-  @feed.inbox.catch_up(turn.now)
+  @inbox.catch_up(turn.now)
   @take_events(edit turn.replies)
-  turn.told = @pager.run_moment(lag: turn.now - @feed.inbox.heard_until())
+  turn.told = @pager.run_moment(lag: turn.now - @inbox.heard_until())
 }
 
 fn Worker.end_turn(edit self, turn: Turn) {
-  print_and_read_ahead(@pager.net, turn.replies, turn.told, edit @feed.inbox)
+  print_and_read_ahead(@pager.net, turn.replies, turn.told, edit @inbox)
   @warn_if_behind(turn)
 }
 
 fn Worker.warn_if_behind(edit self, turn: Turn) {
   if turn.first_missed is some(missed) {
-    @feed.warnings.add("pager: fell behind, and went on from moment {missed} to {turn.now}")
-    @feed.warnings.flush()
+    @warnings.add("pager: fell behind, and went on from moment {missed} to {turn.now}")
+    @warnings.flush()
   }
 }
 
@@ -221,10 +194,23 @@ fn Worker.take_events(edit self, edit replies: List<Reply>) {
   claim every reply in old replies { replies.has(reply) }
 
   // It takes them all, and the pager gets each one.
-  claim last Feed.next_event returned none
-  claim after Feed.next_event returned some(event) { Pager.handle(event: event) called }
+  claim last Worker.next_event returned none
+  claim after Worker.next_event returned some(event) { Pager.handle(event: event) called }
 
-  while @feed.next_event() is some(event) { replies.push(@pager.handle(event)) }
+  while @next_event() is some(event) { replies.push(@pager.handle(event)) }
+}
+
+// Returns the next event among the lines that are on offer.
+fn Worker.next_event(edit self) -> Event? {
+  // No line is left behind.
+  claim result is not none or last Inbox.next_line returned false
+
+  while @inbox.next_line() {
+    event = @feed.read(@inbox.line(), @pager.net, events.parse, warning => @warnings.add(warning))
+    if event is not none { return event }
+  }
+
+  none
 }
 
 // If the output is read slowly, the input is read meanwhile, so that its sender can go on.

@@ -5,7 +5,7 @@ import random
 import server/scenarios { run_command }
 import ./events
 import ./main
-import ./names { Names, Roster }
+import ./names { Names }
 import ./network { Name, Network, Patience, PhonePlan, Plan, Timing, TowerPlan }
 import ./pager { Pager }
 import ./reports
@@ -277,8 +277,7 @@ fn compare(seed: i128, has_changes: Bool, has_rest: Bool) {
     pager.skip_to(now)
     while now < end and rng.chance(0.5) {
       line = model.random_event(edit rng, now, has_changes)
-      names = Names.of(pager.net)
-      reply = pager.handle(events.parse(Roster.new(names), line.words().list()))
+      reply = pager.handle(events.parse(Names.of(pager.net), line.words().list()))
       printed.add(reply.lines(pager.net))
     }
 

@@ -1,4 +1,5 @@
-// The names that events may use. They're kept apart from the network, which the pager owns.
+// Finds a network's towers and phones by name. This is kept apart from the network, since only the
+// commands that read events need it, and it's large.
 import ./network { Network, PhoneId, TowerId }
 
 pub type Names { towers: Map<Text, TowerId> = Map(), phones: Map<Text, PhoneId> = Map() }
@@ -17,27 +18,20 @@ pub fn Names.of(net: Network) -> Names {
   claim result.are_of(net)
 
   var names = Names {}
-  names.phones.reserve(net.phones.size)
+  names.phones.reserve(2 * net.phones.size)  // Growing a large map would hold `run` up.
   for id: TowerId, tower in net.towers { names.towers[tower.name] = id }
   for id: PhoneId, phone in net.phones { names.phones[phone.name] = id }
   names
 }
 
+// Learns the names of the phones that the network has gained, which are always its last.
+pub fn Names.update(edit self, net: Network) {
+  claim if (old self).are_of(net) { @are_of(net) }
+
+  for at in @phones.size..net.phones.size {
+    @phones[net.phones[at].name] = PhoneId.at(net.phones, at)
+  }
+}
+
 pub fn Names.tower(self, name: Str) -> TowerId? { try @towers.get(name) }
 pub fn Names.phone(self, name: Str) -> PhoneId? { try @phones.get(name) }
-
-// The names that the network began with, and those of the phones that have been added since.
-pub type Roster { first: read Names, added: Map<Text, PhoneId> = Map() }
-
-pub fn Roster.new(first: Names) -> Roster { Roster { first } }
-
-pub fn Roster.tower(self, name: Str) -> TowerId? { @first.tower(name) }
-pub fn Roster.phone(self, name: Str) -> PhoneId? { @first.phone(name) else try @added.get(name) }
-
-// Returns the id that the next new phone gets.
-pub fn Roster.next_phone(self) -> PhoneId { PhoneId(@first.phones.size + @added.size) }
-
-// Gives the name the next id, unless it has one.
-pub fn Roster.add_phone(edit self, name: Str) {
-  if @phone(name) is none { @added.set(name, @next_phone()) }
-}

@@ -15,13 +15,15 @@ import ./slots { capacity, is_listening }
 pub type Event =
   | arrival(PhoneId, Priority)
   | answer(PhoneId, TowerId)
-  | attach(PhoneId, Phone)  // a new phone has the network's next id
+  | attach(PhoneId?, Phone)  // a new phone has no id yet
   | detach(PhoneId)
   | capacity(TowerId, Size)
 
-spec fn Event.phone(self) -> PhoneId? {
+// A new phone gets the network's next id.
+spec fn Event.phone(self, net: Network) -> PhoneId? {
   match self {
-    :arrival(phone, _) | :answer(phone, _) | :attach(phone, _) | :detach(phone) => phone
+    :arrival(phone, _) | :answer(phone, _) | :detach(phone) => phone
+    :attach(known, _) => known else PhoneId(net.phones.size)
     :capacity(_, _) => none
   }
 }
@@ -104,7 +106,9 @@ pub fn Pager.new(take net: Network) -> Pager {
 // An event counts before the timers and the pages of the present moment.
 pub fn Pager.handle(edit self, event: Event) -> Reply {
   claim @now == old @now
-  claim every report in result.reports { event.phone() == report.phone and report.moment == @now }
+  claim every report in result.reports {
+    event.phone(old @net) == report.phone and report.moment == @now
+  }
 
   // An arrival for a detached phone ends as it starts, and nothing is kept of it.
   claim if event is :arrival(phone, priority) and (old @detached).has(phone) {
@@ -195,7 +199,8 @@ pub fn Pager.handle(edit self, event: Event) -> Reply {
   }
 
   // An attach or a detach ends the search too, and is then reported itself.
-  claim if event is :attach(phone, Phone { first_tower: tower, .. }) {
+  claim if event is :attach(_, Phone { first_tower: tower, .. })
+      and event.phone(old @net) is some(phone) {
     not @searches.has(phone)
       and is_end_and_then(
         result.reports,
@@ -214,7 +219,7 @@ pub fn Pager.handle(edit self, event: Event) -> Reply {
   claim every phone: PhoneId {
     @detached.has(phone) == match event {
       :detach(it) if it == phone => true
-      :answer(it, _) | :attach(it, _) if it == phone => false
+      :answer(_, _) | :attach(_, _) if event.phone(old @net) == phone => false
       else => (old @detached).has(phone)
     }
   }
@@ -222,19 +227,19 @@ pub fn Pager.handle(edit self, event: Event) -> Reply {
   // An answer or an attach ends the phone's rest. No event begins, lengthens or ends any other.
   claim every phone: PhoneId {
     @rests_through.get(phone) == match event {
-      :answer(it, _) | :attach(it, _) if it == phone => none
+      :answer(_, _) | :attach(_, _) if event.phone(old @net) == phone => none
       else => (old @rests_through).get(phone)
     }
   }
 
   // An event for one phone leaves each other's search alone, and its deadline.
-  claim if event.phone() is some(phone) {
+  claim if event.phone(old @net) is some(phone) {
     every other: PhoneId {
       other == phone or @searches.get(other) == (old @searches).get(other)
     }
   }
 
-  claim if event.phone() is some(phone) {
+  claim if event.phone(old @net) is some(phone) {
     every other, search in @searches {
       other == phone or ends_by(search, @net, @now) == ends_by(search, old @net, @now)
     }
@@ -264,7 +269,7 @@ pub fn Pager.handle(edit self, event: Event) -> Reply {
   claim every phone: PhoneId {
     @last_answers.get(phone) == match event {
       :answer(from, tower) if from == phone => tower
-      :attach(from, it) if from == phone => it.first_tower
+      :attach(_, it) if event.phone(old @net) == phone => it.first_tower
       else => (old @last_answers).get(phone)
     }
   }
@@ -272,7 +277,7 @@ pub fn Pager.handle(edit self, event: Event) -> Reply {
   // A phone listens as its latest attach says.
   claim every phone: PhoneId {
     @net.phones.get(Int(phone)) == match event {
-      :attach(from, it) if from == phone => it
+      :attach(_, it) if event.phone(old @net) == phone => it
       else => (old @net).phones.get(Int(phone))
     }
   }
@@ -299,7 +304,8 @@ pub fn Pager.handle(edit self, event: Event) -> Reply {
     }
     :arrival(phone, priority) => [@arrive(phone, priority)]
     :answer(phone, tower) => [@hear(phone, tower) else @report(phone, :seen(tower))]
-    :attach(phone, it) => {
+    :attach(known, it) => {
+      phone = known else PhoneId(@net.phones.size)
       ended = @hear(phone, it.first_tower)
       @net.put_phone(phone, it)
       after_end(ended, @report(phone, :attached(it.first_tower)))

@@ -1,8 +1,7 @@
 // Runs a list of timed events as fast as it can. The same events always give the same output.
 import io
 import ./deadline { ends_by, longest_attempt }
-import ./events { Problem }
-import ./names { Names, Roster }
+import ./events { Feed }
 import ./network { Network }
 import ./pager { Pager }
 import ./reports
@@ -31,19 +30,22 @@ pub fn run(take net: Network, take input: io.Reader) -> Int {
 }
 
 fn play(edit pager: Pager, edit input: io.Reader, print: fn([u8]) fails io.Error) -> Int {
-  names = Names.of(pager.net)
-  var roster = Roster.new(names)
-  skipped = events.each_line(edit input, words => {
-    (moment, event) = events.parse_timed(roster, words)
-    if moment < pager.now { fail Problem.out_of_order }
-    events.learn_name(edit roster, event)
+  var feed = Feed.new(pager.net)
+  while input.read_line() is some(line) {
+    (moment, event) = feed.read(
+      line,
+      pager.net,
+      (names, words) => events.parse_timed(names, words, earliest: pager.now),
+      warning => Log.line(warning),
+    ) else continue
+
     run_until(edit pager, moment, print)
     reply = pager.handle(event)
     print(reply.lines(pager.net))
-  })
+  }
 
   finish(edit pager, print)
-  skipped
+  feed.skipped
 }
 
 // Each search that's still open was open before, and its deadline hasn't been put off.
