@@ -5,24 +5,13 @@ import fcntl
 import os
 import pty
 import random
-import signal
-import socket
 import subprocess
 import time
 
-from pipes import Worker, network
+from harness import Worker, fail_if_stuck, network, socket_pair
 
 TIMEOUT = 50  # moments of 10 ms
-
-
-def stop(worker):
-    worker.send_signal(signal.SIGSTOP)
-    os.waitpid(worker.pid, os.WUNTRACED)
-
-
-def go_on_after_the_timeout(worker):
-    time.sleep(TIMEOUT / 100 + 0.1)
-    worker.send_signal(signal.SIGCONT)
+PAST_THE_TIMEOUT = TIMEOUT / 100 + 0.1  # seconds
 
 
 def finds_every_phone_after_a_stop(pages):
@@ -31,10 +20,9 @@ def finds_every_phone_after_a_stop(pages):
     with Worker(net) as worker:
         worker.send("".join(f"voice {name}\n" for name in names))
         worker.read_until(" page ", pages)
-        stop(worker)
-        worker.send("".join(f"answer {name} a\n" for name in names))
-        worker.stdin.close()
-        go_on_after_the_timeout(worker)
+        with worker.held_up(PAST_THE_TIMEOUT):
+            worker.send("".join(f"answer {name} a\n" for name in names))
+            worker.stdin.close()
         kinds = [line.split()[1] for line in worker.stdout]
         assert kinds == ["found"] * 3000, f"{kinds.count('found')} found in {len(kinds)} lines"
 
@@ -50,7 +38,7 @@ def finds_a_phone_after_a_slow_reader():
         worker.send("".join(f"background {name}\n" for name in others[:3000]))
         time.sleep(0.1)
         worker.send("".join(f"background {name}\n" for name in others[3000:]) + "answer ann a\n")
-        time.sleep(TIMEOUT / 100 + 0.1)
+        time.sleep(PAST_THE_TIMEOUT)
         end = worker.read_until(" ann ")[-1]
         assert " found ann " in end, end
 
@@ -61,11 +49,10 @@ def sends_no_waiting_page_after_a_stop():
         fcntl.fcntl(worker.stdin, fcntl.F_SETPIPE_SZ, 1 << 20)
         worker.send("".join(f"voice {name}\n" for name in names))
         worker.read_until(" page ", 3)
-        stop(worker)
-        worker.send("capacity a 1\n" + "\n" * 1_000_000)
-        worker.send("".join(f"answer {name} a\n" for name in names))
-        worker.stdin.close()
-        go_on_after_the_timeout(worker)
+        with worker.held_up(PAST_THE_TIMEOUT):
+            worker.send("capacity a 1\n" + "\n" * 1_000_000)
+            worker.send("".join(f"answer {name} a\n" for name in names))
+            worker.stdin.close()
         worker.read_until(" capacity a 1")
         assert [line.split()[1] for line in worker.stdout] == ["found"] * 100
 
@@ -91,9 +78,8 @@ def finds_a_phone_on_other_input(ours, theirs, lines_ahead):
     with Worker(net, stdin=theirs) as worker:
         os.write(ours, b"voice ann\n")
         worker.read_until(" page ann ")
-        stop(worker)
-        os.write(ours, b"data bob\n" * lines_ahead + b"answer ann a\n")
-        go_on_after_the_timeout(worker)
+        with worker.held_up(PAST_THE_TIMEOUT):
+            os.write(ours, b"data bob\n" * lines_ahead + b"answer ann a\n")
         end = worker.read_until(" ann ")[-1]
         assert " found ann " in end, end
 
@@ -128,23 +114,22 @@ def hears_ann_behind_anything(seed):
         fcntl.fcntl(worker.stdin, fcntl.F_SETPIPE_SZ, size)
         worker.send("voice ann\n")
         worker.read_until(" page ann ", rng.randint(1, 3))
-        stop(worker)
-        worker.stdin.buffer.write(ahead.ljust(room, b"\n") + answer)
-        worker.stdin.flush()
-        if not answer.endswith(b"\n"):
-            worker.stdin.close()
-        go_on_after_the_timeout(worker)
+        with worker.held_up(PAST_THE_TIMEOUT):
+            worker.stdin.buffer.write(ahead.ljust(room, b"\n") + answer)
+            worker.stdin.flush()
+            if not answer.endswith(b"\n"):
+                worker.stdin.close()
         end = worker.read_until(" ann ")[-1]
         assert " found ann " in end, (seed, end)
 
 
-signal.alarm(55)
+fail_if_stuck()
 finds_every_phone_after_a_stop(pages=9000)
 finds_every_phone_after_a_stop(pages=3000)
 finds_a_phone_after_a_slow_reader()
 sends_no_waiting_page_after_a_stop()
 finds_a_phone_whose_answer_takes_long_to_reach()
-finds_a_phone_on_other_input(*(end.detach() for end in socket.socketpair()), lines_ahead=10_000)
+finds_a_phone_on_other_input(*socket_pair(), lines_ahead=10_000)
 finds_a_phone_on_other_input(*pty.openpty(), lines_ahead=400)
 runs_a_last_line_that_came_while_it_could_not_print()
 with concurrent.futures.ThreadPoolExecutor(4) as pool:

@@ -1,11 +1,11 @@
 #!/usr/bin/env python3
 """Changes phones and towers under 200,000 open searches, and checks that no call comes to harm."""
 import collections
-import json
-import os
 import random
 import signal
 import subprocess
+
+from harness import Worker, output_of, write_network
 
 TOWERS, AREA, CAPACITY, PHONES, MOMENTS = 2000, 3, 8, 200_000, 200
 
@@ -26,8 +26,7 @@ def random_phone(name):
 
 
 phones = [random_phone(f"p{at}") for at in range(PHONES)]
-with open("net.json", "w") as file:
-    json.dump({"towers": towers, "phones": phones}, file)
+NET = write_network(towers, phones)
 
 
 def random_events():
@@ -98,10 +97,8 @@ def check(lines, events):
 
 
 def replays(events):
-    output = subprocess.run(
-        [os.environ["PROGRAM"], "replay", "net.json", "-"],
-        input="".join(f"{now} {line}\n" for now, line in events),
-        check=True, stdout=subprocess.PIPE, text=True).stdout
+    timed = "".join(f"{now} {line}\n" for now, line in events)
+    output = output_of("replay", NET, "-", events=timed)
     ends = check(output.splitlines(), events)
     assert ends["found"] and ends["detached"] and ends["no_answer"], ends
 
@@ -110,15 +107,14 @@ def works_until_a_signal(events):
     with open("live.events", "w") as file:
         file.writelines(f"{line}\n" for _, line in events)
         file.write("attach last t0 1 0\n")
-    with open("live.events") as file, subprocess.Popen(
-            [os.environ["PROGRAM"], "run", "net.json"],
-            stdin=file, stdout=subprocess.PIPE, stderr=subprocess.DEVNULL, text=True) as worker:
+    with open("live.events") as file, Worker(
+            NET, stdin=file, stderr=subprocess.DEVNULL, seconds=300) as worker:
         lines = []
         for line in worker.stdout:
             lines.append(line)
             if line.endswith(" attached last t0\n"):
                 worker.terminate()
-    assert worker.returncode == -signal.SIGTERM
+        assert worker.wait() == -signal.SIGTERM
     check([line.rstrip() for line in lines], [*events, (MOMENTS, "attach last t0 1 0")])
 
 

@@ -1,11 +1,10 @@
 #!/usr/bin/env python3
 """Overloads a city of 900 towers and 200,000 phones, and checks the rules on each line printed."""
 import collections
-import json
-import os
 import random
 import signal
-import subprocess
+
+from harness import Worker, output_of, write_network
 
 SIDE, CAPACITY, TIMEOUT = 30, 2, 20
 BURST = 20_000
@@ -31,10 +30,8 @@ for index, tower in enumerate(rng.choices(list(towers), k=200_000)):
     name, cycle = f"p{index}", rng.choice([32, 64, 128, 256])
     phones[name] = {"name": name, "tower": tower, "cycle": cycle, "offset": rng.randrange(cycle)}
 
-with open("city.json", "w") as file:
-    timing = {"answer_timeout": TIMEOUT, "patience": PATIENCE}
-    json.dump(
-        {"timing": timing, "towers": list(towers.values()), "phones": list(phones.values())}, file)
+CITY = write_network(
+    list(towers.values()), list(phones.values()), answer_timeout=TIMEOUT, patience=PATIENCE)
 
 
 class Search:
@@ -56,11 +53,6 @@ class Search:
         if self.stage == 2:
             self.unsent |= areas[self.tower["area"]]
         self.unsent -= DEAD
-
-
-def run(*arguments):
-    return subprocess.run(
-        [os.environ["PROGRAM"], *arguments], check=True, stdout=subprocess.PIPE, text=True).stdout
 
 
 def check(lines, sent, is_stopped=False):
@@ -124,7 +116,7 @@ def random_arrivals(count):
 
 
 def simulates_an_overload():
-    output = run("simulate", "city.json", "--moments", "400", "--rate", "500")
+    output = output_of("simulate", CITY, "--moments", "400", "--rate", "500")
     ends = check(output.splitlines(), 400 * 500)
     assert " repeat " in output
     lost = {kind: counts["overload"] / sum(counts.values()) for kind, counts in ends.items()}
@@ -134,15 +126,14 @@ def simulates_an_overload():
 def replays_a_burst():
     with open("timed.events", "w") as file:
         file.writelines(f"{at // 1000} {line}" for at, line in enumerate(random_arrivals(BURST)))
-    check(run("replay", "city.json", "timed.events").splitlines(), BURST)
+    check(output_of("replay", CITY, "timed.events").splitlines(), BURST)
 
 
 def works_through_a_burst_until_a_signal():
     with open("live.events", "w") as file:
         file.writelines(random_arrivals(BURST))
-    with open("live.events") as events, subprocess.Popen(
-            [os.environ["PROGRAM"], "run", "city.json"],
-            stdin=events, stdout=subprocess.PIPE, text=True) as worker:
+    with open("live.events") as events, Worker(
+            CITY, stdin=events, stderr=None, seconds=300) as worker:
         lines, kinds = [], collections.Counter()
         for line in worker.stdout:
             lines.append(line)
@@ -152,7 +143,7 @@ def works_through_a_burst_until_a_signal():
 
         worker.terminate()
         lines += worker.stdout
-    assert worker.returncode == -signal.SIGTERM
+        assert worker.wait() == -signal.SIGTERM
     check(lines, BURST, is_stopped=True)
 
 

@@ -1,10 +1,9 @@
 #!/usr/bin/env python3
 """Floods the built worker, $PROGRAM, without end, and expects a call to run its course."""
 import fcntl
-import signal
 import subprocess
 
-from pipes import Worker, network
+from harness import Worker, fail_if_stuck, network
 
 
 def pages_and_times_out(flood, moment_ms, pipe_size):
@@ -36,7 +35,7 @@ def pages_ann_just_after_each_of_bobs_moments(offset):
                 writer.kill()
 
 
-signal.alarm(55)
+fail_if_stuck()
 for flood in ["data bob", "answer bob a", "x", ""]:
     pages_and_times_out(flood, moment_ms=5, pipe_size=1 << 16)
 

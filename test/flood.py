@@ -1,31 +1,22 @@
 #!/usr/bin/env python3
 """Floods the built worker, $PROGRAM, with bad lines, and expects it to go on paging meanwhile."""
 import itertools
-import json
-import os
-import signal
 import subprocess
+
+from harness import PROGRAM, fail_if_stuck, network
 
 PHONES, BAD_LINES = 500, 200_000
 
 # Some phone is listening in every moment, so the worker has work each millisecond.
-with open("net.json", "w") as file:
-    json.dump({
-        "timing": {"moment_ms": 1},
-        "towers": [{"name": "a", "area": "west", "capacity": 1}],
-        "phones": [
-            {"name": f"p{at}", "tower": "a", "cycle": PHONES, "offset": at} for at in range(PHONES)
-        ],
-    }, file)
+NET = network({f"p{at}": (PHONES, at) for at in range(PHONES)}, moment_ms=1)
 
 with open("flood.events", "wb") as file:
     file.writelines(b"voice p%d\n" % at for at in range(PHONES))
     file.write(b"x\n\xff\n" * (BAD_LINES // 2))
 
-signal.alarm(55)
+fail_if_stuck()
 with open("flood.events") as events, open("both.txt", "w") as both:
-    worker = subprocess.run(
-        [os.environ["PROGRAM"], "run", "net.json"], stdin=events, stdout=both, stderr=both)
+    worker = subprocess.run([PROGRAM, "run", NET], stdin=events, stdout=both, stderr=both)
 with open("both.txt") as both:
     lines = both.readlines()
 

@@ -1,102 +1,68 @@
 #!/usr/bin/env python3
 """Talks to the built worker, $PROGRAM, through real pipes and on the real clock."""
 import fcntl
-import json
 import os
 import signal
-import subprocess
 import threading
 import time
 
+from harness import Worker, fail_if_stuck, network
+
 MOMENT = 0.1
 
-with open("net.json", "w") as file:
-    json.dump({
-        "timing": {"moment_ms": 100, "answer_timeout": 30},
-        "towers": [
-            {"name": "a", "area": "west", "capacity": 1, "neighbors": ["b"]},
-            {"name": "b", "area": "west", "capacity": 1},
-        ],
-        "phones": [
-            {"name": "ann", "tower": "a", "cycle": 4, "offset": 1},
-            {"name": "bob", "tower": "a", "cycle": 20, "offset": 19},
-            {"name": "cy", "tower": "a", "cycle": 1, "offset": 0},
-        ],
-    }, file)
-
-
-class Worker:
-    def __init__(self, stderr=subprocess.PIPE):
-        self.stderr = stderr
-
-    def __enter__(self):
-        self.process = subprocess.Popen(
-            [os.environ["PROGRAM"], "run", "net.json"],
-            stdin=subprocess.PIPE, stdout=subprocess.PIPE, stderr=self.stderr, text=True)
-        return self
-
-    def __exit__(self, *_):
-        self.process.kill()
-        self.process.wait()
-
-    def send(self, line):
-        print(line, file=self.process.stdin, flush=True)
-
-    def expect(self, start):
-        """Reads a line, checks what follows its moment, and returns the moment."""
-        moment, rest = self.process.stdout.readline().split(" ", 1)
-        assert rest.startswith(start), f"expected {start!r}, but got {rest!r}"
-        return int(moment)
-
-    def hold_up(self, moments, meanwhile=None):
-        self.process.send_signal(signal.SIGSTOP)
-        time.sleep(2 * MOMENT)
-        if meanwhile:
-            self.send(meanwhile)
-        time.sleep(moments * MOMENT)
-        self.process.send_signal(signal.SIGCONT)
+NET = network(
+    {"ann": (4, 1), "bob": (20, 19), "cy": (1, 0)},
+    towers=[
+        {"name": "a", "area": "west", "capacity": 1, "neighbors": ["b"]},
+        {"name": "b", "area": "west", "capacity": 1},
+    ],
+    moment_ms=100, answer_timeout=30)
 
 
 def finds_a_phone_at_a_neighbor():
-    with Worker() as worker:
-        worker.send("voice ann")
+    with Worker(NET) as worker:
+        worker.send("voice ann\n")
         worker.expect("start ann voice")
         paged = worker.expect("page ann a")
         assert paged % 4 == 1
         assert worker.expect("widen ann neighbors") >= paged + 30
         worker.expect("page ann a")
         worker.expect("page ann b")
-        worker.send("answer ann b")
+        worker.send("answer ann b\n")
         worker.expect("found ann b")
-        worker.process.stdin.close()
-        assert worker.process.wait() == 0
+        worker.stdin.close()
+        assert worker.wait() == 0
 
 
 def sends_no_page_late_after_being_held_up():
-    with Worker() as worker:
-        worker.send("voice bob")
+    with Worker(NET) as worker:
+        worker.send("voice bob\n")
         worker.expect("start bob voice")
-        worker.hold_up(22)
+        worker.hold_up(24 * MOMENT)
         paged = worker.expect("page bob a")
         assert paged > 19 and paged % 20 == 19
 
         # An answer that came meanwhile is read before the attempt can time out.
-        worker.hold_up(32, meanwhile="answer bob a")
+        with worker.held_up(32 * MOMENT):
+            time.sleep(2 * MOMENT)
+            worker.send("answer bob a\n")
         worker.expect("found bob a")
-        worker.process.stdin.close()
-        assert "fell behind" in worker.process.stderr.read()
+        worker.stdin.close()
+        assert "fell behind" in worker.stderr.read()
 
 
 def reads_an_answer_after_being_held_up_just_after_a_page():
     cores = os.sched_getaffinity(0)
     os.sched_setaffinity(0, {min(cores)})
-    with Worker() as worker:
+    with Worker(NET) as worker:
         # On one core, and with the worker last in line, this stops it before it can begin to wait.
-        os.setpriority(os.PRIO_PROCESS, worker.process.pid, 19)
-        worker.send("voice bob")
+        os.setpriority(os.PRIO_PROCESS, worker.pid, 19)
+        worker.send("voice bob\n")
         worker.expect("start bob voice")
         worker.expect("page bob a")
-        worker.hold_up(32, meanwhile="answer bob a")
+        with worker.held_up(32 * MOMENT):
+            time.sleep(2 * MOMENT)
+            worker.send("answer bob a\n")
         worker.expect("found bob a")
     os.sched_setaffinity(0, cores)
 
@@ -104,12 +70,12 @@ def reads_an_answer_after_being_held_up_just_after_a_page():
 def sends_no_page_late_when_its_warning_has_to_wait():
     warnings, full_pipe = os.pipe()
     size = os.write(full_pipe, b"x" * fcntl.fcntl(full_pipe, fcntl.F_GETPIPE_SZ))
-    with Worker(stderr=full_pipe) as worker:
-        worker.send("voice cy")
+    with Worker(NET, stderr=full_pipe) as worker:
+        worker.send("voice cy\n")
         started = worker.expect("start cy voice")
         moment_0 = time.monotonic() - started * MOMENT
         worker.expect("page cy a")
-        worker.hold_up(32)
+        worker.hold_up(34 * MOMENT)
 
         # The worker can't say that it fell behind until 20 more moments have passed.
         threading.Timer(20 * MOMENT, os.read, [warnings, size]).start()
@@ -120,16 +86,16 @@ def sends_no_page_late_when_its_warning_has_to_wait():
 
 
 def reports_open_searches_at_a_signal():
-    with Worker() as worker:
-        worker.send("data ann")
+    with Worker(NET) as worker:
+        worker.send("data ann\n")
         worker.expect("start ann data")
         worker.expect("page ann a")
-        worker.process.terminate()
+        worker.terminate()
         worker.expect("give_up ann stopped")
-        assert worker.process.wait() == -signal.SIGTERM
+        assert worker.wait() == -signal.SIGTERM
 
 
-signal.alarm(55)
+fail_if_stuck()
 finds_a_phone_at_a_neighbor()
 sends_no_page_late_after_being_held_up()
 reads_an_answer_after_being_held_up_just_after_a_page()

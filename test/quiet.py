@@ -2,13 +2,10 @@
 """Leaves the built worker, $PROGRAM, with nothing to do until a moment that's far off."""
 import concurrent.futures
 import itertools
-import os
 import random
 import resource
-import signal
-import subprocess
 
-from pipes import Worker, network
+from harness import Worker, fail_if_stuck, network, output_of
 
 # A busy machine can hold up any one worker for a moment, so several try, and one has to be exact.
 COPIES = 5
@@ -36,9 +33,7 @@ def quiet_call(net, prefix, closes_input):
         if closes_input:
             worker.stdin.close()
         lines = [worker.stdout.readline() for _ in range(3)]
-    replayed = subprocess.run(
-        [os.environ["PROGRAM"], "replay", net, "-"], input=f"{lines[0].split()[0]} voice ann\n",
-        check=True, stdout=subprocess.PIPE, text=True).stdout
+    replayed = output_of("replay", net, "-", events=f"{lines[0].split()[0]} voice ann\n")
     return lines, replayed.splitlines(keepends=True)[:3]
 
 
@@ -61,7 +56,7 @@ def finish_quiet_calls(cases):
         assert any(lines == replayed for lines, replayed in done), (case, copies[0].result())
 
 
-signal.alarm(55)
+fail_if_stuck()
 with concurrent.futures.ThreadPoolExecutor(100) as pool:
     quiet_calls = start_quiet_calls(pool)
     pages_the_second_call_a_cycle_later(pool)

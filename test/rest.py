@@ -1,40 +1,32 @@
 #!/usr/bin/env python3
 """Sends data to phones with flat batteries, and checks that they cost no pages while they rest."""
-import json
-import os
-import subprocess
+from harness import output_of, write_network
 
 PHONES, REST = 200_000, 1_000_000_000
 
 
-def write_network(timing, towers, phones):
-    with open("net.json", "w") as file:
-        json.dump({"timing": timing, "towers": towers, "phones": phones}, file)
-
-
-def replay(events):
-    return subprocess.run(
-        [os.environ["PROGRAM"], "replay", "net.json", "-"], input="".join(events),
-        check=True, stdout=subprocess.PIPE, text=True).stdout
+def replay(net, events):
+    return output_of("replay", net, "-", events="".join(events))
 
 
 def pages_in_ten_minutes(rest):
     """One phone in an area of 100 towers gets background data every ten seconds."""
     towers = [{"name": f"t{at}", "area": "a", "capacity": 1} for at in range(100)]
     towers[0]["neighbors"] = [f"t{at}" for at in range(1, 7)]
-    write_network({"rest": rest}, towers, [{"name": "p", "tower": "t0", "cycle": 128, "offset": 5}])
-    return replay(f"{now} background p\n" for now in range(0, 60_000, 1000)).count(" page ")
+    phone = {"name": "p", "tower": "t0", "cycle": 128, "offset": 5}
+    events = (f"{now} background p\n" for now in range(0, 60_000, 1000))
+    return replay(write_network(towers, [phone], rest=rest), events).count(" page ")
 
 
 def only_calls_are_paged_when_every_phone_rests():
     towers = [{"name": f"t{at}", "area": f"a{at}", "capacity": 8} for at in range(2000)]
     names = [f"p{at}" for at in range(PHONES)]
-    write_network({"rest": REST}, towers, [
+    net = write_network(towers, [
         {"name": name, "tower": f"t{at % 2000}", "cycle": 16, "offset": at // 2000 % 16}
         for at, name in enumerate(names)
-    ])
+    ], rest=REST)
     called = names[::100]
-    lines = replay([
+    lines = replay(net, [
         *(f"0 data {name}\n" for name in names),
         *(f"{REST} data {name}\n" for name in names),
         *(f"{REST} voice {name}\n" for name in called),

@@ -6,11 +6,10 @@ import os
 import pty
 import re
 import signal
-import socket
 import subprocess
 import time
 
-from pipes import Worker, network
+from harness import Worker, fail_if_stuck, network, socket_pair
 
 NET = network({"ann": (50, 40)})
 DROPPED = re.compile(r"pager: dropped (\d+) warnings? while standard error was full\n")
@@ -64,19 +63,13 @@ def cuts_no_line_in_a_pipe_that_it_shares():
             assert is_whole or DROPPED.fullmatch(line), line
 
 
-def socket_pair():
-    return [end.detach() for end in socket.socketpair()]
-
-
 def ends_as_usual(make_stream, ending):
     """Fills standard error, has the worker fall behind too, and then ends it in this way."""
     unread, stderr = make_stream()
     with Worker(NET, stderr=stderr) as worker:
         worker.send("x\n" * 20_000 + "voice ann\n")
         worker.read_until(" page ann ")
-        worker.send_signal(signal.SIGSTOP)
-        time.sleep(0.3)
-        worker.send_signal(signal.SIGCONT)
+        worker.hold_up(0.3)
         worker.read_until(" page ann ")
 
         if ending == "input":
@@ -90,7 +83,7 @@ def ends_as_usual(make_stream, ending):
         assert worker.wait(5) == {"input": 1, "signal": -signal.SIGTERM, "output": 2}[ending]
 
 
-signal.alarm(55)
+fail_if_stuck()
 pages_a_call_among_bad_lines()
 says_once_how_many_were_dropped(is_ending=False)
 says_once_how_many_were_dropped(is_ending=True)
