@@ -12,6 +12,38 @@ from harness import Worker, fail_if_stuck, network, socket_pair
 
 TIMEOUT = 50  # moments of 10 ms
 PAST_THE_TIMEOUT = TIMEOUT / 100 + 0.1  # seconds
+SLOW_NET = network({"bob": (20, 19)}, moment_ms=100, answer_timeout=30)
+
+
+def finds_bob_after_a_stop(worker):
+    """Bob has been called, and answers his next page while the worker is stopped."""
+    worker.expect("page bob a")
+    with worker.held_up(3.2):
+        time.sleep(0.2)
+        worker.send("answer bob a\n")
+    worker.expect("found bob a")
+
+
+def finds_a_phone_after_a_second_stop():
+    with Worker(SLOW_NET) as worker:
+        worker.send("voice bob\n")
+        worker.expect("start bob voice")
+        worker.hold_up(2.4)
+        finds_bob_after_a_stop(worker)
+        worker.stdin.close()
+        assert "fell behind" in worker.stderr.read()
+
+
+def finds_a_phone_after_a_stop_just_after_its_page():
+    cores = os.sched_getaffinity(0)
+    os.sched_setaffinity(0, {min(cores)})
+    with Worker(SLOW_NET) as worker:
+        # On one core, and with the worker last in line, this stops it before it can begin to wait.
+        os.setpriority(os.PRIO_PROCESS, worker.pid, 19)
+        worker.send("voice bob\n")
+        worker.expect("start bob voice")
+        finds_bob_after_a_stop(worker)
+    os.sched_setaffinity(0, cores)
 
 
 def finds_every_phone_after_a_stop(pages):
@@ -124,6 +156,7 @@ def hears_ann_behind_anything(seed):
 
 
 fail_if_stuck()
+finds_a_phone_after_a_stop_just_after_its_page()
 finds_every_phone_after_a_stop(pages=9000)
 finds_every_phone_after_a_stop(pages=3000)
 finds_a_phone_after_a_slow_reader()
@@ -132,5 +165,7 @@ finds_a_phone_whose_answer_takes_long_to_reach()
 finds_a_phone_on_other_input(*socket_pair(), lines_ahead=10_000)
 finds_a_phone_on_other_input(*pty.openpty(), lines_ahead=400)
 runs_a_last_line_that_came_while_it_could_not_print()
-with concurrent.futures.ThreadPoolExecutor(4) as pool:
+with concurrent.futures.ThreadPoolExecutor(5) as pool:
+    second_stop = pool.submit(finds_a_phone_after_a_second_stop)
     list(pool.map(hears_ann_behind_anything, range(24)))
+    second_stop.result()
