@@ -59,19 +59,19 @@ pub proof fn is_within_three_attempts(search: Search, net: Network, now: Int) {
   claim now <= ends_by(search, net, now) <= now + 3 * longest_attempt(search, net)
 }
 
-// `timed` is `was` after the timers up to `heard`, and `search` is that after its pages.
+// `timed` is `was` after the timers up to `cutoff`, and `search` is that after its pages.
 pub proof fn a_moment_keeps_it(
   was: Search,
   timed: Search,
   search: Search,
   net: Network,
   now: Int,
-  heard: Int,
+  cutoff: Int,
 ) {
-  require is_current(was, net, now) and was.gives_up(net, heard) is none
-  require if was.tries_again(heard) { timed.is_next_attempt(was, net, now) } else { timed == was }
+  require is_current(was, net, now) and was.gives_up(net, cutoff) is none
+  require if was.tries_again(cutoff) { timed.is_next_attempt(was, net, now) } else { timed == was }
   require search.is_after_pages(timed, 0, net, now) or search.is_after_pages(timed, 1, net, now)
 
   claim is_current(search, net, now + 1)
-  claim if heard == now { ends_by(search, net, now + 1) <= ends_by(was, net, now) }
+  claim if cutoff == now { ends_by(search, net, now + 1) <= ends_by(was, net, now) }
 }

@@ -43,8 +43,8 @@ pub type Inbox {
   ahead: List<u8> = [],  // what has been read, but isn't on offer yet
   offered: List<u8> = [],
   lines: LineReader,
-  heard: Int = 0,    // all that was sent before this moment began has been offered
-  backlog: Int = 0,  // how much more has to be, for that to be true of `backlog_moment`
+  offered_until: Int = 0,  // all that was sent before this moment began has been offered
+  backlog: Int = 0,        // how much more has to be, for that to be true of `backlog_moment`
   backlog_moment: Int = 0,
   quick_bytes: Int,  // handling this much takes a small part of a moment
   pages_wait: PagesWait = :for_quick_input,
@@ -94,7 +94,7 @@ fn Inbox.offer(edit self, size: Int) {
   @offered.extend(@ahead[..size])
   @ahead.remove_range(0, size)
   @backlog = max(@backlog - size, 0)
-  if @backlog == 0 { @heard = @backlog_moment }
+  if @backlog == 0 { @offered_until = @backlog_moment }
 }
 
 // Waits for at most `time`, until there's input to offer.
@@ -141,7 +141,8 @@ fn Inbox.read_all_that_is_waiting(edit self) {
   })
 }
 
-pub fn Inbox.heard_until(self) -> Int { @heard }
+// The pager's timers may go this far, since no earlier answer can still be waiting.
+pub fn Inbox.cutoff(self) -> Int { @offered_until }
 
 pub fn Inbox.offer_all_that_was_read(edit self) { @offer(@ahead.size) }
 

@@ -97,9 +97,9 @@ fn Worker.work(edit self) {
     last Timetable.present_moment returned shown and running.now == shown
   }
 
-  // Its timers go no further than the input has been heard, and the pager has had all of that.
-  claim before Pager.run_moment(running, lag) {
-    (last Inbox.heard_until returned heard and running.now - lag == heard)
+  // Its timers go no further than the input's cutoff, and the pager has had all of that.
+  claim before Pager.run_moment(_, cutoff) {
+    (last Inbox.cutoff returned given and cutoff == given)
       and (after Timetable.present_moment returned _ { Inbox.catch_up returned _ })
       and (after Inbox.catch_up returned _ { Worker.take_events returned _ })
       and (after Inbox.wait returned _ { Worker.take_events returned _ })
@@ -173,7 +173,7 @@ fn Worker.begin_turn(edit self, timetable: Timetable) -> Turn {
 fn Worker.run_moment(edit self, edit turn: Turn) {
   @inbox.catch_up(turn.now)
   @take_events(edit turn.replies)
-  turn.told = @pager.run_moment(lag: turn.now - @inbox.heard_until())
+  turn.told = @pager.run_moment(@inbox.cutoff())
 }
 
 fn Worker.end_turn(edit self, turn: Turn) {

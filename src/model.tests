@@ -143,17 +143,16 @@ fn Model.set_capacity(edit self, now: Int, index: Int, capacity: Size) {
   @lines.push("{now} capacity {name} {capacity}")
 }
 
-fn Model.run_timers(edit self, now: Int, lag: Int = 0) {
-  heard = now - lag
+fn Model.run_timers(edit self, now: Int, cutoff: Int) {
   for at in reverse 0..@sought.size {
     one = copy @sought[at]
-    if one.paged.any((_, sent) => heard < sent + @plan.timing.answer_timeout) { continue }
-    if @has_no_tower(one) and one.stage < 2 and heard < one.began + @plan.timing.answer_timeout {
+    if one.paged.any((_, sent) => cutoff < sent + @plan.timing.answer_timeout) { continue }
+    if @has_no_tower(one) and one.stage < 2 and cutoff < one.began + @plan.timing.answer_timeout {
       continue
     }
 
     if not @unsent(one).is_empty() or @has_no_tower(one) and one.stage == 2 {
-      if @is_fed_up(one, heard) { @end(at, now, "give_up {one.phone.name} overload") }
+      if @is_fed_up(one, cutoff) { @end(at, now, "give_up {one.phone.name} overload") }
     } else if one.stage == 2
         and one.last_call is some(call)
         and one.paged.any((_, sent) => sent < call) {
@@ -284,13 +283,13 @@ fn compare(seed: i128, has_changes: Bool, has_rest: Bool) {
     // Now and then a moment is missed, as when the worker is held up.
     if now >= end or rng.chance(0.95) {
       // Now and then the worker is behind with its input, too.
-      lag: Size = if now < end and rng.chance(0.1) { rng.between(1, 4) } else { 0 }
-      model.run_timers(now, lag)
+      cutoff = if now < end and rng.chance(0.1) { now - rng.between(1, 4) } else { now }
+      model.run_timers(now, cutoff)
       model.fill_slots(now)
 
       // The pager runs only the moments that it asks for.
       if pager.next_due() == now {
-        told = pager.run_moment(lag)
+        told = pager.run_moment(cutoff)
         printed.add(reports.lines(pager.net, told))
       }
     }
@@ -325,7 +324,7 @@ test "the whole replay command agrees with the model" (seed: u32) with scenarios
       input.add("{now} {model.random_event(edit rng, now, has_changes)}\n")
     }
 
-    model.run_timers(now)
+    model.run_timers(now, cutoff: now)
     model.fill_slots(now)
   }
 

@@ -443,10 +443,11 @@ pub fn Pager.stop(edit self) -> List<Report> {
 
 // Runs the present moment's timers, fills its slots, and moves on to the next moment.
 //
-// A caller that has yet to pass on some events of the last `lag` moments says so. Any timer that
-// ran out in those moments is then held, since an answer may be among them, but the pages go ahead.
-pub fn Pager.run_moment(edit self, lag: Size = 0) -> List<Report> {
-  spec heard = (old @now) - lag
+// The `cutoff` is the moment up to which every event has been handled. Any timer that ran out after
+// it is held, since an answer may be among the rest, but the pages go ahead.
+pub fn Pager.run_moment(edit self, cutoff: Int) -> List<Report> {
+  require cutoff <= @now
+
   claim @now == old @now + 1
   claim every report in result { report.moment == old @now }
 
@@ -468,13 +469,13 @@ pub fn Pager.run_moment(edit self, lag: Size = 0) -> List<Report> {
   // No attempt is timed out while an answer that came in time may have yet to be passed on.
   claim every report in result {
     report.news is :paged(_)
-      or (old @searches).get(report.phone) is some(was) and was.answer_by <= heard
+      or (old @searches).get(report.phone) is some(was) and was.answer_by <= cutoff
   }
 
   // No search starts here. One ends just when it's time to give up, and that's reported once.
   claim every phone, _ in @searches { (old @searches).has(phone) }
   claim every phone, was in old @searches {
-    @searches.has(phone) == (was.gives_up(@net, heard) is none)
+    @searches.has(phone) == (was.gives_up(@net, cutoff) is none)
   }
 
   claim every phone: PhoneId {
@@ -486,7 +487,7 @@ pub fn Pager.run_moment(edit self, lag: Size = 0) -> List<Report> {
   claim every phone: PhoneId {
     begins = @net.timing.rest > 0
       and (old @searches).get(phone) is some(was)
-      and was.is_unanswered_at_last_tower(@net, heard)
+      and was.is_unanswered_at_last_tower(@net, cutoff)
     if begins {
       @rests_through.get(phone) is some(last) and last == old @now + @net.timing.rest
     } else {
@@ -502,7 +503,7 @@ pub fn Pager.run_moment(edit self, lag: Size = 0) -> List<Report> {
         and was.stage is :area
         and was.has_paged
         and was.has_paged_at(@net, was.last_tower)
-        and was.answer_by <= heard
+        and was.answer_by <= cutoff
   }
 
   // A search widens by one stage just when its attempt has timed out, or at the area repeats for a
@@ -510,22 +511,22 @@ pub fn Pager.run_moment(edit self, lag: Size = 0) -> List<Report> {
   claim every phone, search in @searches {
     (old @searches).get(phone) is some(was)
       and search.is_same_search(was)
-      and Int(search.stage) == Int(was.stage) + Int(was.widens(heard))
-      and attempts_in(result, phone) == Int(was.tries_again(heard))
+      and Int(search.stage) == Int(was.stage) + Int(was.widens(cutoff))
+      and attempts_in(result, phone) == Int(was.tries_again(cutoff))
   }
 
   // Each page that an attempt has is either reported, once, or still unsent. No other is reported.
   claim every phone, search in @searches {
     (old @searches).get(phone) is some(was) and every tower: TowerId {
       pages_at(result, phone, tower) + Int(search.unsent.has(tower))
-        == Int(was.has_page_for(@net, heard, tower))
+        == Int(was.has_page_for(@net, cutoff, tower))
     }
   }
 
   // A tower has paged for the area's attempt just if that has been reported since it began.
   claim every phone, search in @searches {
     (old @searches).get(phone) is some(was) and every tower: TowerId {
-      had_paged = not was.tries_again(heard) and was.has_paged_at(@net, tower)
+      had_paged = not was.tries_again(cutoff) and was.has_paged_at(@net, tower)
       if search.stage is :area and reaches(@net, search.last_tower, :area, tower) {
         search.has_paged_at(@net, tower) == (had_paged or pages_at(result, phone, tower) > 0)
       }
@@ -555,7 +556,7 @@ pub fn Pager.run_moment(edit self, lag: Size = 0) -> List<Report> {
     only_waits = search.has_no_tower() and search.stage is not :area
     (old @searches).get(phone) is some(was)
       and search.answer_by
-        == if pages_in(result, phone) > 0 or only_waits and was.widens(heard) {
+        == if pages_in(result, phone) > 0 or only_waits and was.widens(cutoff) {
           old @now + @net.timing.answer_timeout
         } else {
           was.answer_by
@@ -565,7 +566,7 @@ pub fn Pager.run_moment(edit self, lag: Size = 0) -> List<Report> {
   // A new attempt has no late call, and has paged only once a page of its own is reported.
   claim every phone, search in @searches {
     (old @searches).get(phone) is some(was) and {
-      is_same_attempt = not was.tries_again(heard)
+      is_same_attempt = not was.tries_again(cutoff)
       search.has_paged == (is_same_attempt and was.has_paged or pages_in(result, phone) > 0)
         and search.has_late_call == (is_same_attempt and was.has_late_call)
     }
@@ -574,8 +575,8 @@ pub fn Pager.run_moment(edit self, lag: Size = 0) -> List<Report> {
   // Patience counts from when an attempt is first turned away. Once it's over, no page is sent.
   claim every phone, search in @searches {
     (old @searches).get(phone) is some(was) and {
-      since = if was.tries_again(heard) { none } else { was.held_since }
-      if was.may_send(@net, old @now, heard) {
+      since = if was.tries_again(cutoff) { none } else { was.held_since }
+      if was.may_send(@net, old @now, cutoff) {
         search.held_since == if since is none and search.needs_room() { old @now } else { since }
       } else {
         search.held_since == since and pages_in(result, phone) == 0
@@ -585,7 +586,7 @@ pub fn Pager.run_moment(edit self, lag: Size = 0) -> List<Report> {
 
   // A page that could be sent is left only if its tower is full, of pages that go before it.
   claim every phone, search in @searches {
-    if (old @searches).get(phone) is some(was) and was.may_send(@net, old @now, heard) {
+    if (old @searches).get(phone) is some(was) and was.may_send(@net, old @now, cutoff) {
       every tower in search.unsent {
         result.count(report => report.news == :paged(tower)) == capacity(@net, tower)
           and every report in result {
@@ -619,13 +620,13 @@ pub fn Pager.run_moment(edit self, lag: Size = 0) -> List<Report> {
   // No search's deadline is put off, unless timers are held.
   claim every phone, search in @searches {
     (old @searches).get(phone) is some(was)
-      and (lag > 0 or ends_by(search, @net, @now) <= ends_by(was, @net, old @now))
+      and (cutoff < old @now or ends_by(search, @net, @now) <= ends_by(was, @net, old @now))
   }
 
   // Any other report is of a new attempt or an end, and has its search's stage or totals.
   claim every report in result {
     (old @searches).get(report.phone) is some(was)
-      and (report.news is :paged(_) or is_timer_news(report.news, was, @net, old @now, heard))
+      and (report.news is :paged(_) or is_timer_news(report.news, was, @net, old @now, cutoff))
   }
 
   prove every _, was in @searches {
@@ -639,8 +640,8 @@ pub fn Pager.run_moment(edit self, lag: Size = 0) -> List<Report> {
 
   var due = @agenda.take_due(@now)
   passes.put_in_order(edit due, @searches)
-  begin_rests(edit @rests_through, @searches, due, @net, @now, lag)
-  changes = passes.check_timers(edit @searches, due, @net, @now, lag)
+  begin_rests(edit @rests_through, @searches, due, @net, @now, cutoff)
+  changes = passes.check_timers(edit @searches, due, @net, @now, cutoff)
   spec sorted = due
   due.retain(phone => @searches.has(phone))
   proof passes.order_is_kept(sorted, due, old @searches, @searches)
@@ -649,22 +650,23 @@ pub fn Pager.run_moment(edit self, lag: Size = 0) -> List<Report> {
   prove every phone, search in @searches {
     (old @searches).get(phone) is some(was)
       and timed.get(phone) is some(it)
-      and (not search.needs_room() or was.may_send(@net, @now, heard) == it.wants_slots(@net, @now))
-      and (not search.wants_slots(@net, @now) or was.may_send(@net, @now, heard))
+      and (not search.needs_room()
+        or was.may_send(@net, @now, cutoff) == it.wants_slots(@net, @now))
+      and (not search.wants_slots(@net, @now) or was.may_send(@net, @now, cutoff))
   }
 
   prove every phone, search in @searches {
     (old @searches).get(phone) is some(was)
       and is_current(search, @net, @now + 1)
-      and (lag > 0 or ends_by(search, @net, @now + 1) <= ends_by(was, @net, @now))
+      and (cutoff < @now or ends_by(search, @net, @now + 1) <= ends_by(was, @net, @now))
   } by {
-    deadline.a_moment_keeps_it((old @searches)[phone], timed[phone], search, @net, @now, heard)
+    deadline.a_moment_keeps_it((old @searches)[phone], timed[phone], search, @net, @now, cutoff)
   }
 
   prove every phone, search in @searches {
     (old @searches).get(phone) is some(was)
       and timed.get(phone) is some(it)
-      and (if was.tries_again(heard) { it.is_next_attempt(was, @net, @now) } else { it == was })
+      and (if was.tries_again(cutoff) { it.is_next_attempt(was, @net, @now) } else { it == was })
       and search.is_after_pages(it, pages_in(pages, phone), @net, @now)
   }
 
@@ -696,13 +698,13 @@ fn begin_rests(
   phones: [PhoneId],
   net: Network,
   now: Int,
-  lag: Size,
+  cutoff: Int,
 ) {
   claim every phone: PhoneId {
     begins = net.timing.rest > 0
       and phones.has(phone)
       and searches.get(phone) is some(search)
-      and search.is_unanswered_at_last_tower(net, now - lag)
+      and search.is_unanswered_at_last_tower(net, cutoff)
     if begins {
       rests_through.get(phone) is some(last) and last == now + net.timing.rest
     } else {
@@ -712,7 +714,7 @@ fn begin_rests(
 
   if net.timing.rest == 0 { return }
   for phone in phones {
-    if searches[phone].earns_a_rest(net, now - lag) { rests_through[phone] = now + net.timing.rest }
+    if searches[phone].earns_a_rest(net, cutoff) { rests_through[phone] = now + net.timing.rest }
   }
 }
 

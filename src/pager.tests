@@ -14,7 +14,7 @@ fn story_in(net: Network, events: [(Int, Event)]) -> List<Text> {
       if moment == now { told.append(pager.handle(event).reports) }
     }
 
-    told.append(pager.run_moment())
+    told.append(pager.run_moment(cutoff: now))
   }
 
   told.map(report => copy report.line(net).trim())
@@ -104,7 +104,7 @@ test "a page whose moment was skipped waits for the phone's next one" {
   var pager = Pager.new(net)
   _ = pager.handle(call("ann", :voice))
   pager.skip_to(3)
-  expect pager.next_due() == 5 and pager.run_moment().is_empty()
+  expect pager.next_due() == 5 and pager.run_moment(cutoff: 3).is_empty()
   expect pager.next_due() == 5
 }
 

@@ -19,20 +19,20 @@ spec fn are_due(phones: [PhoneId], searches: Searches, net: Network, now: Int) -
 }
 
 // The search is what's left of `was` once its timers have run, or none if it gave up.
-spec fn is_after_timers(search: Search?, was: Search, net: Network, now: Int, heard: Int) -> Bool {
+spec fn is_after_timers(search: Search?, was: Search, net: Network, now: Int, cutoff: Int) -> Bool {
   match search {
-    none => was.gives_up(net, heard) is not none
-    some(it) if was.tries_again(heard) => it.is_next_attempt(was, net, now)
-    some(it) => was.gives_up(net, heard) is none and it == was
+    none => was.gives_up(net, cutoff) is not none
+    some(it) if was.tries_again(cutoff) => it.is_next_attempt(was, net, now)
+    some(it) => was.gives_up(net, cutoff) is none and it == was
   }
 }
 
 // The news is what the search's timers have to say in this moment.
-pub spec fn is_timer_news(news: News, was: Search, net: Network, now: Int, heard: Int) -> Bool {
-  match was.gives_up(net, heard) {
+pub spec fn is_timer_news(news: News, was: Search, net: Network, now: Int, cutoff: Int) -> Bool {
+  match was.gives_up(net, cutoff) {
     some(reason) => news.is_end_of(was, :gave_up(reason), now)
-    none if was.repeats(heard) => news is :repeated
-    none => was.widens(heard) and news is :widened(stage) and Int(stage) == Int(was.stage) + 1
+    none if was.repeats(cutoff) => news is :repeated
+    none => was.widens(cutoff) and news is :widened(stage) and Int(stage) == Int(was.stage) + 1
   }
 }
 
@@ -41,31 +41,30 @@ pub fn check_timers(
   phones: [PhoneId],
   net: Network,
   now: Int,
-  lag: Size,
+  cutoff: Int,
 ) -> List<Report> {
   proved require is_filed(searches) and are_due(phones, searches, net, now)
 
-  spec heard = now - lag
   claim every phone, _ in searches { (old searches).has(phone) }
   claim every phone, was in old searches {
-    is_after_timers(searches.get(phone), was, net, now, heard)
-      and ends_in(result, phone) == Int(was.gives_up(net, heard) is not none)
-      and attempts_in(result, phone) == Int(was.tries_again(heard))
+    is_after_timers(searches.get(phone), was, net, now, cutoff)
+      and ends_in(result, phone) == Int(was.gives_up(net, cutoff) is not none)
+      and attempts_in(result, phone) == Int(was.tries_again(cutoff))
   }
 
   claim every report in result {
     report.moment == now
       and (old searches).get(report.phone) is some(was)
-      and is_timer_news(report.news, was, net, now, heard)
+      and is_timer_news(report.news, was, net, now, cutoff)
   }
 
   var changes = List<Report>()
   for at, phone in phones {
     invariant every other: PhoneId {
       if (old searches).get(other) is some(was) and phones[..at].has(other) {
-        is_after_timers(searches.get(other), was, net, now, heard)
-          and ends_in(changes, other) == Int(was.gives_up(net, heard) is not none)
-          and attempts_in(changes, other) == Int(was.tries_again(heard))
+        is_after_timers(searches.get(other), was, net, now, cutoff)
+          and ends_in(changes, other) == Int(was.gives_up(net, cutoff) is not none)
+          and attempts_in(changes, other) == Int(was.tries_again(cutoff))
       } else {
         searches.get(other) == (old searches).get(other)
           and ends_in(changes, other) == 0
@@ -76,10 +75,10 @@ pub fn check_timers(
     invariant every report in changes {
       report.moment == now
         and (old searches).get(report.phone) is some(was)
-        and is_timer_news(report.news, was, net, now, heard)
+        and is_timer_news(report.news, was, net, now, cutoff)
     }
 
-    match searches[phone].check_timers(net, now, lag) {
+    match searches[phone].check_timers(net, now, cutoff) {
       :carry_on => {}
       :widened(stage) => changes.push(Report { moment: now, phone, news: :widened(stage) })
       :repeated => changes.push(Report { moment: now, phone, news: :repeated })

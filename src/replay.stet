@@ -15,7 +15,7 @@ pub fn run(take net: Network, take input: io.Reader) -> Int {
 
   // No moment that has work in it is missed, and no timer is held.
   claim before Pager.skip_to(skipping, moment) { skipping.is_idle_until(moment) }
-  claim before Pager.run_moment(_, lag) { lag == 0 }
+  claim before Pager.run_moment(running, cutoff) { cutoff == running.now }
 
   var pager = Pager.new(net), skipped = 0
   io.with_stdout(print => {
@@ -64,7 +64,7 @@ fn run_until(edit pager: Pager, end: Int, print: fn([u8]) fails io.Error) {
 
   // Each moment's reports are all turned into lines.
   claim if succeeds {
-    after Pager.run_moment(_) returned made {
+    after Pager.run_moment(_, _) returned made {
       any reports.lines(_, told) returned _ { told == made }
     }
   }
@@ -81,7 +81,7 @@ fn run_until(edit pager: Pager, end: Int, print: fn([u8]) fails io.Error) {
     invariant keeps_deadlines(pager, old pager)
 
     pager.skip_to(due)
-    told = pager.run_moment()
+    told = pager.run_moment(cutoff: pager.now)
     print(reports.lines(pager.net, told))
   }
 

@@ -1,4 +1,7 @@
 // The search for one phone: which towers it asks, and when it tries again or gives up.
+//
+// Pages go by `now`, the moment that's being run. Timers go by the `cutoff`, the moment up to which
+// every event has been handled. The two are the same unless the worker is behind with its input.
 import ./network { Network, Patience, PhoneId, TowerId }
 import ./slots { Page, Slots, booked_at, capacity, is_listening, load }
 
@@ -147,8 +150,8 @@ fn Search.patience_ends(self, net: Network) -> Int? {
   (try @held_since) + patience_for(net.timing.patience, @priority)
 }
 
-pub fn Search.is_out_of_patience(self, net: Network, now: Int) -> Bool {
-  @patience_ends(net) is some(end) and now >= end
+pub fn Search.is_out_of_patience(self, net: Network, moment: Int) -> Bool {
+  @patience_ends(net) is some(end) and moment >= end
 }
 
 // The area's attempt has to get a page out, so with no working tower it waits as at a full one.
@@ -164,12 +167,14 @@ pub spec fn Search.needs_room(self) -> Bool {
 }
 
 // Every page of this attempt has been sent, and has had its time to be answered.
-pub spec fn Search.has_timed_out(self, now: Int) -> Bool { not @needs_room() and now >= @answer_by }
+pub spec fn Search.has_timed_out(self, cutoff: Int) -> Bool {
+  not @needs_room() and cutoff >= @answer_by
+}
 
 // This attempt hasn't yet waited at a full tower for as long as its priority allows.
-pub spec fn Search.is_patient(self, net: Network, now: Int) -> Bool {
+pub spec fn Search.is_patient(self, net: Network, moment: Int) -> Bool {
   if @held_since is some(since) {
-    now - since < patience_for(net.timing.patience, @priority)
+    moment - since < patience_for(net.timing.patience, @priority)
   } else {
     true
   }
@@ -190,22 +195,24 @@ pub spec fn Search.goes_before(self, other: Search) -> Bool {
   @priority.rank > other.priority.rank or @priority == other.priority and @serial <= other.serial
 }
 
-pub spec fn Search.widens(self, now: Int) -> Bool { @has_timed_out(now) and @stage is not :area }
-
-pub spec fn Search.repeats(self, now: Int) -> Bool {
-  @has_timed_out(now) and @stage is :area and @has_late_call
+pub spec fn Search.widens(self, cutoff: Int) -> Bool {
+  @has_timed_out(cutoff) and @stage is not :area
 }
 
-pub spec fn Search.tries_again(self, now: Int) -> Bool { @widens(now) or @repeats(now) }
+pub spec fn Search.repeats(self, cutoff: Int) -> Bool {
+  @has_timed_out(cutoff) and @stage is :area and @has_late_call
+}
+
+pub spec fn Search.tries_again(self, cutoff: Int) -> Bool { @widens(cutoff) or @repeats(cutoff) }
 
 pub spec fn Search.next_stage(self) -> Stage {
   if @stage is :last_tower { :neighbors } else { :area }
 }
 
-pub spec fn Search.gives_up(self, net: Network, now: Int) -> GiveUp? {
-  if @has_timed_out(now) and not @tries_again(now) { return :no_answer }
-  is_stuck = @needs_room() and not @is_patient(net, now)
-  if is_stuck and now >= @answer_by { :overload } else { none }
+pub spec fn Search.gives_up(self, net: Network, cutoff: Int) -> GiveUp? {
+  if @has_timed_out(cutoff) and not @tries_again(cutoff) { return :no_answer }
+  is_stuck = @needs_room() and not @is_patient(net, cutoff)
+  if is_stuck and cutoff >= @answer_by { :overload } else { none }
 }
 
 pub spec fn Search.wants_slots(self, net: Network, now: Int) -> Bool {
@@ -213,10 +220,10 @@ pub spec fn Search.wants_slots(self, net: Network, now: Int) -> Bool {
 }
 
 // A timer is due, or the search has a page to try, or it's turned away for the first time.
-pub spec fn Search.has_work(self, net: Network, now: Int) -> Bool {
-  @tries_again(now)
-    or @gives_up(net, now) is not none
-    or @wants_slots(net, now) and (not @unsent.is_empty() or @held_since is none)
+pub spec fn Search.has_work(self, net: Network, moment: Int) -> Bool {
+  @tries_again(moment)
+    or @gives_up(net, moment) is not none
+    or @wants_slots(net, moment) and (not @unsent.is_empty() or @held_since is none)
 }
 
 pub spec fn Search.is_idle(self, net: Network, from: Int, until: Int) -> Bool {
@@ -224,14 +231,14 @@ pub spec fn Search.is_idle(self, net: Network, from: Int, until: Int) -> Bool {
 }
 
 // Once this moment's timers have run, the search has a page for this tower.
-pub spec fn Search.has_page_for(self, net: Network, now: Int, tower: TowerId) -> Bool {
-  if not @tries_again(now) { return @unsent.has(tower) }
+pub spec fn Search.has_page_for(self, net: Network, cutoff: Int, tower: TowerId) -> Bool {
+  if not @tries_again(cutoff) { return @unsent.has(tower) }
   can_ask(net, @last_tower, @next_stage(), tower)
 }
 
 // Once this moment's timers have run, the search may send whatever pages it has.
-pub spec fn Search.may_send(self, net: Network, now: Int, heard: Int) -> Bool {
-  is_listening(net, @phone, now) and (@tries_again(heard) or @is_patient(net, now))
+pub spec fn Search.may_send(self, net: Network, now: Int, cutoff: Int) -> Bool {
+  is_listening(net, @phone, now) and (@tries_again(cutoff) or @is_patient(net, now))
 }
 
 // This tower, which the area's attempt reaches, has carried that attempt's page.
@@ -240,16 +247,16 @@ pub spec fn Search.has_paged_at(self, net: Network, tower: TowerId) -> Bool {
 }
 
 // The search ends now with no answer, and its last attempt paged where the phone was last heard.
-pub spec fn Search.is_unanswered_at_last_tower(self, net: Network, now: Int) -> Bool {
-  @gives_up(net, now) == :no_answer and @has_paged_at(net, @last_tower)
+pub spec fn Search.is_unanswered_at_last_tower(self, net: Network, cutoff: Int) -> Bool {
+  @gives_up(net, cutoff) == :no_answer and @has_paged_at(net, @last_tower)
 }
 
 // Silence only suggests a flat battery if the tower where the phone should be has called for it.
-pub fn Search.earns_a_rest(self, net: Network, now: Int) -> Bool {
-  claim result == @is_unanswered_at_last_tower(net, now)
+pub fn Search.earns_a_rest(self, net: Network, cutoff: Int) -> Bool {
+  claim result == @is_unanswered_at_last_tower(net, cutoff)
 
   if @stage is not :area or @has_late_call { return false }
-  if @is_waiting_for_room() or now < @answer_by { return false }
+  if @is_waiting_for_room() or cutoff < @answer_by { return false }
   net.towers[@last_tower].capacity > 0 or @paged_before_outage.has(@last_tower)
 }
 
@@ -302,24 +309,22 @@ pub spec fn Search.is_next_attempt(self, was: Search, net: Network, now: Int) ->
     and @held_since is none
 }
 
-// Widens or repeats the attempt if it has timed out, or says that it's time to give up. The timers
-// go by the moment that was `lag` before this one.
-pub fn Search.check_timers(edit self, net: Network, now: Int, lag: Size = 0) -> Step {
-  spec heard = now - lag
+// Widens or repeats the attempt if it has timed out, or says that it's time to give up.
+pub fn Search.check_timers(edit self, net: Network, now: Int, cutoff: Int) -> Step {
   claim match result {
     :widened(stage) =>
-      (old self).widens(heard) and @is_next_attempt(old self, net, now) and @stage == stage
-    :repeated => (old self).repeats(heard) and @is_next_attempt(old self, net, now)
-    :gave_up(reason) => @gives_up(net, heard) == reason
-    :carry_on => not @tries_again(heard) and @gives_up(net, heard) is none
+      (old self).widens(cutoff) and @is_next_attempt(old self, net, now) and @stage == stage
+    :repeated => (old self).repeats(cutoff) and @is_next_attempt(old self, net, now)
+    :gave_up(reason) => @gives_up(net, cutoff) == reason
+    :carry_on => not @tries_again(cutoff) and @gives_up(net, cutoff) is none
   }
 
   claim result is :widened(_) | :repeated or self == old self
 
   // Even a search that's out of patience waits for an answer to the pages that it got out.
-  if now - lag < @answer_by { return :carry_on }
+  if cutoff < @answer_by { return :carry_on }
   if @is_waiting_for_room() {
-    return if @is_out_of_patience(net, now - lag) { :gave_up(:overload) } else { :carry_on }
+    return if @is_out_of_patience(net, cutoff) { :gave_up(:overload) } else { :carry_on }
   }
 
   step: Step = match @stage {

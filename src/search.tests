@@ -21,16 +21,18 @@ fn Search.find_c_full(edit self, moment: Int) {
   expect slots.pages.size == 1
 }
 
+fn Search.timers_at(edit self, moment: Int) -> Step { @check_timers(town(), moment, moment) }
+
 test "a search widens after each timeout, and then gives up" {
   net = town()
   var search = search_for("ann", "a", :voice)
   expect search.next_due(net, 0) == 1
   expect search.pages_at(0) == "" and search.pages_at(1) == "a"
-  expect search.next_due(net, 2) == 4 and search.check_timers(net, 3) == :carry_on
-  expect search.check_timers(net, 4) == :widened(:neighbors) and search.pages_at(5) == "a b"
-  expect search.check_timers(net, 8) == :widened(:area) and search.pages_at(9) == "a b c"
-  expect search.check_timers(net, 11) == :carry_on
-  expect search.check_timers(net, 12) == :gave_up(:no_answer)
+  expect search.next_due(net, 2) == 4 and search.timers_at(3) == :carry_on
+  expect search.timers_at(4) == :widened(:neighbors) and search.pages_at(5) == "a b"
+  expect search.timers_at(8) == :widened(:area) and search.pages_at(9) == "a b c"
+  expect search.timers_at(11) == :carry_on
+  expect search.timers_at(12) == :gave_up(:no_answer)
 }
 
 test "the area's attempt keeps a neighbor from another area, unless it's out of service" {
@@ -46,8 +48,8 @@ test "at a full tower, a lower priority gives up sooner, whatever the phone's cy
   var search = search_for(each("di", "ed"), "c", priority)
   search.find_c_full(0)
   expect search.next_due(net, gives_up - 1) == gives_up
-  expect search.check_timers(net, gives_up - 1) == :carry_on
-  expect search.check_timers(net, gives_up) == :gave_up(:overload)
+  expect search.timers_at(gives_up - 1) == :carry_on
+  expect search.timers_at(gives_up) == :gave_up(:overload)
 }
 
 test "a call or a higher priority renews the patience, and other arrivals don't" {

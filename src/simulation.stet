@@ -75,7 +75,7 @@ fn World.events_at(edit self, net: Network, now: Int, traffic: Traffic) -> List<
 pub fn run<E>(take net: Network, traffic: Traffic, tell: fn(Network, Report) fails E) {
   // No moment that has work in it is missed, and no timer is held.
   claim before Pager.skip_to(skipping, moment) { skipping.is_idle_until(moment) }
-  claim before Pager.run_moment(_, lag) { lag == 0 }
+  claim before Pager.run_moment(running, cutoff) { cutoff == running.now }
 
   var pager = Pager.new(net)
   var world = World { rng: random.new(traffic.seed), answers: Agenda.new() }
@@ -87,7 +87,7 @@ pub fn run<E>(take net: Network, traffic: Traffic, tell: fn(Network, Report) fai
       }
     }
 
-    for report in pager.run_moment() {
+    for report in pager.run_moment(cutoff: pager.now) {
       world.observe(pager, report)
       tell(pager.net, report)
     }
