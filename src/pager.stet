@@ -3,7 +3,7 @@
 import ./agenda { Agenda }
 import ./deadline { ends_by, is_current }
 import ./network { Network, Phone, PhoneId, Rest, Tower, TowerId }
-import ./passes { Searches, comes_first, is_timer_news }
+import ./passes { Rests, Searches, comes_first, is_timer_news }
 import ./reports {
   Cause, Ending, NewCapacity, News, Reply, Report, ends_in, pages_at, pages_in, attempts_in,
 }
@@ -47,7 +47,7 @@ pub type Pager {
   pub readonly searches: Searches = Map(),
   pub readonly last_answers: Map<PhoneId, TowerId> = Map(),  // an attach counts as an answer
   pub readonly detached: Set<PhoneId> = Set(),
-  pub readonly rests_through: Map<PhoneId, Int> = Map(),  // a rest's last moment, which may be past
+  pub readonly rests_through: Rests = Map(),
   searches_started: Int = 0,
   agenda: Agenda,
 }
@@ -640,11 +640,12 @@ pub fn Pager.run_moment(edit self, cutoff: Int) -> List<Report> {
 
   var due = @agenda.take_due(@now)
   passes.put_in_order(edit due, @searches)
-  begin_rests(edit @rests_through, @searches, due, @net, @now, cutoff)
-  changes = passes.check_timers(edit @searches, due, @net, @now, cutoff)
+  changes = passes.check_timers(edit @searches, edit @rests_through, due, @net, @now, cutoff)
   spec sorted = due
   due.retain(phone => @searches.has(phone))
   proof passes.order_is_kept(sorted, due, old @searches, @searches)
+  prove every phone, _ in @agenda.due { @searches.has(phone) }
+  prove every phone in due { @searches.has(phone) }
   spec timed = @searches
   pages = passes.send_pages(edit @searches, due, @net, @now)
   prove every phone, search in @searches {
@@ -689,33 +690,6 @@ pub fn Pager.run_moment(edit self, cutoff: Int) -> List<Report> {
   reschedule(edit @agenda, @searches, due, @net, @now)
   proof reports.counts_add_up(changes, pages)
   changes + pages
-}
-
-// Each of these phones whose search earns it a rest has one from the next moment.
-fn begin_rests(
-  edit rests_through: Map<PhoneId, Int>,
-  searches: Searches,
-  phones: [PhoneId],
-  net: Network,
-  now: Int,
-  cutoff: Int,
-) {
-  claim every phone: PhoneId {
-    begins = net.timing.rest > 0
-      and phones.has(phone)
-      and searches.get(phone) is some(search)
-      and search.is_unanswered_at_last_tower(net, cutoff)
-    if begins {
-      rests_through.get(phone) is some(last) and last == now + net.timing.rest
-    } else {
-      rests_through.get(phone) == (old rests_through).get(phone)
-    }
-  }
-
-  if net.timing.rest == 0 { return }
-  for phone in phones {
-    if searches[phone].earns_a_rest(net, cutoff) { rests_through[phone] = now + net.timing.rest }
-  }
 }
 
 fn reschedule(edit agenda: Agenda, searches: Searches, phones: [PhoneId], net: Network, now: Int) {

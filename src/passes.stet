@@ -7,6 +7,9 @@ import ./slots { Page, Slots, booked_at, booked_for, capacity, is_listening, loa
 
 pub type Searches = Map<PhoneId, Search>
 
+// The last moment of each phone's rest, which may be past.
+pub type Rests = Map<PhoneId, Int>
+
 // Each search is kept under its own phone.
 spec fn is_filed(searches: Searches) -> Bool {
   every phone, search in searches { search.phone == phone }
@@ -36,16 +39,25 @@ pub spec fn is_timer_news(news: News, was: Search, net: Network, now: Int, cutof
   }
 }
 
+// This search's end begins a rest for its phone.
+spec fn begins_rest(search: Search?, net: Network, cutoff: Int) -> Bool {
+  net.timing.rest > 0 and search is some(it) and it.is_unanswered_at_last_tower(net, cutoff)
+}
+
+// Widens, repeats or ends each search whose time has come, and begins the rests that are earned.
 pub fn check_timers(
   edit searches: Searches,
+  edit rests_through: Rests,
   phones: [PhoneId],
   net: Network,
   now: Int,
   cutoff: Int,
 ) -> List<Report> {
   proved require is_filed(searches) and are_due(phones, searches, net, now)
+  proved require cutoff <= now
 
   claim every phone, _ in searches { (old searches).has(phone) }
+  claim every phone, _ in old searches { searches.has(phone) or phones.has(phone) }
   claim every phone, was in old searches {
     is_after_timers(searches.get(phone), was, net, now, cutoff)
       and ends_in(result, phone) == Int(was.gives_up(net, cutoff) is not none)
@@ -56,6 +68,14 @@ pub fn check_timers(
     report.moment == now
       and (old searches).get(report.phone) is some(was)
       and is_timer_news(report.news, was, net, now, cutoff)
+  }
+
+  claim every phone: PhoneId {
+    if begins_rest((old searches).get(phone), net, cutoff) {
+      rests_through.get(phone) is some(last) and last == now + net.timing.rest
+    } else {
+      rests_through.get(phone) == (old rests_through).get(phone)
+    }
   }
 
   var changes = List<Report>()
@@ -78,12 +98,27 @@ pub fn check_timers(
         and is_timer_news(report.news, was, net, now, cutoff)
     }
 
+    invariant every other: PhoneId {
+      if phones[..at].has(other) and begins_rest((old searches).get(other), net, cutoff) {
+        rests_through.get(other) is some(last) and last == now + net.timing.rest
+      } else {
+        rests_through.get(other) == (old rests_through).get(other)
+      }
+    }
+
     match searches[phone].check_timers(net, now, cutoff) {
       :carry_on => {}
       :widened(stage) => changes.push(Report { moment: now, phone, news: :widened(stage) })
       :repeated => changes.push(Report { moment: now, phone, news: :repeated })
       :gave_up(reason) => {
-        changes.push(reports.ended(searches[phone], :gave_up(reason), now))
+        search = searches[phone]
+        changes.push(reports.ended(search, :gave_up(reason), now))
+
+        // Silence only suggests a flat battery if the tower where the phone should be has paged it.
+        if reason is :no_answer and net.timing.rest > 0 and search.has_paged_at_last_tower(net) {
+          rests_through[phone] = now + net.timing.rest
+        }
+
         searches.swap_remove(phone)
       }
     }

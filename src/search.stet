@@ -251,12 +251,13 @@ pub spec fn Search.is_unanswered_at_last_tower(self, net: Network, cutoff: Int) 
   @gives_up(net, cutoff) == :no_answer and @has_paged_at(net, @last_tower)
 }
 
-// Silence only suggests a flat battery if the tower where the phone should be has called for it.
-pub fn Search.earns_a_rest(self, net: Network, cutoff: Int) -> Bool {
-  claim result == @is_unanswered_at_last_tower(net, cutoff)
+// Whether the tower that last heard the phone has paged it, for an area's attempt that has no page
+// left to send.
+pub fn Search.has_paged_at_last_tower(self, net: Network) -> Bool {
+  proved require @unsent.is_empty()
 
-  if @stage is not :area or @has_late_call { return false }
-  if @is_waiting_for_room() or cutoff < @answer_by { return false }
+  claim result == @has_paged_at(net, @last_tower)
+
   net.towers[@last_tower].capacity > 0 or @paged_before_outage.has(@last_tower)
 }
 
