@@ -2,15 +2,13 @@
 // each event, and says when a moment has come.
 import ./agenda { Agenda }
 import ./deadline { ends_by, is_current }
-import ./network { Network, Phone, PhoneId, Rest, Tower, TowerId }
-import ./passes { Rests, Searches, comes_first, is_timer_news }
-import ./reports {
-  Cause, Ending, NewCapacity, News, Reply, Report, ends_in, pages_at, pages_in, attempts_in,
-}
-import ./search {
-  Priority, Search, can_ask, pages_keep_its_towers, reaches, waits_for_a_working_tower,
-}
-import ./slots { capacity, is_listening }
+import ./moment_claims
+import ./moment_proof
+import ./network { Network, Phone, PhoneId, Tower, TowerId }
+import ./passes { Rests, Searches }
+import ./reports { Cause, Ending, NewCapacity, News, Reply, Report }
+import ./search { Priority, Search, reaches }
+import ./slots { capacity }
 
 pub type Event =
   | arrival(PhoneId, Priority)
@@ -445,250 +443,70 @@ pub fn Pager.stop(edit self) -> List<Report> {
 //
 // The `cutoff` is the moment up to which every event has been handled. Any timer that ran out after
 // it is held, since an answer may be among the rest, but the pages go ahead.
+//
+// Each claim is marked with the rule of NOTES.md that it states, or as a step towards those rules.
 pub fn Pager.run_moment(edit self, cutoff: Int) -> List<Report> {
   require cutoff <= @now
 
   claim @now == old @now + 1
   claim every report in result { report.moment == old @now }
 
-  // A phone is paged only while it's sought, and only when it's listening.
-  claim every report in result {
-    if report.news is :paged(_) {
-      @searches.has(report.phone) and is_listening(@net, report.phone, report.moment)
-    }
-  }
+  // Pages and slots
+  claim moment_claims.pages_only_listeners(self, result)                      // rules 1 and 5
+  claim moment_claims.overfills_no_slot(self, result)                         // rule 2
+  claim moment_claims.spares_detached_phones(self, result)                    // rule 10
+  claim moment_claims.accounts_for_each_page(old self, self, result, cutoff)  // step
 
-  // A detached phone is never paged.
-  claim every report in result { not @detached.has(report.phone) }
+  // Attempts and timeouts
+  claim moment_claims.widens_on_time(old self, self, result, cutoff)          // rule 4
+  claim moment_claims.holds_timers_at_cutoff(old self, result, cutoff)        // rule 15
+  claim moment_claims.restarts_timeouts(old self, self, result, cutoff)       // step
+  claim moment_claims.begins_attempts_afresh(old self, self, result, cutoff)  // step
+  claim moment_claims.reports_timers_truly(old self, self, result, cutoff)    // step
 
-  // No tower's slot is overfilled.
-  claim every tower: TowerId {
-    result.count(report => report.news == :paged(tower)) <= capacity(@net, tower)
-  }
+  // Overload
+  claim moment_claims.puts_calls_first(old self, self, result)              // rule 6
+  claim moment_claims.blames_no_outage(old self, self, result)              // rule 9
+  claim moment_claims.fills_slots_in_order(old self, self, result, cutoff)  // step
+  claim moment_claims.counts_patience(old self, self, result, cutoff)       // step
 
-  // No attempt is timed out while an answer that came in time may have yet to be passed on.
-  claim every report in result {
-    report.news is :paged(_)
-      or (old @searches).get(report.phone) is some(was) and was.answer_by <= cutoff
-  }
+  // Pages that a call is owed
+  claim moment_claims.pages_before_no_answer(old self, self, result)     // rule 8
+  claim moment_claims.keeps_owed_pages(old self, self, result)           // step
+  claim moment_claims.tracks_area_pages(old self, self, result, cutoff)  // step
 
-  // No search starts here. One ends just when it's time to give up, and that's reported once.
-  claim every phone, _ in @searches { (old @searches).has(phone) }
-  claim every phone, was in old @searches {
-    @searches.has(phone) == (was.gives_up(@net, cutoff) is none)
-  }
+  // Ends of searches
+  claim moment_claims.reports_each_end_once(old self, self, result)  // rule 7
+  claim moment_claims.keeps_deadlines(old self, self, cutoff)        // rule 7
+  claim moment_claims.starts_no_search(old self, self)               // step
+  claim moment_claims.gives_up_on_time(old self, self, cutoff)       // step
 
-  claim every phone: PhoneId {
-    ends_in(result, phone) == Int((old @searches).has(phone) and not @searches.has(phone))
-  }
+  // Rests
+  claim moment_claims.rests_only_paged_phones(old self, self, cutoff)  // rule 11
+  claim moment_claims.begins_rests(old self, self, cutoff)             // step
 
-  // A rest begins just when a search ends with no answer to a page from the phone's last tower, and
-  // is for the next `rest` moments.
-  claim every phone: PhoneId {
-    begins = @net.timing.rest > 0
-      and (old @searches).get(phone) is some(was)
-      and was.is_unanswered_at_last_tower(@net, cutoff)
-    if begins {
-      @rests_through.get(phone) is some(last) and last == old @now + @net.timing.rest
-    } else {
-      @rests_through.get(phone) == (old @rests_through).get(phone)
-    }
-  }
-
-  // No phone is given a rest without having been paged by the tower that last heard it, and having
-  // had its time to answer.
-  claim every phone, last in @rests_through {
-    (old @rests_through).get(phone) == last
-      or (old @searches).get(phone) is some(was)
-        and was.stage is :area
-        and was.has_paged
-        and was.has_paged_at(@net, was.last_tower)
-        and was.answer_by <= cutoff
-  }
-
-  // A search widens by one stage just when its attempt has timed out, or at the area repeats for a
-  // late call. That's reported once.
-  claim every phone, search in @searches {
-    (old @searches).get(phone) is some(was)
-      and search.is_same_search(was)
-      and Int(search.stage) == Int(was.stage) + Int(was.widens(cutoff))
-      and attempts_in(result, phone) == Int(was.tries_again(cutoff))
-  }
-
-  // Each page that an attempt has is either reported, once, or still unsent. No other is reported.
-  claim every phone, search in @searches {
-    (old @searches).get(phone) is some(was) and every tower: TowerId {
-      pages_at(result, phone, tower) + Int(search.unsent.has(tower))
-        == Int(was.has_page_for(@net, cutoff, tower))
-    }
-  }
-
-  // A tower has paged for the area's attempt just if that has been reported since it began.
-  claim every phone, search in @searches {
-    (old @searches).get(phone) is some(was) and every tower: TowerId {
-      had_paged = not was.tries_again(cutoff) and was.has_paged_at(@net, tower)
-      if search.stage is :area and reaches(@net, search.last_tower, :area, tower) {
-        search.has_paged_at(@net, tower) == (had_paged or pages_at(result, phone, tower) > 0)
-      }
-    }
-  }
-
-  // A page is owed until it's reported, and no search that a working tower owes one ends with no
-  // answer.
-  claim every phone, search in @searches {
-    (old @searches).get(phone) is some(was) and every tower: TowerId {
-      if was.owes_page(@net, tower) {
-        search.owes_page(@net, tower) or pages_at(result, phone, tower) > 0
-      }
-    }
-  }
-
-  claim every report in result {
-    if report.news is :ended(ending) and ending.cause == :gave_up(:no_answer) {
-      (old @searches).get(report.phone) is some(was)
-        and every tower: TowerId { capacity(@net, tower) == 0 or not was.owes_page(@net, tower) }
-    }
-  }
-
-  // The timeout counts from the last page that was reported, or from the start of a narrower
-  // attempt that has no tower.
-  claim every phone, search in @searches {
-    only_waits = search.has_no_tower() and search.stage is not :area
-    (old @searches).get(phone) is some(was)
-      and search.answer_by
-        == if pages_in(result, phone) > 0 or only_waits and was.widens(cutoff) {
-          old @now + @net.timing.answer_timeout
-        } else {
-          was.answer_by
-        }
-  }
-
-  // A new attempt has no late call, and has paged only once a page of its own is reported.
-  claim every phone, search in @searches {
-    (old @searches).get(phone) is some(was) and {
-      is_same_attempt = not was.tries_again(cutoff)
-      search.has_paged == (is_same_attempt and was.has_paged or pages_in(result, phone) > 0)
-        and search.has_late_call == (is_same_attempt and was.has_late_call)
-    }
-  }
-
-  // Patience counts from when an attempt is first turned away. Once it's over, no page is sent.
-  claim every phone, search in @searches {
-    (old @searches).get(phone) is some(was) and {
-      since = if was.tries_again(cutoff) { none } else { was.held_since }
-      if was.may_send(@net, old @now, cutoff) {
-        search.held_since == if since is none and search.needs_room() { old @now } else { since }
-      } else {
-        search.held_since == since and pages_in(result, phone) == 0
-      }
-    }
-  }
-
-  // A page that could be sent is left only if its tower is full, of pages that go before it.
-  claim every phone, search in @searches {
-    if (old @searches).get(phone) is some(was) and was.may_send(@net, old @now, cutoff) {
-      every tower in search.unsent {
-        result.count(report => report.news == :paged(tower)) == capacity(@net, tower)
-          and every report in result {
-            if report.news == :paged(tower) { comes_first(@searches, report.phone, phone) }
-          }
-      }
-    }
-  }
-
-  // So data never takes a slot that a voice call could have used.
-  claim every report in result {
-    if report.news is :paged(tower) and @searches.get(report.phone)?.priority != :voice {
-      every _, call in @searches {
-        not (call.priority is :voice
-          and call.wants_slots(@net, old @now)
-          and call.unsent.has(tower))
-      }
-    }
-  }
-
-  // A search ends in overload only for want of room at a working tower, unless even its widest
-  // attempt has none. So a tower that's out of service never keeps it from one that works.
-  claim every report in result {
-    if report.news is :ended(ending) and ending.cause == :gave_up(:overload) {
-      (old @searches).get(report.phone) is some(was)
-        and ((any tower in was.unsent { capacity(@net, tower) > 0 })
-          or every tower: TowerId { not can_ask(@net, was.last_tower, :area, tower) })
-    }
-  }
-
-  // No search's deadline is put off, unless timers are held.
-  claim every phone, search in @searches {
-    (old @searches).get(phone) is some(was)
-      and (cutoff < old @now or ends_by(search, @net, @now) <= ends_by(was, @net, old @now))
-  }
-
-  // Any other report is of a new attempt or an end, and has its search's stage or totals.
-  claim every report in result {
-    (old @searches).get(report.phone) is some(was)
-      and (report.news is :paged(_) or is_timer_news(report.news, was, @net, old @now, cutoff))
-  }
-
-  prove every _, was in @searches {
-    if was.needs_room() {
-      (any tower in was.unsent { capacity(@net, tower) > 0 })
-        or every tower: TowerId { not can_ask(@net, was.last_tower, :area, tower) }
-    }
-  } by {
-    if was.needs_room() { waits_for_a_working_tower(was, @net) }
-  }
+  proof moment_proof.waits_are_for_working_towers(@searches, @net)
 
   var due = @agenda.take_due(@now)
   passes.put_in_order(edit due, @searches)
   changes = passes.check_timers(edit @searches, edit @rests_through, due, @net, @now, cutoff)
   spec sorted = due
+  spec timed = @searches
   due.retain(phone => @searches.has(phone))
-  proof passes.order_is_kept(sorted, due, old @searches, @searches)
+
+  // The searches that ended are off the agenda, and those that are left are still in order.
   prove every phone, _ in @agenda.due { @searches.has(phone) }
   prove every phone in due { @searches.has(phone) }
-  spec timed = @searches
+  proof passes.order_is_kept(sorted, due, old @searches, timed)
+
   pages = passes.send_pages(edit @searches, due, @net, @now)
-  prove every phone, search in @searches {
-    (old @searches).get(phone) is some(was)
-      and timed.get(phone) is some(it)
-      and (not search.needs_room()
-        or was.may_send(@net, @now, cutoff) == it.wants_slots(@net, @now))
-      and (not search.wants_slots(@net, @now) or was.may_send(@net, @now, cutoff))
-  }
 
-  prove every phone, search in @searches {
-    (old @searches).get(phone) is some(was)
-      and is_current(search, @net, @now + 1)
-      and (cutoff < @now or ends_by(search, @net, @now + 1) <= ends_by(was, @net, @now))
-  } by {
-    deadline.a_moment_keeps_it((old @searches)[phone], timed[phone], search, @net, @now, cutoff)
-  }
-
-  prove every phone, search in @searches {
-    (old @searches).get(phone) is some(was)
-      and timed.get(phone) is some(it)
-      and (if was.tries_again(cutoff) { it.is_next_attempt(was, @net, @now) } else { it == was })
-      and search.is_after_pages(it, pages_in(pages, phone), @net, @now)
-  }
-
-  prove every phone, search in @searches {
-    timed.get(phone) is some(it) and every tower: TowerId {
-      pages_at(pages, phone, tower) + Int(search.unsent.has(tower)) == Int(it.unsent.has(tower))
-    }
-  }
-
-  prove every _, it in timed { it.has_its_towers(@net) }
-  prove every phone: PhoneId {
-    every tower: TowerId { pages_at(pages, phone, tower) <= pages_in(pages, phone) }
-  }
-
-  prove every phone, search in @searches { search.has_its_towers(@net) } by {
-    pages_keep_its_towers(search, timed[phone], pages_in(pages, phone), @net, @now)
-  }
+  // These join what the two passes claim into facts about the whole moment.
+  proof moment_proof.passes_combine(old @searches, timed, @searches, pages, @net, @now, cutoff)
+  proof reports.counts_add_up(changes, pages)
 
   @now += 1
   reschedule(edit @agenda, @searches, due, @net, @now)
-  proof reports.counts_add_up(changes, pages)
   changes + pages
 }
 
@@ -701,6 +519,11 @@ fn reschedule(edit agenda: Agenda, searches: Searches, phones: [PhoneId], net: N
 
   claim every other: PhoneId {
     phones.has(other) or agenda.due.get(other) == (old agenda).due.get(other)
+  }
+
+  // It puts nothing on the agenda that has no search.
+  claim if (every phone, _ in (old agenda).due { searches.has(phone) }) {
+    every phone, _ in agenda.due { searches.has(phone) }
   }
 
   for phone in phones { agenda.set(phone, searches[phone].next_due(net, now)) }

@@ -22,7 +22,13 @@ spec fn are_due(phones: [PhoneId], searches: Searches, net: Network, now: Int) -
 }
 
 // The search is what's left of `was` once its timers have run, or none if it gave up.
-spec fn is_after_timers(search: Search?, was: Search, net: Network, now: Int, cutoff: Int) -> Bool {
+pub spec fn is_after_timers(
+  search: Search?,
+  was: Search,
+  net: Network,
+  now: Int,
+  cutoff: Int,
+) -> Bool {
   match search {
     none => was.gives_up(net, cutoff) is not none
     some(it) if was.tries_again(cutoff) => it.is_next_attempt(was, net, now)
