@@ -2,13 +2,13 @@
 // each event, and says when a moment has come.
 import ./agenda { Agenda }
 import ./deadline { ends_by, is_current }
+import ./event_claims
 import ./moment_claims
 import ./moment_proof
-import ./network { Network, Phone, PhoneId, Tower, TowerId }
+import ./network { Network, Phone, PhoneId, TowerId }
 import ./passes { Rests, Searches }
 import ./reports { Cause, Ending, NewCapacity, News, Reply, Report }
-import ./search { Priority, Search, reaches }
-import ./slots { capacity }
+import ./search { Priority, Search }
 
 pub type Event =
   | arrival(PhoneId, Priority)
@@ -16,28 +16,6 @@ pub type Event =
   | attach(PhoneId?, Phone)  // a new phone has no id yet
   | detach(PhoneId)
   | capacity(TowerId, Size)
-
-// A new phone gets the network's next id.
-spec fn Event.phone(self, net: Network) -> PhoneId? {
-  match self {
-    :arrival(phone, _) | :answer(phone, _) | :detach(phone) => phone
-    :attach(known, _) => known else PhoneId(net.phones.size)
-    :capacity(_, _) => none
-  }
-}
-
-spec fn is_owed_a_turn(searches: Searches, phone: PhoneId, priority: Priority) -> Bool {
-  priority is :voice or priority.rank > (searches.get(phone)?.priority.rank else 0)
-}
-
-// The reports are of the end of the phone's search, if it had one, and then of this news.
-spec fn is_end_and_then(told: [Report], was: Search?, cause: Cause, news: News, now: Int) -> Bool {
-  match was {
-    some(search) =>
-      told is [end, last] and end.news.is_end_of(search, cause, now) and last.news == news
-    none => told is [only] and only.news == news
-  }
-}
 
 pub type Pager {
   pub readonly net: Network,
@@ -78,22 +56,6 @@ pub type Pager {
   // Only a moment begins a rest, and only an event cuts one short.
   claim every pub method except [handle, run_moment] { @rests_through == old @rests_through }
 
-spec fn Pager.is_resting(self, phone: PhoneId) -> Bool {
-  @rests_through.get(phone) is some(last) and last >= @now
-}
-
-// The phone is on, but its rest leaves this arrival with no search.
-spec fn Pager.is_ended_by_rest(self, phone: PhoneId, priority: Priority) -> Bool {
-  @is_resting(phone)
-    and priority is :data | :background
-    and not @searches.has(phone)
-    and not @detached.has(phone)
-}
-
-spec fn Pager.gets_a_search(self, phone: PhoneId, priority: Priority) -> Bool {
-  not @detached.has(phone) and not @is_ended_by_rest(phone, priority)
-}
-
 pub fn Pager.new(take net: Network) -> Pager {
   claim result.now == 0 and result.searches.is_empty() and result.last_answers.is_empty()
   claim result.detached.is_empty() and result.rests_through.is_empty()
@@ -102,198 +64,49 @@ pub fn Pager.new(take net: Network) -> Pager {
 }
 
 // An event counts before the timers and the pages of the present moment.
+//
+// Each claim is marked with the rule of NOTES.md that it states, or as a step towards those rules.
 pub fn Pager.handle(edit self, event: Event) -> Reply {
   claim @now == old @now
   claim every report in result.reports {
-    event.phone(old @net) == report.phone and report.moment == @now
+    event_claims.phone_of(event, old @net) == report.phone and report.moment == @now
   }
 
-  // An arrival for a detached phone ends as it starts, and nothing is kept of it.
-  claim if event is :arrival(phone, priority) and (old @detached).has(phone) {
-    not @searches.has(phone)
-      and result.reports is [start, end]
-      and start.news == :started(priority)
-      and end.news == :ended(Ending { cause: :detached, priority, arrivals: 1, duration: 0 })
-  }
+  // Arrivals
+  claim event_claims.joins_open_search(old self, self, event, result)     // rule 3
+  claim event_claims.starts_at_last_tower(old self, self, event, result)  // rule 4
+  claim event_claims.gives_a_turn(old self, self, event)                  // step
 
-  // So does data or background data for a resting phone that has no search.
-  claim if event is :arrival(phone, priority) and (old self).is_ended_by_rest(phone, priority) {
-    not @searches.has(phone)
-      and result.reports is [start, end]
-      and start.news == :started(priority)
-      and end.news
-        == :ended(Ending { cause: :gave_up(:no_answer), priority, arrivals: 1, duration: 0 })
-  }
+  // Pages that a call is owed
+  claim event_claims.owes_a_call_pages(old self, self, event)  // step
+  claim event_claims.keeps_owed_pages(old self, self)          // step
+  claim event_claims.keeps_area_pages(old self, self)          // step
 
-  // No caller is told that there was no answer before the phone has been paged, and nor is anyone
-  // whose phone isn't resting.
-  claim every report in result.reports {
-    if report.news is :ended(ending) and ending.cause == :gave_up(:no_answer) {
-      ending.priority is not :voice and (old self).is_resting(report.phone)
-    }
-  }
+  // Answers and attaches
+  claim event_claims.ends_search_at_answer(old self, self, event, result)  // rule 5
+  claim event_claims.ends_search_at_attach(old self, self, event, result)  // rule 7
+  claim event_claims.tracks_last_towers(old self, self, event)             // step
+  claim event_claims.tracks_listening(old self, self, event)               // step
 
-  // An arrival shares the phone's search if there is one, and reports that search's priority.
-  claim if event is :arrival(phone, priority) and (old @searches).get(phone) is some(was) {
-    @searches.get(phone) is some(search)
-      and search.is_joined(was, priority)
-      and result.reports is [report]
-      and report.news == :joined(search.priority)
-  }
+  // Detached phones
+  claim event_claims.ends_search_at_detach(old self, self, event, result)  // rule 7
+  claim event_claims.refuses_if_detached(old self, self, event, result)    // rule 10
+  claim event_claims.tracks_detached(old self, self, event)                // step
 
-  // Otherwise it starts the newest search, which asks just the tower that last heard the phone.
-  // If that's out of service, it asks none, and its timeout starts.
-  claim if event is :arrival(phone, priority)
-      and not (old @searches).has(phone)
-      and (old self).gets_a_search(phone, priority) {
-    @searches.get(phone) is some(search)
-      and result.reports is [report]
-      and report.news == :started(priority)
-      and (search.priority, search.arrivals, search.started) == (priority, 1, @now)
-      and (every _, other in old @searches { other.serial < search.serial })
-      and search.last_tower == (@last_answers.get(phone) else @net.phones[phone].first_tower)
-      and search.stage is :last_tower
-      and search.held_since is none
-      and not search.has_paged
-      and not search.has_late_call
-      and if capacity(@net, search.last_tower) > 0 {
-        search.unsent == [search.last_tower] and search.answer_by <= @now
-      } else {
-        search.unsent.is_empty() and search.answer_by == @now + @net.timing.answer_timeout
-      }
-  }
+  // Rests
+  claim event_claims.ends_rest_when_heard(old self, self, event)        // rule 12
+  claim event_claims.never_refuses_a_call(old self, result)             // rule 13
+  claim event_claims.refuses_if_resting(old self, self, event, result)  // step
 
-  // A call, or an arrival that starts a search or raises its priority, is never given up on for
-  // overload before it has had a turn at the slots, however long the phone sleeps.
-  claim if event is :arrival(phone, priority) and is_owed_a_turn(old @searches, phone, priority) {
-    not (old self).gets_a_search(phone, priority)
-      or @searches.get(phone) is some(search)
-        and search.is_patient(@net, @net.phones[phone].listening.next(@now))
-  }
+  // Towers
+  claim event_claims.follows_service(old self, self, event)     // step
+  claim event_claims.tracks_capacities(old self, self, event)   // step
+  claim event_claims.reports_new_capacity(self, event, result)  // step
 
-  // A call is owed a page by every tower of the widest attempt, whenever it comes, and no later
-  // event takes one away while the search is open. run_moment says what becomes of them.
-  claim if event is :arrival(phone, priority) and (old self).gets_a_search(phone, priority) {
-    @searches.get(phone) is some(search) and every tower: TowerId {
-      is_for_call = priority is :voice and reaches(@net, search.last_tower, :area, tower)
-      if is_for_call { search.owes_page(@net, tower) }
-    }
-  }
-
-  claim every phone, search in @searches {
-    if (old @searches).get(phone) is some(was) {
-      every tower: TowerId {
-        if was.owes_page(old @net, tower) { search.owes_page(@net, tower) }
-      }
-    }
-  }
-
-  // An answer ends the search, and says so. If there was none, it reports no end.
-  claim if event is :answer(phone, tower) {
-    not @searches.has(phone) and result.reports is [report] and match (old @searches).get(phone) {
-      some(was) => report.news.is_end_of(was, :found(tower), @now)
-      none => report.news == :seen(tower)
-    }
-  }
-
-  // An attach or a detach ends the search too, and is then reported itself.
-  claim if event is :attach(_, Phone { first_tower: tower, .. })
-      and event.phone(old @net) is some(phone) {
-    not @searches.has(phone)
-      and is_end_and_then(
-        result.reports,
-        (old @searches).get(phone),
-        :found(tower),
-        :attached(tower),
-        @now,
-      )
-  }
-
-  claim if event is :detach(phone) {
-    not @searches.has(phone)
-      and is_end_and_then(result.reports, (old @searches).get(phone), :detached, :detached, @now)
-  }
-
-  claim every phone: PhoneId {
-    @detached.has(phone) == match event {
-      :detach(it) if it == phone => true
-      :answer(_, _) | :attach(_, _) if event.phone(old @net) == phone => false
-      else => (old @detached).has(phone)
-    }
-  }
-
-  // An answer or an attach ends the phone's rest. No event begins, lengthens or ends any other.
-  claim every phone: PhoneId {
-    @rests_through.get(phone) == match event {
-      :answer(_, _) | :attach(_, _) if event.phone(old @net) == phone => none
-      else => (old @rests_through).get(phone)
-    }
-  }
-
-  // An event for one phone leaves each other's search alone, and its deadline.
-  claim if event.phone(old @net) is some(phone) {
-    every other: PhoneId {
-      other == phone or @searches.get(other) == (old @searches).get(other)
-    }
-  }
-
-  claim if event.phone(old @net) is some(phone) {
-    every other, search in @searches {
-      other == phone or ends_by(search, @net, @now) == ends_by(search, old @net, @now)
-    }
-  }
-
-  // A new capacity starts and ends no search. It changes them only if the tower goes out of service
-  // or comes into it, and never changes which towers have paged for the area's attempt.
-  claim if event is :capacity(tower, pages) {
-    is_same_service = (capacity(old @net, tower) > 0) == (pages > 0)
-    (every phone, _ in @searches { (old @searches).has(phone) })
-      and every phone, was in old @searches {
-        @searches.get(phone) is some(search)
-          and if is_same_service { search == was } else { search.follows(was, tower, @net, @now) }
-      }
-  }
-
-  claim every phone, search in @searches {
-    if (old @searches).get(phone) is some(was) and search.stage is :area {
-      every tower: TowerId {
-        if reaches(@net, search.last_tower, :area, tower) {
-          search.has_paged_at(@net, tower) == was.has_paged_at(old @net, tower)
-        }
-      }
-    }
-  }
-
-  claim every phone: PhoneId {
-    @last_answers.get(phone) == match event {
-      :answer(from, tower) if from == phone => tower
-      :attach(_, it) if event.phone(old @net) == phone => it.first_tower
-      else => (old @last_answers).get(phone)
-    }
-  }
-
-  // A phone listens as its latest attach says.
-  claim every phone: PhoneId {
-    @net.phones.get(Int(phone)) == match event {
-      :attach(_, it) if event.phone(old @net) == phone => it
-      else => (old @net).phones.get(Int(phone))
-    }
-  }
-
-  // A tower has the capacity that it was last given. Nothing else in the network changes.
-  claim @net.timing == old @net.timing and @net.towers.size == (old @net).towers.size
-  claim every at, was in (old @net).towers {
-    @net.towers[at] == match event {
-      :capacity(tower, pages) if Int(tower) == at => Tower { ..was, capacity: pages }
-      else => was
-    }
-  }
-
-  claim match event {
-    :capacity(tower, pages) => result.new_capacity
-      == NewCapacity { moment: @now, tower, capacity: pages }
-    else => result.new_capacity is none
-  }
+  // What an event leaves alone
+  claim event_claims.keeps_timing_and_tower_count(old self, self)  // step
+  claim event_claims.keeps_other_searches(old self, self, event)   // step
+  claim event_claims.keeps_other_deadlines(old self, self, event)  // step
 
   told: List<Report> = match event {
     :arrival(phone, priority) if @refusal(phone, priority) is some(cause) => {
@@ -346,7 +159,7 @@ fn Pager.arrive(edit self, phone: PhoneId, priority: Priority) -> Report {
   if edit @searches.get(phone) is some(search) {
     search.join(priority)
     @agenda.set(phone, search.next_due(@net, @now))
-    return Report { moment: @now, phone, news: :joined(search.priority) }
+    return @report(phone, :joined(search.priority))
   }
 
   first_tower = @net.phones[phone].first_tower
@@ -355,7 +168,7 @@ fn Pager.arrive(edit self, phone: PhoneId, priority: Priority) -> Report {
   @searches_started += 1
   @agenda.set(phone, search.next_due(@net, @now))
   @searches[phone] = search
-  Report { moment: @now, phone, news: :started(priority) }
+  @report(phone, :started(priority))
 }
 
 // Notes that the phone is on, and at this tower. Returns the end of its search, if it had one.
