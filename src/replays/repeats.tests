@@ -1,19 +1,12 @@
 // A call that joins after the area's first page has that attempt made again.
 import server/scenarios
-import ./west { ann, expect_replay, phone, west }
+import ./west { ann, anns_three_attempts, expect_replay, phone, west }
 
 test "a call that comes after the area's pages has them sent again" with scenarios {
   net = west([1, 1, 1], [ann()])
   expect_replay(net, "0 background ann\n38 voice ann\n", [
     "0 start ann background",
-    "4 page ann mill",
-    "9 widen ann neighbors",
-    "20 page ann mill",
-    "20 page ann bridge",
-    "25 widen ann area",
-    "36 page ann mill",
-    "36 page ann bridge",
-    "36 page ann market",
+    anns_three_attempts,
     "38 join ann voice",
     "41 repeat ann area",
     "52 page ann mill",

@@ -1,6 +1,6 @@
 // When a phone that didn't answer rests, and what becomes of its arrivals meanwhile.
 import server/scenarios
-import ./west { ann, expect_replay, phone, west_with_rest }
+import ./west { ann, anns_three_attempts, expect_replay, phone, west_with_rest }
 
 test "a phone that didn't answer rests through the last moment of its rest, and no longer"
     with scenarios {
@@ -15,14 +15,7 @@ test "a phone that didn't answer rests through the last moment of its rest, and 
     """
   expect_replay(net, input, [
     "0 start ann background",
-    "4 page ann mill",
-    "9 widen ann neighbors",
-    "20 page ann mill",
-    "20 page ann bridge",
-    "25 widen ann area",
-    "36 page ann mill",
-    "36 page ann bridge",
-    "36 page ann market",
+    anns_three_attempts,
     "41 give_up ann no_answer priority=background arrivals=1 moments=41",
     "42 start ann background",
     "42 give_up ann no_answer priority=background arrivals=1 moments=0",
@@ -48,14 +41,7 @@ test "a rest begins after the moment of the timeout, and is for that phone alone
     """
   expect_replay(net, input, [
     "0 start ann voice",
-    "4 page ann mill",
-    "9 widen ann neighbors",
-    "20 page ann mill",
-    "20 page ann bridge",
-    "25 widen ann area",
-    "36 page ann mill",
-    "36 page ann bridge",
-    "36 page ann market",
+    anns_three_attempts,
     "41 join ann voice",
     "41 give_up ann no_answer priority=voice arrivals=2 moments=41",
     "50 start ann data",
@@ -82,14 +68,7 @@ test "an answer or an attach ends a rest at once" with scenarios {
     """
   expect_replay(net, input, [
     "0 start ann data",
-    "4 page ann mill",
-    "9 widen ann neighbors",
-    "20 page ann mill",
-    "20 page ann bridge",
-    "25 widen ann area",
-    "36 page ann mill",
-    "36 page ann bridge",
-    "36 page ann market",
+    anns_three_attempts,
     "41 give_up ann no_answer priority=data arrivals=1 moments=41",
     "50 start ann data",
     "50 give_up ann no_answer priority=data arrivals=1 moments=0",
@@ -130,14 +109,7 @@ test "a change to a tower ends no rest, and a detached phone's arrivals end as d
     """
   expect_replay(net, input, [
     "0 start ann data",
-    "4 page ann mill",
-    "9 widen ann neighbors",
-    "20 page ann mill",
-    "20 page ann bridge",
-    "25 widen ann area",
-    "36 page ann mill",
-    "36 page ann bridge",
-    "36 page ann market",
+    anns_three_attempts,
     "41 give_up ann no_answer priority=data arrivals=1 moments=41",
     "45 capacity mill 0",
     "46 capacity mill 2",
@@ -178,14 +150,7 @@ test "a replay doesn't wait for the longest rest to be over" with scenarios {
   net = west_with_rest(1000000000, [ann()])
   expect_replay(net, "0 background ann\n500 data ann\n", [
     "0 start ann background",
-    "4 page ann mill",
-    "9 widen ann neighbors",
-    "20 page ann mill",
-    "20 page ann bridge",
-    "25 widen ann area",
-    "36 page ann mill",
-    "36 page ann bridge",
-    "36 page ann market",
+    anns_three_attempts,
     "41 give_up ann no_answer priority=background arrivals=1 moments=41",
     "500 start ann data",
     "500 give_up ann no_answer priority=data arrivals=1 moments=0",
@@ -196,14 +161,7 @@ test "a rest of 0 is none" with scenarios {
   net = west_with_rest(0, [ann()])
   expect_replay(net, "0 background ann\n42 background ann\n54 answer ann mill\n", [
     "0 start ann background",
-    "4 page ann mill",
-    "9 widen ann neighbors",
-    "20 page ann mill",
-    "20 page ann bridge",
-    "25 widen ann area",
-    "36 page ann mill",
-    "36 page ann bridge",
-    "36 page ann market",
+    anns_three_attempts,
     "41 give_up ann no_answer priority=background arrivals=1 moments=41",
     "42 start ann background",
     "52 page ann mill",
@@ -221,14 +179,7 @@ test "a call for a resting phone is paged, and data shares its search" with scen
     """
   expect_replay(net, input, [
     "0 start ann data",
-    "4 page ann mill",
-    "9 widen ann neighbors",
-    "20 page ann mill",
-    "20 page ann bridge",
-    "25 widen ann area",
-    "36 page ann mill",
-    "36 page ann bridge",
-    "36 page ann market",
+    anns_three_attempts,
     "41 give_up ann no_answer priority=data arrivals=1 moments=41",
     "50 start ann voice",
     "51 join ann voice",
@@ -379,14 +330,7 @@ test "a call that its own tower paged begins a new rest" with scenarios {
     """
   expect_replay(net, input, [
     "0 start ann data",
-    "4 page ann mill",
-    "9 widen ann neighbors",
-    "20 page ann mill",
-    "20 page ann bridge",
-    "25 widen ann area",
-    "36 page ann mill",
-    "36 page ann bridge",
-    "36 page ann market",
+    anns_three_attempts,
     "41 give_up ann no_answer priority=data arrivals=1 moments=41",
     "50 start ann voice",
     "52 page ann mill",
@@ -420,14 +364,7 @@ test "a call that its own tower didn't page leaves the earlier rest to run on" w
     """
   expect_replay(net, input, [
     "0 start ann data",
-    "4 page ann mill",
-    "9 widen ann neighbors",
-    "20 page ann mill",
-    "20 page ann bridge",
-    "25 widen ann area",
-    "36 page ann mill",
-    "36 page ann bridge",
-    "36 page ann market",
+    anns_three_attempts,
     "41 give_up ann no_answer priority=data arrivals=1 moments=41",
     "45 capacity mill 0",
     "50 start ann voice",

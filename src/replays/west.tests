@@ -32,6 +32,20 @@ pub fn phone(name: Name, tower: Name, cycle: Span, offset: Size) -> PhonePlan {
 
 pub fn ann() -> PhonePlan { phone("ann", "mill", 16, 4) }
 
+// The lines of a search for Ann that starts at moment 0, finds room at every tower and gets no
+// answer. Its last attempt times out at 41.
+pub const anns_three_attempts = """
+  4 page ann mill
+  9 widen ann neighbors
+  20 page ann mill
+  20 page ann bridge
+  25 widen ann area
+  36 page ann mill
+  36 page ann bridge
+  36 page ann market
+  """
+
+// An item of `lines` may hold several.
 pub fn expect_replay(plan: Plan, input: Str, lines: [Str]) {
   file = json.encode(plan)
   scenarios.run(main.main, autostart: false, files: [("net", file.bytes)], () => {
