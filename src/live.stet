@@ -113,7 +113,9 @@ fn Worker.work(edit self) {
   // Unless printing fails, the searches that are left are stopped, and every report is passed on.
   claim if succeeds { Pager.stop called }
   claim before Pager.stop(_) {
-    after Timetable.present_moment returned _ { Worker.take_events returned _ }
+    (after Timetable.present_moment returned _ { Worker.take_events returned _ })
+      and (after Inbox.offer_next_piece returned _ { Worker.take_events returned _ })
+      and after Inbox.offer_all_that_was_read returned _ { Worker.take_events returned _ }
   }
 
   claim before Pager.handle(_, _) { not Pager.stop called }
