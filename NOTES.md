@@ -52,8 +52,9 @@ These are the ones that neither SPEC.md nor README.md gives.
 
 ### Towers that come and go
 - An attempt that drops its last unsent page times out from the pages that it has sent, at once if
-  that time has passed, even if its patience had run out. If it has sent none, no arrival puts off a
-  first or second attempt's timeout, and the area's attempt finds no room whenever the phone listens.
+  that time has passed, even if its patience had run out.
+- If an attempt has no working tower and has sent no page, a first or second one keeps its timeout
+  whatever joins, and the area's is turned away whenever the phone listens.
 - If an attempt's patience runs out before the phone next listens, a page that it has gained is
   never sent, and it ends in `overload`.
 
